@@ -15,6 +15,9 @@ pub type Role = support | packer | manager
 pub Role is Json
 pub Role is Row
 
+// Anyone who works at the studio. They may all read runs, stock and requests.
+pub type Colleague = http.SignedIn<Text>
+
 pub type Manager = http.Staff<Text>
 
 // The first migration adds this account, which is a manager's.
@@ -50,3 +53,23 @@ Accounts is tables.OfMember {
 pub fn accounts(manager: Manager) -> sql.Writable<Accounts, sql.Everyone> {
   Accounts.whole().for_staff(manager)
 }
+
+pub type Runs {}
+
+Runs is tables.Shared {
+  name = "print_run"
+  fixed = ["card_backs"]
+}
+
+pub fn runs() -> sql.Rows<Runs> { Runs.rows().read_only() }
+pub fn runs_to_define(_: Manager) -> sql.Writable<Runs, sql.Everyone> { Runs.rows() }
+
+pub type Contents {}
+
+Contents is tables.Shared {
+  name = "content"
+  fixed = ["run_id", "name", "kind", "design", "per_copy"]
+}
+
+pub fn contents() -> sql.Rows<Contents> { Contents.rows().read_only() }
+pub fn contents_to_define(_: Manager) -> sql.Writable<Contents, sql.Everyone> { Contents.rows() }

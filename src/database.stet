@@ -24,5 +24,22 @@ pub Migrations is db.Schema {
         insert into account (name, role) values ('admin', 'manager')
         """,
     ),
+    db.step(
+      "create_print_run",
+      """
+        create table print_run (
+          id bigserial primary key,
+          name text not null unique,
+          card_backs text not null);
+        create table content (
+          run_id bigint not null references print_run on delete cascade,
+          name text not null,
+          kind text not null check (kind in ('card', 'component')),
+          design text not null,
+          per_copy bigint not null check (per_copy > 0),
+          primary key (run_id, name));
+        create index content_by_name on content (name)
+        """,
+    ),
   ]
 }

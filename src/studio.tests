@@ -27,3 +27,18 @@ pub fn hire(name: Str, role: Str) -> TestClient {
   id = manager().post("/accounts", body).int_at("id")
   with_token(name, manager().post("/accounts/{id}/token", "").text_at("token"))
 }
+
+// Adds a run of the tests' game, which has 2 dragon cards, 1 die and 5 coins. Returns its id.
+pub fn print_run(name: Str, backs: Str = "blue", coins: Str = "original") -> Int {
+  manager()
+    .post(
+      "/runs",
+      """
+        \{"name": "{name}", "card_backs": "{backs}", "contents": [
+          \{"piece": "dragon", "kind": "card", "count": 2},
+          \{"piece": "die", "kind": "component", "count": 1},
+          \{"piece": "coin", "kind": "component", "design": "{coins}", "count": 5}]}
+        """,
+    )
+    .int_at("id")
+}

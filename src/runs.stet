@@ -1,0 +1,137 @@
+// Print runs, and what a copy of each one holds. A run's contents and backs never change, since
+// everything that's in stock or was sent was judged by them.
+import error
+import json { Json }
+import sql { Row }
+import server/db { Tx }
+import server/http { Created }
+import server/row
+import server/verbs { Verbs }
+import ./access { Colleague, Manager }
+import ./pieces { Content, Kind, Label, PerCopy, max_pieces_per_run }
+
+pub fn add_routes(edit router: http.Router<Text>) {
+  router.query("GET /runs", list_runs)
+  router.query("GET /runs/:id", show_run)
+  router.change("POST /runs", add_run)
+  router.change("DELETE /runs/:id", delete_run)
+}
+
+const max_runs = 100
+
+pub data Run is Json, Row { id: Int, name: Text, card_backs: Text }
+
+pub fn all(edit tx: Tx) -> List<Run> { tx.all<Run>("select * from {access.runs()} order by id") }
+
+pub fn find(edit tx: Tx, id: Int) -> Run {
+  tx.find<Run>(access.runs(), id) else fail error.not_found("there's no print run {id}")
+}
+
+// The contents of every run.
+pub fn contents() -> sql.Rows<Content> {
+  """
+    select c.run_id, c.name, c.kind, c.design, c.per_copy, r.card_backs
+    from {access.contents()} c join {access.runs()} r on r.id = c.run_id
+    """
+}
+
+pub fn contents_of(edit tx: Tx, run_id: Int) -> List<Content> {
+  tx.all<Content>("select * from {contents()} c where c.run_id = {run_id} order by c.name")
+}
+
+// The pieces that have these names, in every run, by name.
+pub fn contents_named(edit tx: Tx, names: [Text]) -> Map<Text, List<Content>> {
+  tx.all<Content>("select * from {contents()} c where c.name = any({names}) order by c.run_id")
+    .group_by(content => content.piece.name)
+}
+
+data RunList is Json { items: List<Run> }
+
+fn list_runs(_: Colleague, edit tx: Tx) -> RunList { RunList { items: all(edit tx) } }
+
+data ContentView {
+  piece: Text,
+  kind: Kind,
+  design: Text,
+  count: Int,
+  interchangeable_with: List<Int>,
+}
+
+data RunView is Json { run: Run, contents: List<ContentView> }
+
+fn show_run(_: Colleague, edit tx: Tx, id: Int) -> RunView {
+  run = find(edit tx, id)
+  own = contents_of(edit tx, id)
+  namesakes = contents_named(edit tx, own.map(content => content.piece.name))
+  RunView { run, contents: own.map(content => view(content, namesakes[content.piece.name])) }
+}
+
+fn view(content: Content, namesakes: [Content]) -> ContentView {
+  piece = content.piece
+  ContentView {
+    piece: piece.name,
+    kind: piece.kind,
+    design: piece.design,
+    count: content.per_copy,
+    interchangeable_with: namesakes
+      .filter(other => other.piece.run_id != piece.run_id and other.piece.replaces(piece))
+      .map(other => other.piece.run_id),
+  }
+}
+
+data NewContent { piece: Label, kind: Kind, design: Label = "original", count: PerCopy }
+
+type NewContents = List<NewContent>
+  where 1 <= it.size <= max_pieces_per_run, "must list 1 to 1000 pieces"
+
+data NewRun is Json { name: Label, card_backs: Label, contents: NewContents }
+data ContentRow is Row { run_id: Int, name: Text, kind: Kind, design: Text, per_copy: Int }
+data Added is Json, Row { id: Int }
+
+fn add_run(manager: Manager, edit tx: Tx, new: NewRun) -> Created<Added> {
+  check_contents(edit tx, new.contents)
+  if row.required(tx.one<Int>("select count(*) from {access.runs()}")) >= max_runs {
+    fail error.conflict("there are already {max_runs} print runs", code: "too_many_runs")
+  }
+
+  added = tx.execute_one<Added>("""
+    insert into {access.runs_to_define(manager)} (name, card_backs)
+    values ({new.name}, {new.card_backs})
+    on conflict (name) do nothing returning id
+    """)
+    else fail error.conflict("another print run has that name", code: "name_taken")
+
+  _ = tx.insert_all(
+    access.contents_to_define(manager),
+    new.contents.map(each => ContentRow {
+      run_id: added.id,
+      name: each.piece,
+      kind: each.kind,
+      design: each.design,
+      per_copy: each.count,
+    }),
+  )
+
+  Created(added)
+}
+
+fn check_contents(edit tx: Tx, new: [NewContent]) {
+  names = new.map(each => each.piece)
+  error.check(Set.of(names).size == names.size, "a piece is listed twice", code: "listed_twice")
+
+  // A card that's entered as a component would be sent without a look at its back.
+  earlier = contents_named(edit tx, names)
+  for at, each in new {
+    if earlier.get(each.piece) is some(found) and found.any(it => it.piece.kind != each.kind) {
+      fail error.conflict(
+        "contents[{at}] is of another kind in an earlier run",
+        code: "kind_differs",
+      )
+    }
+  }
+}
+
+// This is for a run that was entered wrongly. Foreign keys refuse it once the run is in use.
+fn delete_run(manager: Manager, edit tx: Tx, id: Int) {
+  tx.must_change("delete from {access.runs_to_define(manager)} where id = {id}")
+}
