@@ -1,12 +1,14 @@
 // Who is calling, and which tables they may change. A statement takes each table from one of these
 // functions, so a handler can't write to one without a caller in the right role.
 
+import error
 import json { Json }
 import keys
 import sql { Row }
 import server/auth
 import server/http
 import server/tables
+import server/verbs
 
 // ## Callers
 
@@ -19,6 +21,23 @@ pub Role is Row
 pub type Colleague = http.SignedIn<Text>
 
 pub type Manager = http.Staff<Text>
+
+// A packer or a manager.
+pub check Packer {}
+
+pub Packer is verbs.Caller<Text> {
+  checks = ["packer"]
+  fn admit(take by: Colleague, _given: (), edit _tx: verbs.NoDatabase) -> Packer {
+    require_role(by, :packer)
+    Packer {}
+  }
+}
+
+fn require_role(caller: Colleague, role: Role) {
+  if caller.role != Int(role) and caller.role != Int(Role.manager) {
+    fail error.forbidden("that takes the {role} role")
+  }
+}
 
 // The first migration adds this account, which is a manager's.
 const admin_id: Str = "1"
@@ -63,6 +82,7 @@ Runs is tables.Shared {
 
 pub fn runs() -> sql.Rows<Runs> { Runs.rows().read_only() }
 pub fn runs_to_define(_: Manager) -> sql.Writable<Runs, sql.Everyone> { Runs.rows() }
+pub fn runs_to_tally(_: Packer) -> sql.Writable<Runs, sql.Everyone> { Runs.rows() }
 
 pub type Contents {}
 

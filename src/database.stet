@@ -41,5 +41,19 @@ pub Migrations is db.Schema {
         create index content_by_name on content (name)
         """,
     ),
+    db.step(
+      "tally_copies",
+      """
+        alter table print_run
+          add received bigint not null default 0,
+          add sold bigint not null default 0 check (sold >= 0),
+          add lost bigint not null default 0,
+          add opened bigint not null default 0,
+          add rebuilt bigint not null default 0;
+        alter table print_run add sealed bigint not null
+          generated always as (received + rebuilt - sold - lost - opened) stored
+          check (sealed >= 0)
+        """,
+    ),
   ]
 }

@@ -13,10 +13,12 @@ import ./access { Role }
 import ./accounts
 import ./database
 import ./runs
+import ./shelf
 
 fn add_routes(edit router: http.Router<Text>) {
   accounts.add_routes(edit router)
   runs.add_routes(edit router)
+  shelf.add_routes(edit router)
   router.health("/healthz", () => true)
 }
 

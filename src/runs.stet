@@ -19,7 +19,16 @@ pub fn add_routes(edit router: http.Router<Text>) {
 
 const max_runs = 100
 
-pub data Run is Json, Row { id: Int, name: Text, card_backs: Text }
+pub data Run is Json, Row {
+  id: Int,
+  name: Text,
+  card_backs: Text,
+  sealed: Size,  // The copies that can be sold now.
+  sold: Size,
+  lost: Size,
+  opened: Size,
+  rebuilt: Size,
+}
 
 pub fn all(edit tx: Tx) -> List<Run> { tx.all<Run>("select * from {access.runs()} order by id") }
 
@@ -131,7 +140,12 @@ fn check_contents(edit tx: Tx, new: [NewContent]) {
   }
 }
 
-// This is for a run that was entered wrongly. Foreign keys refuse it once the run is in use.
+// This is for a run that was entered wrongly. Foreign keys refuse it once a row refers to the run.
 fn delete_run(manager: Manager, edit tx: Tx, id: Int) {
+  run = find(edit tx, id)
+  if run.sealed > 0 or run.sold > 0 {
+    fail error.conflict("that print run has copies", code: "in_use")
+  }
+
   tx.must_change("delete from {access.runs_to_define(manager)} where id = {id}")
 }

@@ -2,7 +2,7 @@
 import json
 import keys { FakeKeys }
 import server/db { Schema }
-import server/scenarios { TestClient, as_user }
+import server/scenarios { Reply, TestClient, as_user }
 import server/test_db
 import ./database
 import ./main
@@ -29,8 +29,8 @@ pub fn hire(name: Str, role: Str) -> TestClient {
 }
 
 // Adds a run of the tests' game, which has 2 dragon cards, 1 die and 5 coins. Returns its id.
-pub fn print_run(name: Str, backs: Str = "blue", coins: Str = "original") -> Int {
-  manager()
+pub fn print_run(name: Str, sealed: Int = 0, backs: Str = "blue", coins: Str = "original") -> Int {
+  id = manager()
     .post(
       "/runs",
       """
@@ -41,4 +41,12 @@ pub fn print_run(name: Str, backs: Str = "blue", coins: Str = "original") -> Int
         """,
     )
     .int_at("id")
+  if sealed > 0 { expect move_copies(id, "received", sealed).status() == 200 }
+  id
 }
+
+pub fn move_copies(run: Int, event: Str, count: Int, by: TestClient = manager()) -> Reply {
+  by.post("/runs/{run}/copies", json.object().text("event", event).int("count", count).finish())
+}
+
+pub fn sealed_copies(run: Int) -> Int { manager().get("/runs/{run}").int_at("run.sealed") }
