@@ -93,3 +93,23 @@ Contents is tables.Shared {
 
 pub fn contents() -> sql.Rows<Contents> { Contents.rows().read_only() }
 pub fn contents_to_define(_: Manager) -> sql.Writable<Contents, sql.Everyone> { Contents.rows() }
+
+pub type Boxes {}
+
+Boxes is tables.Shared {
+  name = "box"
+  fixed = ["run_id", "origin"]
+}
+
+pub fn boxes() -> sql.Rows<Boxes> { Boxes.rows().read_only() }
+pub fn boxes_to_add(_: Packer) -> sql.Writable<Boxes, sql.Everyone> { Boxes.rows() }
+
+pub type Lots {}
+
+Lots is tables.Shared {
+  name = "lot"
+  fixed = ["box_id", "run_id", "name"]
+}
+
+pub fn lots() -> sql.Rows<Lots> { Lots.rows().read_only() }
+pub fn lots_to_change(_: Packer) -> sql.Writable<Lots, sql.Everyone> { Lots.rows() }

@@ -55,5 +55,29 @@ pub Migrations is db.Schema {
           check (sealed >= 0)
         """,
     ),
+    // A lot is all of one piece in one place. It's loose if it has no box, and is deleted when it
+    // runs out.
+    db.step(
+      "create_box_and_lot",
+      """
+        create table box (
+          id bigserial primary key,
+          run_id bigint not null references print_run,
+          origin text not null check (origin in ('returned', 'opened')),
+          added_at timestamptz not null default now(),
+          unique (run_id, id));
+        create table lot (
+          id bigserial primary key,
+          box_id bigint,
+          run_id bigint not null,
+          name text not null,
+          count bigint not null check (count > 0),
+          foreign key (run_id, box_id) references box (run_id, id),
+          foreign key (run_id, name) references content,
+          unique (box_id, name));
+        create unique index one_loose_lot on lot (run_id, name) where box_id is null;
+        create index lot_by_name on lot (name, run_id)
+        """,
+    ),
   ]
 }

@@ -11,14 +11,18 @@ import server/db { Db, Tx }
 import server/http
 import ./access { Role }
 import ./accounts
+import ./boxes
 import ./database
 import ./runs
 import ./shelf
+import ./stock
 
 fn add_routes(edit router: http.Router<Text>) {
   accounts.add_routes(edit router)
   runs.add_routes(edit router)
   shelf.add_routes(edit router)
+  stock.add_routes(edit router)
+  boxes.add_routes(edit router)
   router.health("/healthz", () => true)
 }
 

@@ -10,6 +10,9 @@ pub type Label = Text
 // How many of one piece a copy of the game holds.
 pub type PerCopy = Int where 1 <= it <= 10_000
 
+// How many of one piece are delivered, asked for or taken at once.
+pub type Count = Int where 1 <= it <= 1_000_000
+
 pub const max_pieces_per_run = 1_000
 
 pub type Kind = card | component
@@ -21,6 +24,9 @@ pub data Piece is Row { run_id: Int, name: Text, kind: Kind, design: Text, card_
 
 // A line of a print run's contents.
 pub data Content is Row { piece: Piece, per_copy: PerCopy }
+
+// Some number of one piece.
+pub data Batch is Row { piece: Piece, count: Count }
 
 // Whether this piece can go in a copy in place of `other`.
 pub fn Piece.replaces(self, other: Piece) -> Bool {

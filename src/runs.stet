@@ -44,7 +44,9 @@ pub fn contents() -> sql.Rows<Content> {
     """
 }
 
+// Fails with 404 if there's no such run.
 pub fn contents_of(edit tx: Tx, run_id: Int) -> List<Content> {
+  _ = find(edit tx, run_id)
   tx.all<Content>("select * from {contents()} c where c.run_id = {run_id} order by c.name")
 }
 

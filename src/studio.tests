@@ -50,3 +50,26 @@ pub fn move_copies(run: Int, event: Str, count: Int, by: TestClient = manager())
 }
 
 pub fn sealed_copies(run: Int) -> Int { manager().get("/runs/{run}").int_at("run.sealed") }
+
+// Pieces and their counts, as in [("die", 1)].
+pub type Pieces = [(Str, Int)]
+
+pub fn pieces_json(pieces: Pieces) -> Text {
+  objects =
+    pieces.map(((piece, count)) => json.object().text("piece", piece).int("count", count).finish())
+  "[{objects.join(",")}]"
+}
+
+pub fn deliver(run: Int, pieces: Pieces, by: TestClient = manager()) -> Reply {
+  by.post("/spares", "\{\"run_id\":{run},\"pieces\":{pieces_json(pieces)}}")
+}
+
+pub fn take_back(run: Int, unusable: Pieces, by: TestClient = manager()) -> Reply {
+  by.post("/returns", "\{\"run_id\":{run},\"unusable\":{pieces_json(unusable)}}")
+}
+
+// How many coins, dice and dragons a box holds.
+pub fn held_in(box: Int) -> List<Int> {
+  reply = manager().get("/boxes/{box}")
+  List.filled_by(3, at => reply.int_at("contents.{at}.count"))
+}

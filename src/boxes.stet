@@ -1,0 +1,81 @@
+// Opened boxes. Pieces only ever leave one, so all that it holds is of its own print run.
+import error
+import json { Json }
+import sql { Row }
+import server/db { Page, Tx }
+import server/http { Created }
+import server/owned
+import server/row
+import server/verbs { Verbs }
+import ./access { Colleague, Packer }
+import ./items { Item }
+import ./runs
+
+pub fn add_routes(edit router: http.Router<Text>) {
+  router.read("GET /boxes", list_boxes)
+  router.query("GET /boxes/:id", show_box)
+  router.change("POST /returns", record_return)
+}
+
+type Origin = returned | opened
+
+data Summary is Json, Row {
+  id: Int,
+  run_id: Int,
+  origin: Origin,
+  added_at: Moment,
+  pieces_left: Int,
+}
+
+fn summaries() -> sql.Rows<Summary> {
+  """
+    select b.id, b.run_id, b.origin, b.added_at,
+      (select coalesce(sum(l.count), 0)::bigint from {access.lots()} l where l.box_id = b.id)
+        as pieces_left
+    from {access.boxes()} b
+    """
+}
+
+// An empty box is left out.
+fn list_boxes(_: Colleague, paging: owned.Wanted<100>) -> Page<Summary> {
+  db.page<Summary>(summaries().where("pieces_left > 0"), "id", paging.page())
+}
+
+data Remainder is Json, Row { piece: Text, count: Int, missing: Int }
+data BoxView is Json { box: Summary, contents: List<Remainder> }
+
+fn show_box(_: Colleague, edit tx: Tx, id: Int) -> BoxView {
+  box = error.found(tx.find<Summary>(summaries(), id))
+  contents = tx.all<Remainder>("""
+    select c.name as piece, coalesce(l.count, 0) as count,
+      c.per_copy - coalesce(l.count, 0) as missing
+    from {access.contents()} c left join {access.lots()} l on l.box_id = {id} and l.name = c.name
+    where c.run_id = {box.run_id} order by c.name
+    """)
+
+  BoxView { box, contents }
+}
+
+// `unusable` lists what's missing from the copy or damaged. It may be empty, but has to be sent.
+data Return is Json { run_id: Int, unusable: List<Item> }
+
+data Added is Json, Row { id: Int }
+data NewLot is Row { box_id: Int, run_id: Int, name: Text, count: Int }
+
+fn record_return(packer: Packer, edit tx: Tx, returned: Return) -> Created<Added> {
+  run_id = returned.run_id
+  contents = runs.contents_of(edit tx, run_id)
+  unusable = Map.of(items.of_one_copy(returned.unusable, contents), it => (it.piece.name, it.count))
+  box = row.required(tx.execute_one<Added>("""
+    insert into {access.boxes_to_add(packer)} (run_id, origin) values ({run_id}, 'returned')
+    returning id
+    """))
+
+  lots = contents.map(content => {
+    name = content.piece.name
+    NewLot { box_id: box.id, run_id, name, count: content.per_copy - (unusable.get(name) else 0) }
+  })
+
+  _ = tx.insert_all(access.lots_to_change(packer), lots.filter(lot => lot.count > 0))
+  Created(box)
+}

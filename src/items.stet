@@ -1,0 +1,42 @@
+// Lists of pieces as callers write them, and their check against a print run's contents.
+import error
+import json { Json }
+import sql { Row }
+import ./pieces { Batch, Content, Count, Label, max_pieces_per_run }
+
+pub data Item is Json, Row { piece: Label, count: Count }
+
+pub type Items = List<Item> where 1 <= it.size <= max_pieces_per_run, "must list 1 to 1000 pieces"
+
+// Finds each item in a run's contents. Fails with 400 if one isn't there, or is listed twice.
+pub fn of_run(items: [Item], contents: [Content]) -> List<Batch> {
+  var unlisted = Map.of(contents, content => (content.piece.name, content.piece))
+  var batches = List<Batch>()
+  for at, item in items {
+    piece = unlisted.swap_remove(item.piece) else {
+      if items[..at].any(earlier => earlier.piece == item.piece) {
+        fail error.bad_request("item {at} is listed twice", code: "listed_twice")
+      }
+
+      fail error.bad_request("item {at} isn't a piece of that print run", code: "unknown_piece")
+    }
+
+    batches.push(Batch { piece, count: item.count })
+  }
+
+  batches
+}
+
+// Like `of_run`, for pieces of one copy, so it also refuses more of a piece than a copy holds.
+pub fn of_one_copy(items: [Item], contents: [Content]) -> List<Batch> {
+  per_copy = Map.of(contents, content => (content.piece.name, content.per_copy))
+  batches = of_run(items, contents)
+  for at, batch in batches {
+    most = per_copy[batch.piece.name]
+    if batch.count > most {
+      fail error.bad_request("a copy has only {most} of item {at}", code: "more_than_a_copy")
+    }
+  }
+
+  batches
+}
