@@ -33,6 +33,17 @@ pub Packer is verbs.Caller<Text> {
   }
 }
 
+// One of the support staff, or a manager.
+pub check Support {}
+
+pub Support is verbs.Caller<Text> {
+  checks = ["support"]
+  fn admit(take by: Colleague, _given: (), edit _tx: verbs.NoDatabase) -> Support {
+    require_role(by, :support)
+    Support {}
+  }
+}
+
 fn require_role(caller: Colleague, role: Role) {
   if caller.role != Int(role) and caller.role != Int(Role.manager) {
     fail error.forbidden("that takes the {role} role")
@@ -113,3 +124,23 @@ Lots is tables.Shared {
 
 pub fn lots() -> sql.Rows<Lots> { Lots.rows().read_only() }
 pub fn lots_to_change(_: Packer) -> sql.Writable<Lots, sql.Everyone> { Lots.rows() }
+
+pub type Requests {}
+
+Requests is tables.Shared {
+  name = "request"
+  fixed = ["run_id"]
+}
+
+pub fn requests() -> sql.Rows<Requests> { Requests.rows().read_only() }
+pub fn requests_to_enter(_: Support) -> sql.Writable<Requests, sql.Everyone> { Requests.rows() }
+
+pub type Needs {}
+
+Needs is tables.Shared {
+  name = "need"
+  fixed = ["request_id", "run_id", "name", "count"]
+}
+
+pub fn needs() -> sql.Rows<Needs> { Needs.rows().read_only() }
+pub fn needs_to_enter(_: Support) -> sql.Writable<Needs, sql.Everyone> { Needs.rows() }

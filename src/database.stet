@@ -1,5 +1,6 @@
 // The tables. `stet test` checks every statement in the program against them.
 import server/db
+import server/db_rules
 import server/idempotency_sql
 
 pub type Migrations {}
@@ -78,6 +79,37 @@ pub Migrations is db.Schema {
         create unique index one_loose_lot on lot (run_id, name) where box_id is null;
         create index lot_by_name on lot (name, run_id)
         """,
+    ),
+    db.step(
+      "create_request",
+      """
+        create table request (
+          id bigserial primary key,
+          run_id bigint not null references print_run,
+          player text not null,
+          address text not null,
+          note text not null,
+          status text not null default 'waiting'
+            check (status in ('waiting', 'filled', 'canceled')),
+          added_at timestamptz not null default now(),
+          closed_at timestamptz,
+          check ((status = 'waiting') = (closed_at is null)),
+          unique (run_id, id));
+        create index request_by_status on request (status, id);
+        create table need (
+          request_id bigint not null,
+          run_id bigint not null,
+          name text not null,
+          count bigint not null check (count > 0),
+          primary key (request_id, name),
+          foreign key (run_id, request_id) references request (run_id, id),
+          foreign key (run_id, name) references content)
+        """,
+    ),
+    db_rules.on_update(
+      "closed_request_stays_closed",
+      "request",
+      "old.status = 'waiting' or new.status = old.status",
     ),
   ]
 }

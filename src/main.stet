@@ -13,6 +13,7 @@ import ./access { Role }
 import ./accounts
 import ./boxes
 import ./database
+import ./requests
 import ./runs
 import ./shelf
 import ./stock
@@ -23,6 +24,7 @@ fn add_routes(edit router: http.Router<Text>) {
   shelf.add_routes(edit router)
   stock.add_routes(edit router)
   boxes.add_routes(edit router)
+  requests.add_routes(edit router)
   router.health("/healthz", () => true)
 }
 

@@ -73,3 +73,15 @@ pub fn held_in(box: Int) -> List<Int> {
   reply = manager().get("/boxes/{box}")
   List.filled_by(3, at => reply.int_at("contents.{at}.count"))
 }
+
+pub fn try_to_ask(run: Int, pieces: Pieces, by: TestClient = manager()) -> Reply {
+  by.post(
+    "/requests",
+    """
+      \{"run_id": {run}, "player": "Robin", "address": "1 Elm Row", "pieces": {pieces_json(pieces)}}
+      """,
+  )
+}
+
+// Enters a request, and returns its id.
+pub fn ask(run: Int, pieces: Pieces) -> Int { try_to_ask(run, pieces).int_at("id") }

@@ -1,0 +1,106 @@
+// Players' requests for pieces, as support staff enter them.
+import error
+import json { Json }
+import sql { Row }
+import server/db { Page, Tx }
+import server/http { Created }
+import server/owned
+import server/row
+import server/verbs { Verbs }
+import ./access { Colleague, Support }
+import ./items { Item, Items }
+import ./pieces { Label }
+import ./runs
+
+pub fn add_routes(edit router: http.Router<Text>) {
+  router.read("GET /requests", list_requests)
+  router.query("GET /requests/:id", show_request)
+  router.change("POST /requests", add_request)
+  router.change("POST /requests/:id/cancel", cancel_request)
+}
+
+pub type Status = waiting | filled | canceled
+pub Status is Row
+
+pub data Request is Json, Row {
+  id: Int,
+  run_id: Int,  // The run of the player's copy.
+  player: Text,
+  address: Text,
+  note: Text,
+  status: Status,
+  added_at: Moment,
+  closed_at: Moment?,
+}
+
+// Fails with 409 if the request has been filled or canceled.
+pub fn find_waiting(edit tx: Tx, id: Int) -> Request {
+  request = find(edit tx, id)
+  if request.status != :waiting {
+    fail error.conflict("that request is already {request.status}", code: "not_waiting")
+  }
+
+  request
+}
+
+fn find(edit tx: Tx, id: Int) -> Request {
+  tx.find<Request>(access.requests(), id) else fail error.not_found("there's no request {id}")
+}
+
+data Filter is http.Query { status: Status? = none }
+
+fn list_requests(_: Colleague, filter: Filter, paging: owned.Wanted<100>) -> Page<Request> {
+  var rows = access.requests()
+  if filter.status is some(status) { rows = rows.where("status = {status}") }
+  db.page<Request>(rows, "id", paging.page())
+}
+
+data RequestView is Json { request: Request, pieces: List<Item> }
+
+fn show_request(_: Colleague, edit tx: Tx, id: Int) -> RequestView {
+  RequestView {
+    request: find(edit tx, id),
+    pieces: tx.all<Item>(
+      "select name as piece, count from {access.needs()} where request_id = {id} order by name"
+    ),
+  }
+}
+
+type Address = Text
+  where not it.is_blank() and it.char_count() <= 1_000, "must have 1 to 1000 characters"
+
+type Note = Text where it.char_count() <= 5_000, "must have at most 5000 characters"
+
+data NewRequest is Json {
+  run_id: Int,
+  player: Label,
+  address: Address,
+  note: Note = "",
+  pieces: Items,
+}
+
+data NeedRow is Row { request_id: Int, run_id: Int, name: Text, count: Int }
+data Added is Json, Row { id: Int }
+
+fn add_request(support: Support, edit tx: Tx, new: NewRequest) -> Created<Added> {
+  needs = items.of_one_copy(new.pieces, runs.contents_of(edit tx, new.run_id))
+  added = row.required(tx.execute_one<Added>("""
+    insert into {access.requests_to_enter(support)} (run_id, player, address, note)
+    values ({new.run_id}, {new.player}, {new.address}, {new.note}) returning id
+    """))
+
+  rows = needs.map(need => {
+    NeedRow { request_id: added.id, run_id: new.run_id, name: need.piece.name, count: need.count }
+  })
+
+  _ = tx.insert_all(access.needs_to_enter(support), rows)
+  Created(added)
+}
+
+fn cancel_request(support: Support, edit tx: Tx, id: Int) {
+  _ = find_waiting(edit tx, id)
+  tx.must_change("""
+    update {access.requests_to_enter(support)} set status = 'canceled', closed_at = now()
+    where id = {id}
+    """)
+}
