@@ -134,6 +134,7 @@ Requests is tables.Shared {
 
 pub fn requests() -> sql.Rows<Requests> { Requests.rows().read_only() }
 pub fn requests_to_enter(_: Support) -> sql.Writable<Requests, sql.Everyone> { Requests.rows() }
+pub fn requests_to_fill(_: Packer) -> sql.Writable<Requests, sql.Everyone> { Requests.rows() }
 
 pub type Needs {}
 
@@ -144,3 +145,13 @@ Needs is tables.Shared {
 
 pub fn needs() -> sql.Rows<Needs> { Needs.rows().read_only() }
 pub fn needs_to_enter(_: Support) -> sql.Writable<Needs, sql.Everyone> { Needs.rows() }
+
+pub type Sent {}
+
+Sent is tables.Shared {
+  name = "sent"
+  fixed = ["request_id", "run_id", "name", "count"]
+}
+
+pub fn sent() -> sql.Rows<Sent> { Sent.rows().read_only() }
+pub fn sent_to_add(_: Packer) -> sql.Writable<Sent, sql.Everyone> { Sent.rows() }

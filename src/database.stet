@@ -111,5 +111,46 @@ pub Migrations is db.Schema {
       "request",
       "old.status = 'waiting' or new.status = old.status",
     ),
+    // `run_id` and `box_id` say where the pieces came from.
+    db.step(
+      "create_sent",
+      """
+        create table sent (
+          id bigserial primary key,
+          request_id bigint not null,
+          name text not null,
+          run_id bigint not null,
+          box_id bigint,
+          count bigint not null check (count > 0),
+          foreign key (request_id, name) references need,
+          foreign key (run_id, name) references content,
+          foreign key (run_id, box_id) references box (run_id, id));
+        create index sent_by_need on sent (request_id, name)
+        """,
+    ),
+    db_rules.on_insert(
+      "sent_piece_fits",
+      "sent",
+      """
+        exists (
+          select 1 from request r
+          join print_run theirs on theirs.id = r.run_id
+          join content wanted on wanted.run_id = r.run_id and wanted.name = new.name
+          join print_run source on source.id = new.run_id
+          join content given on given.run_id = new.run_id and given.name = new.name
+          where r.id = new.request_id and given.kind = wanted.kind and given.design = wanted.design
+            and (wanted.kind <> 'card' or source.card_backs = theirs.card_backs))
+        """,
+    ),
+    db_rules.always(
+      "sent_what_was_asked",
+      "need",
+      """
+        (select coalesce(sum(s.count), 0) from sent s
+          where s.request_id = need.request_id and s.name = need.name)
+        = need.count * (select count(*) from request r
+          where r.id = need.request_id and r.status = 'filled')
+        """,
+    ),
   ]
 }

@@ -13,6 +13,7 @@ import ./access { Role }
 import ./accounts
 import ./boxes
 import ./database
+import ./filling
 import ./requests
 import ./runs
 import ./shelf
@@ -25,6 +26,7 @@ fn add_routes(edit router: http.Router<Text>) {
   stock.add_routes(edit router)
   boxes.add_routes(edit router)
   requests.add_routes(edit router)
+  filling.add_routes(edit router)
   router.health("/healthz", () => true)
 }
 

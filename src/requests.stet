@@ -9,8 +9,9 @@ import server/row
 import server/verbs { Verbs }
 import ./access { Colleague, Support }
 import ./items { Item, Items }
-import ./pieces { Label }
+import ./pieces { Batch, Label }
 import ./runs
+import ./stock { Source }
 
 pub fn add_routes(edit router: http.Router<Text>) {
   router.read("GET /requests", list_requests)
@@ -33,8 +34,17 @@ pub data Request is Json, Row {
   closed_at: Moment?,
 }
 
-// Fails with 409 if the request has been filled or canceled.
-pub fn find_waiting(edit tx: Tx, id: Int) -> Request {
+// What a request asks for. Fails with 409 if it has been filled or canceled.
+pub fn waiting_needs(edit tx: Tx, id: Int) -> List<Batch> {
+  _ = find_waiting(edit tx, id)
+  tx.all<Batch>("""
+    select n.count, c.run_id, c.name, c.kind, c.design, c.card_backs
+    from {access.needs()} n join {runs.contents()} c on c.run_id = n.run_id and c.name = n.name
+    where n.request_id = {id} order by n.name
+    """)
+}
+
+fn find_waiting(edit tx: Tx, id: Int) -> Request {
   request = find(edit tx, id)
   if request.status != :waiting {
     fail error.conflict("that request is already {request.status}", code: "not_waiting")
@@ -55,7 +65,7 @@ fn list_requests(_: Colleague, filter: Filter, paging: owned.Wanted<100>) -> Pag
   db.page<Request>(rows, "id", paging.page())
 }
 
-data RequestView is Json { request: Request, pieces: List<Item> }
+data RequestView is Json { request: Request, pieces: List<Item>, sent: List<Source> }
 
 fn show_request(_: Colleague, edit tx: Tx, id: Int) -> RequestView {
   RequestView {
@@ -63,6 +73,10 @@ fn show_request(_: Colleague, edit tx: Tx, id: Int) -> RequestView {
     pieces: tx.all<Item>(
       "select name as piece, count from {access.needs()} where request_id = {id} order by name"
     ),
+    sent: tx.all<Source>("""
+      select name as piece, count, run_id, box_id from {access.sent()}
+      where request_id = {id} order by id
+      """),
   }
 }
 

@@ -4,14 +4,69 @@ import sql { Row }
 import server/db { Page, Tx }
 import server/http
 import server/owned
+import server/row_ids
 import server/verbs { Verbs }
 import ./access { Colleague, Packer }
 import ./items { Items }
+import ./picking { Lot, Supply, Want }
+import ./pieces { Batch }
 import ./runs
 
 pub fn add_routes(edit router: http.Router<Text>) {
   router.read("GET /spares", list_spares)
   router.change("POST /spares", receive_spares)
+}
+
+// Finds the lots for each need. Loose spares come first, and then the emptiest box, so that the
+// boxes which are nearest to a whole game stay that way.
+pub fn wants(edit tx: Tx, needs: [Batch]) -> List<Want> {
+  names = needs.map(need => need.piece.name)
+  lots = tx.all<Lot>("""
+    select l.id, l.box_id, l.count, c.run_id, c.name, c.kind, c.design, c.card_backs
+    from {access.lots()} l
+    join {runs.contents()} c on c.run_id = l.run_id and c.name = l.name
+    left join (select box_id, sum(count) as pieces from {access.lots()} group by box_id) b
+      on b.box_id = l.box_id
+    where l.name = any({names})
+    order by b.pieces nulls first, l.box_id, l.run_id
+    """)
+
+  var by_name = lots.group_by(lot => lot.piece.name)
+  needs.map(need => Want { need, lots: by_name.swap_remove(need.piece.name) else [] })
+}
+
+pub fn take_out(packer: Packer, edit tx: Tx, supplies: [Supply]) {
+  lots = access.lots_to_change(packer)
+  for supply in supplies {
+    for pick in supply.picks {
+      if pick.count == pick.lot.count {
+        tx.must_change("delete from {lots} where id = {pick.lot.id} and count = {pick.count}")
+      } else {
+        tx.must_change("update {lots} set count = count - {pick.count} where id = {pick.lot.id}")
+      }
+    }
+  }
+}
+
+// Where a packer finds some pieces. With no box, that's among the run's loose spares.
+pub data Source is Row { piece: Text, count: Int, run_id: Int, box_id: Int? }
+pub Source is Json { writes_null = true }
+
+pub data PickList is Json { picks: List<Source> }
+
+// A piece's name is no secret from anyone who can sign in, so a repeated reply may show it.
+pub PickList is row_ids.Searchable { skip picks }
+
+pub fn sources(supplies: [Supply]) -> List<Source> {
+  supplies.flat_map(supply => supply.picks.map(pick => {
+    lot = pick.lot
+    Source {
+      piece: lot.piece.name,
+      count: pick.count,
+      run_id: lot.piece.run_id,
+      box_id: lot.box_id,
+    }
+  }))
 }
 
 data Spare is Json, Row { run_id: Int, piece: Text, count: Int }

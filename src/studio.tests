@@ -85,3 +85,20 @@ pub fn try_to_ask(run: Int, pieces: Pieces, by: TestClient = manager()) -> Reply
 
 // Enters a request, and returns its id.
 pub fn ask(run: Int, pieces: Pieces) -> Int { try_to_ask(run, pieces).int_at("id") }
+
+pub fn plan_for(request: Int) -> Reply { manager().get("/requests/{request}/plan") }
+
+pub fn send_out(request: Int, by: TestClient = manager()) -> Reply {
+  by.post("/requests/{request}/fill", "")
+}
+
+// A reply's picks, each as in "2 coin of run 1, box 3" or "1 die of run 1, loose".
+pub fn picks_in(reply: Reply, field: Str = "picks") -> List<Text> {
+  List.filled_by(Size(reply.int_at("{field}.size")), at => {
+    pick = "{field}.{at}"
+    box = reply.json_at("{pick}.box_id")
+    place = if box == "null" { "loose" } else { "box {box}" }
+    what = "{reply.int_at("{pick}.count")} {reply.text_at("{pick}.piece")}"
+    "{what} of run {reply.int_at("{pick}.run_id")}, {place}"
+  })
+}
