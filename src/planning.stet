@@ -1,0 +1,59 @@
+// Decides what to do about a request: fill it, open sealed copies first, or wait for more stock.
+import ./cover
+import ./picking { Supply, Want, fitting }
+import ./pieces { Content, Piece }
+
+// A run that could be opened. `contents` has at least the pieces that are wanted, by name.
+pub data SealedRun { run_id: Int, sealed: Size, contents: Map<Text, Content> }
+
+pub data Opening { run_id: Int, copies: Size }
+
+pub type Action = fill | open | wait
+
+pub data Plan { action: Action, supplies: List<Supply>, to_open: List<Opening> }
+
+// Whether loose parts and opened copies have enough that fits, of every piece.
+pub spec fn stock_can_fill(wants: [Want]) -> Bool {
+  every want in wants { fitting(want.lots, want.need.piece) >= want.need.count }
+}
+
+// Nothing is opened for a request that still couldn't be filled, since the spares that it waits
+// for may make that needless. Runs that are earlier in `shelf` are preferred.
+pub fn plan(wants: [Want], shelf: [SealedRun]) -> Plan {
+  claim (result.action == :fill) == stock_can_fill(wants)
+  claim if stock_can_fill(wants) { result.to_open.is_empty() }
+
+  // A request that's filled gets all of every piece.
+  claim result.supplies.size == wants.size
+  claim every at, supply in result.supplies { supply.need == wants[at].need }
+  claim if result.action == :fill {
+    every supply in result.supplies { supply.picks.sum(pick => pick.count) == supply.need.count }
+  }
+
+  supplies = wants.map(want => picking.supply(want))
+  if supplies.all(supply => supply.short == 0) {
+    return Plan { action: :fill, supplies, to_open: [] }
+  }
+
+  match copies_to_open(supplies.filter(supply => supply.short > 0), shelf) {
+    some(to_open) => Plan { action: :open, supplies, to_open }
+    none => Plan { action: :wait, supplies, to_open: [] }
+  }
+}
+
+fn copies_to_open(lacking: [Supply], shelf: [SealedRun]) -> List<Opening>? {
+  offers = shelf.map(run => {
+    cover.Offer { sealed: run.sealed, gives: lacking.map(supply => run.gives(supply.need.piece)) }
+  })
+
+  copies = try cover.choose(lacking.map(supply => Size(supply.short)), offers)
+  List
+    .filled_by(shelf.size, at => Opening { run_id: shelf[at].run_id, copies: copies[at] })
+    .filter(opening => opening.copies > 0)
+}
+
+// How many pieces that can replace `piece` are in one copy.
+fn SealedRun.gives(self, piece: Piece) -> Size {
+  content = @contents.get(piece.name) else return 0
+  if content.piece.replaces(piece) { content.per_copy } else { 0 }
+}
