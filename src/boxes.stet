@@ -9,6 +9,7 @@ import server/row
 import server/verbs { Verbs }
 import ./access { Colleague, Packer }
 import ./items { Item }
+import ./pieces { Batch, Content }
 import ./runs
 
 pub fn add_routes(edit router: http.Router<Text>) {
@@ -23,13 +24,14 @@ data Summary is Json, Row {
   id: Int,
   run_id: Int,
   origin: Origin,
+  request_id: Int?,  // The request that it was opened for.
   added_at: Moment,
   pieces_left: Int,
 }
 
 fn summaries() -> sql.Rows<Summary> {
   """
-    select b.id, b.run_id, b.origin, b.added_at,
+    select b.id, b.run_id, b.origin, b.request_id, b.added_at,
       (select coalesce(sum(l.count), 0)::bigint from {access.lots()} l where l.box_id = b.id)
         as pieces_left
     from {access.boxes()} b
@@ -56,26 +58,46 @@ fn show_box(_: Colleague, edit tx: Tx, id: Int) -> BoxView {
   BoxView { box, contents }
 }
 
+pub data Added is Json, Row { id: Int }
+
 // `unusable` lists what's missing from the copy or damaged. It may be empty, but has to be sent.
 data Return is Json { run_id: Int, unusable: List<Item> }
 
-data Added is Json, Row { id: Int }
-data NewLot is Row { box_id: Int, run_id: Int, name: Text, count: Int }
-
 fn record_return(packer: Packer, edit tx: Tx, returned: Return) -> Created<Added> {
-  run_id = returned.run_id
-  contents = runs.contents_of(edit tx, run_id)
-  unusable = Map.of(items.of_one_copy(returned.unusable, contents), it => (it.piece.name, it.count))
+  contents = runs.contents_of(edit tx, returned.run_id)
+  unusable = items.of_one_copy(returned.unusable, contents)
   box = row.required(tx.execute_one<Added>("""
-    insert into {access.boxes_to_add(packer)} (run_id, origin) values ({run_id}, 'returned')
-    returning id
+    insert into {access.boxes_to_add(packer)} (run_id, origin)
+    values ({returned.run_id}, 'returned') returning id
     """))
 
+  add_lots(packer, edit tx, box, contents, less: unusable)
+  Created(box)
+}
+
+// Turns one of a run's sealed copies into an opened box. main.stet claims when this may be called.
+pub fn open_sealed(packer: Packer, edit tx: Tx, run_id: Int, request_id: Int) -> Added {
+  tx.must_change(
+    "update {access.runs_to_tally(packer)} set opened = opened + 1 where id = {run_id}"
+  )
+  box = row.required(tx.execute_one<Added>("""
+    insert into {access.boxes_to_add(packer)} (run_id, origin, request_id)
+    values ({run_id}, 'opened', {request_id}) returning id
+    """))
+
+  add_lots(packer, edit tx, box, runs.contents_of(edit tx, run_id), less: [])
+  box
+}
+
+data NewLot is Row { box_id: Int, run_id: Int, name: Text, count: Int }
+
+fn add_lots(packer: Packer, edit tx: Tx, box: Added, contents: [Content], less: [Batch]) {
+  lacking = Map.of(less, batch => (batch.piece.name, batch.count))
   lots = contents.map(content => {
-    name = content.piece.name
-    NewLot { box_id: box.id, run_id, name, count: content.per_copy - (unusable.get(name) else 0) }
+    piece = content.piece
+    count = content.per_copy - (lacking.get(piece.name) else 0)
+    NewLot { box_id: box.id, run_id: piece.run_id, name: piece.name, count }
   })
 
   _ = tx.insert_all(access.lots_to_change(packer), lots.filter(lot => lot.count > 0))
-  Created(box)
 }

@@ -27,10 +27,10 @@ pub fn choose(short: [Size], offers: [Offer]) -> List<Size>? {
   without_surplus(offers, everything, surplus)
 }
 
-// Adds offers to `chosen`, in rising order, until it has `size` copies that cover the shortage.
-// Returns false, with `chosen` as it was, if there's no way to.
-fn search(short: [Size], offers: [Offer], size: Int, edit chosen: List<Size>) -> Bool {
-  if chosen.size >= size {
+// Adds `more` copies to `chosen`, as offers' positions in rising order, so as to cover the
+// shortage. Returns false, with `chosen` as it was, if there's no way to.
+fn search(short: [Size], offers: [Offer], more: Size, edit chosen: List<Size>) -> Bool {
+  if more == 0 {
     for at, count in short {
       if chosen.sum(offer => offers[offer].gives[at]) < count { return false }
     }
@@ -41,7 +41,7 @@ fn search(short: [Size], offers: [Offer], size: Int, edit chosen: List<Size>) ->
   for offer in (chosen.last() else 0)..offers.size {
     if chosen.count(each => each == offer) >= offers[offer].sealed { continue }
     chosen.push(offer)
-    if search(short, offers, size, edit chosen) { return true }
+    if search(short, offers, more - 1, edit chosen) { return true }
     _ = chosen.pop()
   }
 

@@ -152,5 +152,27 @@ pub Migrations is db.Schema {
           where r.id = need.request_id and r.status = 'filled')
         """,
     ),
+    db.step(
+      "open_box_for_request",
+      """
+        alter table box
+          add request_id bigint references request,
+          add check ((origin = 'opened') = (request_id is not null))
+        """,
+    ),
+    db_rules.always(
+      "opened_box_costs_one_copy",
+      "print_run",
+      "opened = (select count(*) from box where box.run_id = print_run.id and box.origin = 'opened')",
+    ),
+    db_rules.on_insert(
+      "opened_box_is_whole",
+      "box",
+      """
+        new.origin <> 'opened' or not exists (
+          select 1 from content c where c.run_id = new.run_id and not exists (
+            select 1 from lot l where l.box_id = new.id and l.name = c.name and l.count = c.per_copy))
+        """,
+    ),
   ]
 }

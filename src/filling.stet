@@ -1,53 +1,94 @@
-// How packers fill a request.
+// How packers fill a request: they read its plan, open any copies that it calls for, and fill it.
 import error
 import json { Json }
 import sql { Row }
 import server/db { Tx }
-import server/http
+import server/http { Created }
 import server/verbs { Verbs }
 import ./access { Colleague, Packer }
+import ./boxes
 import ./items { Item }
-import ./picking
+import ./picking { Want }
+import ./planning { Action, Opening, SealedRun }
 import ./requests
+import ./runs
 import ./stock { PickList, Source }
 
 pub fn add_routes(edit router: http.Router<Text>) {
   router.query("GET /requests/:id/plan", show_plan)
+  router.change("POST /requests/:id/open", open_copy)
   router.change("POST /requests/:id/fill", fill)
 }
 
-type Action = fill | wait
+fn wants_of(edit tx: Tx, id: Int) -> List<Want> {
+  stock.wants(edit tx, requests.waiting_needs(edit tx, id))
+}
+
+// The runs that have sealed copies, in the order that it's best to open them.
+fn sealed_runs(edit tx: Tx, wants: [Want]) -> List<SealedRun> {
+  namesakes = runs.contents_named(edit tx, wants.map(want => want.need.piece.name))
+  var shelf = Map.of(runs.all(edit tx), run => {
+    (run.id, SealedRun { run_id: run.id, sealed: run.sealed, contents: Map() })
+  })
+
+  for name, contents in namesakes {
+    for content in contents { shelf[content.piece.run_id].contents[name] = content }
+  }
+
+  shelf.values().filter(run => run.sealed > 0).sorted_by(run => -run.sealed)
+}
 
 // `short` is what loose parts and opened copies can't supply.
-data PlanView is Json { action: Action, picks: List<Source>, short: List<Item> }
-
-fn supplies_for(edit tx: Tx, id: Int) -> List<picking.Supply> {
-  stock.wants(edit tx, requests.waiting_needs(edit tx, id)).map(want => picking.supply(want))
+data PlanView is Json {
+  action: Action,
+  picks: List<Source>,
+  short: List<Item>,
+  open: List<Opening>,
 }
 
 fn show_plan(_: Colleague, edit tx: Tx, id: Int) -> PlanView {
-  supplies = supplies_for(edit tx, id)
-  short = supplies
-    .filter(supply => supply.short > 0)
-    .map(supply => Item { piece: supply.need.piece.name, count: supply.short })
+  wants = wants_of(edit tx, id)
+  plan = planning.plan(wants, sealed_runs(edit tx, wants))
   PlanView {
-    action: if short.is_empty() { :fill } else { :wait },
-    picks: stock.sources(supplies),
-    short,
+    action: plan.action,
+    picks: stock.sources(plan.supplies),
+    short: plan.supplies
+      .filter(supply => supply.short > 0)
+      .map(supply => Item { piece: supply.need.piece.name, count: supply.short }),
+    open: plan.to_open,
   }
+}
+
+data CopyToOpen is Json { run_id: Int }
+
+// The packer may name another run than the plan's, if it does as well.
+fn open_copy(packer: Packer, edit tx: Tx, id: Int, chosen: CopyToOpen) -> Created<boxes.Added> {
+  wants = wants_of(edit tx, id)
+  run = runs.find(edit tx, chosen.run_id)
+  plan = planning.plan(wants, sealed_runs(edit tx, wants).sorted_by(each => each.run_id != run.id))
+  match plan.action {
+    :fill =>
+      fail error.conflict("loose parts and opened copies can fill that request", code: "not_needed")
+    :wait => fail error.conflict("even sealed copies can't fill that request", code: "short")
+    :open => if not plan.to_open.any(opening => opening.run_id == run.id) {
+      fail error.conflict("see the plan for which run to open", code: "wrong_run")
+    }
+  }
+
+  Created(boxes.open_sealed(packer, edit tx, run.id, id))
 }
 
 data SentRow is Row { request_id: Int, name: Text, box_id: Int?, run_id: Int, count: Int }
 
 // Stock may have changed since the plan was shown, so it's this reply that a packer goes by.
 fn fill(packer: Packer, edit tx: Tx, id: Int) -> PickList {
-  supplies = supplies_for(edit tx, id)
-  if supplies.any(supply => supply.short > 0) {
+  plan = planning.plan(wants_of(edit tx, id), [])
+  if plan.action != :fill {
     fail error.conflict("loose parts and opened copies can't fill that request", code: "short")
   }
 
-  stock.take_out(packer, edit tx, supplies)
-  picks = stock.sources(supplies)
+  stock.take_out(packer, edit tx, plan.supplies)
+  picks = stock.sources(plan.supplies)
   rows = picks.map(pick => {
     SentRow {
       request_id: id,

@@ -1,9 +1,9 @@
 import keys
 import tasks
-import server/scenarios
+import server/scenarios { kill, start }
 import ./studio {
   ask, deliver, held_in, hire, manager, picks_in, plan_for, print_run, send_out, take_back,
-  test_keys, with_server,
+  sealed_copies, test_keys, unseal, with_server,
 }
 
 with scenarios, Keys, keys.KeyChecks = test_keys()
@@ -66,5 +66,92 @@ test "the last spare goes to one of two players" {
     _ = deliver(run, [("die", 1)])
     waiting = [ask(run, [("die", 1)]), ask(run, [("die", 1)])]
     expect tasks.map_index(2, at => send_out(waiting[at]).status()).sorted() == [200, 409]
+  })
+}
+
+test "opening a copy adds its contents, costs one sellable game, and serves the next player too" {
+  with_server(() => {
+    run = print_run("first", sealed: 3)
+    request = ask(run, [("dragon", 1)])
+    expect plan_for(request).text_at("action") == "open"
+    expect plan_for(request).json_at("open") == `[{"run_id":1,"copies":1}]`
+    expect send_out(request).text_at("code") == "short"
+    expect unseal(request, run, by: hire("sam", "support")).status() == 403
+
+    box = unseal(request, run).int_at("id")
+    expect held_in(box) == [5, 1, 2] and sealed_copies(run) == 2
+    expect picks_in(send_out(request)) == ["1 dragon of run 1, box 1"]
+    expect unseal(request, run).text_at("code") == "not_waiting"
+
+    next = ask(run, [("dragon", 1), ("die", 1)])
+    expect unseal(next, run).text_at("code") == "not_needed"
+    expect send_out(next).status() == 200
+    expect held_in(box) == [5, 0, 0] and sealed_copies(run) == 2
+  })
+}
+
+test "nothing is opened if spares and boxes of several runs add up to enough" {
+  with_server(() => {
+    (first, second) = (print_run("first", sealed: 3), print_run("second"))
+    _ = deliver(second, [("dragon", 1)])
+    _ = take_back(first, [("dragon", 1)])
+    expect unseal(ask(first, [("dragon", 2)]), first).text_at("code") == "not_needed"
+    expect sealed_copies(first) == 3
+  })
+}
+
+test "a sold-out run is served by as few other copies as will do" {
+  with_server(() => {
+    theirs = print_run("first")
+    teal = print_run("teal backs", sealed: 9, backs: "teal")
+    request = ask(theirs, [("dragon", 1), ("coin", 1)])
+    expect unseal(request, teal).text_at("code") == "short"
+
+    metal = print_run("metal coins", sealed: 5, coins: "metal")
+    expect plan_for(request).json_at("open") == `[{"run_id":2,"copies":1},{"run_id":3,"copies":1}]`
+
+    reprint = print_run("reprint", sealed: 1)
+    expect plan_for(request).json_at("open") == `[{"run_id":4,"copies":1}]`
+    for run in [theirs, teal, metal] { expect unseal(request, run).text_at("code") == "wrong_run" }
+    expect unseal(request, reprint).status() == 201
+  })
+}
+
+test "the plan names the run with most copies, and a packer may open one that does as well" {
+  with_server(() => {
+    (scarce, plenty) = (print_run("first", sealed: 1), print_run("second", sealed: 50))
+    request = ask(scarce, [("die", 1)])
+    expect plan_for(request).int_at("open.0.run_id") == plenty
+    expect unseal(request, scarce).status() == 201
+  })
+}
+
+test "packers who act at once open one copy between them" {
+  with_server(() => {
+    twins = [print_run("first", sealed: 5), print_run("second", sealed: 5)]
+    waiting = [
+      ask(twins[0], [("die", 1)]),
+      ask(twins[1], [("coin", 1)]),
+      ask(twins[0], [("dragon", 1)]),
+    ]
+    statuses = tasks.map_index(3, at => unseal(waiting[at], twins[at % 2]).status())
+    expect statuses.sorted() == [201, 409, 409]
+    expect sealed_copies(twins[0]) + sealed_copies(twins[1]) == 9
+  })
+}
+
+test "whatever fails while a copy is opened, a retry leaves just one whole box" {
+  set_time_limit(5m)
+  with_server(() => {
+    run = print_run("first", sealed: 3)
+    request = ask(run, [("die", 1)])
+    _ = simulate(() => unseal(request, run))
+    kill()
+    start([])
+
+    _ = unseal(request, run)
+    boxes = manager().get("/boxes")
+    expect boxes.int_at("items.size") == 1 and held_in(boxes.int_at("items.0.id")) == [5, 1, 2]
+    expect sealed_copies(run) == 2
   })
 }

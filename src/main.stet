@@ -14,10 +14,17 @@ import ./accounts
 import ./boxes
 import ./database
 import ./filling
+import ./planning
 import ./requests
 import ./runs
 import ./shelf
 import ./stock
+
+// A sealed copy is never opened if loose parts or opened copies can fill the request, as they stood
+// in the same transaction.
+claim before boxes.open_sealed(_, _, _, _) inside db.change {
+  any planning.plan(wants, _) returned _ { not planning.stock_can_fill(wants) }
+}
 
 fn add_routes(edit router: http.Router<Text>) {
   accounts.add_routes(edit router)

@@ -1,4 +1,5 @@
 // Decides what to do about a request: fill it, open sealed copies first, or wait for more stock.
+import json { Json }
 import ./cover
 import ./picking { Supply, Want, fitting }
 import ./pieces { Content, Piece }
@@ -6,7 +7,7 @@ import ./pieces { Content, Piece }
 // A run that could be opened. `contents` has at least the pieces that are wanted, by name.
 pub data SealedRun { run_id: Int, sealed: Size, contents: Map<Text, Content> }
 
-pub data Opening { run_id: Int, copies: Size }
+pub data Opening is Json { run_id: Int, copies: Size }
 
 pub type Action = fill | open | wait
 

@@ -102,3 +102,7 @@ pub fn picks_in(reply: Reply, field: Str = "picks") -> List<Text> {
     "{what} of run {reply.int_at("{pick}.run_id")}, {place}"
   })
 }
+
+pub fn unseal(request: Int, run: Int, by: TestClient = manager()) -> Reply {
+  by.post("/requests/{request}/open", json.object().int("run_id", run).finish())
+}
