@@ -13,6 +13,7 @@ import ./planning { Action, Opening, SealedRun }
 import ./requests
 import ./runs
 import ./stock { PickList, Source }
+import ./totals
 
 pub fn add_routes(edit router: http.Router<Text>) {
   router.query("GET /requests/:id/plan", show_plan)
@@ -26,7 +27,9 @@ fn wants_of(edit tx: Tx, id: Int) -> List<Want> {
 
 // The runs that have sealed copies, in the order that it's best to open them.
 fn sealed_runs(edit tx: Tx, wants: [Want]) -> List<SealedRun> {
-  namesakes = runs.contents_named(edit tx, wants.map(want => want.need.piece.name))
+  unmet = totals.excess(totals.waiting(edit tx), totals.in_stock(edit tx))
+  names = wants.map(want => want.need.piece.name) + unmet.map((part, _) => part.name)
+  namesakes = runs.contents_named(edit tx, names)
   var shelf = Map.of(runs.all(edit tx), run => {
     (run.id, SealedRun { run_id: run.id, sealed: run.sealed, contents: Map() })
   })
@@ -35,7 +38,7 @@ fn sealed_runs(edit tx: Tx, wants: [Want]) -> List<SealedRun> {
     for content in contents { shelf[content.piece.run_id].contents[name] = content }
   }
 
-  shelf.values().filter(run => run.sealed > 0).sorted_by(run => -run.sealed)
+  planning.ranked(shelf.values(), unmet)
 }
 
 // `short` is what loose parts and opened copies can't supply.

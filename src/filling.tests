@@ -126,6 +126,17 @@ test "the plan names the run with most copies, and a packer may open one that do
   })
 }
 
+test "the plan prefers a copy whose leftovers also serve other waiting players" {
+  with_server(() => {
+    (blue, teal) =
+      (print_run("blue backs", sealed: 50), print_run("teal backs", sealed: 2, backs: "teal"))
+    (for_die, for_card) = (ask(blue, [("die", 1)]), ask(teal, [("dragon", 1)]))
+    expect plan_for(for_die).int_at("open.0.run_id") == teal
+    expect unseal(for_die, teal).status() == 201
+    expect send_out(for_die).status() == 200 and send_out(for_card).status() == 200
+  })
+}
+
 test "packers who act at once open one copy between them" {
   with_server(() => {
     twins = [print_run("first", sealed: 5), print_run("second", sealed: 5)]

@@ -2,7 +2,7 @@
 import json { Json }
 import ./cover
 import ./picking { Supply, Want, fitting }
-import ./pieces { Content, Piece }
+import ./pieces { Content, Part, Piece }
 
 // A run that could be opened. `contents` has at least the pieces that are wanted, by name.
 pub data SealedRun { run_id: Int, sealed: Size, contents: Map<Text, Content> }
@@ -57,4 +57,20 @@ fn copies_to_open(lacking: [Supply], shelf: [SealedRun]) -> List<Opening>? {
 fn SealedRun.gives(self, piece: Piece) -> Size {
   content = @contents.get(piece.name) else return 0
   if content.piece.replaces(piece) { content.per_copy } else { 0 }
+}
+
+// Puts the runs that have sealed copies in the order that it's best to open them. `unmet` is what
+// stock lacks for all of the waiting requests. A copy that covers more of that saves opening
+// another later, and among equals, the run with the most copies can best spare one.
+pub fn ranked(shelf: [SealedRun], unmet: Map<Part, Int>) -> List<SealedRun> {
+  shelf.filter(run => run.sealed > 0).sorted_by(run => (-run.covers(unmet), -run.sealed))
+}
+
+fn SealedRun.covers(self, unmet: Map<Part, Int>) -> Int {
+  var covered = 0
+  for _, content in @contents {
+    if unmet.get(content.piece.part()) is some(count) { covered += min(count, content.per_copy) }
+  }
+
+  covered
 }

@@ -1,0 +1,50 @@
+// Stock and demand, added up across the runs whose pieces are interchangeable.
+import sql { Row }
+import server/db { Tx }
+import ./access
+import ./pieces { Part, Piece }
+import ./runs
+
+pub type Totals = Map<Part, Int>
+
+data Subtotal is Row { run_id: Int, name: Text, count: Int }
+data PieceTotal is Row { piece: Piece, count: Int }
+
+fn by_part(edit tx: Tx, subtotals: sql.Rows<Subtotal>) -> Totals {
+  rows = tx.all<PieceTotal>("""
+    select s.count, c.run_id, c.name, c.kind, c.design, c.card_backs
+    from {subtotals} s join {runs.contents()} c on c.run_id = s.run_id and c.name = s.name
+    """)
+
+  var totals = Totals()
+  for row in rows { totals.get_or_insert(row.piece.part(), 0) += row.count }
+  totals
+}
+
+// Loose spares and opened boxes together.
+pub fn in_stock(edit tx: Tx) -> Totals {
+  by_part(
+    edit tx,
+    "select run_id, name, sum(count)::bigint as count from {access.lots()} group by run_id, name",
+  )
+}
+
+// What the waiting requests ask for.
+pub fn waiting(edit tx: Tx) -> Totals {
+  by_part(edit tx, """
+    select n.run_id, n.name, sum(n.count)::bigint as count
+    from {access.needs()} n join {access.requests()} r on r.id = n.request_id
+    where r.status = 'waiting' group by n.run_id, n.name
+    """)
+}
+
+// How far `more` exceeds `less`, for the parts where it does.
+pub fn excess(more: Totals, less: Totals) -> Totals {
+  var left = Totals()
+  for part, count in more {
+    difference = count - (less.get(part) else 0)
+    if difference > 0 { left[part] = difference }
+  }
+
+  left
+}
