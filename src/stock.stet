@@ -1,4 +1,5 @@
 // The pieces that aren't in a sealed copy: loose spares, and what's left in each opened box.
+import error
 import json { Json }
 import sql { Row }
 import server/db { Page, Tx }
@@ -15,6 +16,14 @@ import ./runs
 pub fn add_routes(edit router: http.Router<Text>) {
   router.read("GET /spares", list_spares)
   router.change("POST /spares", receive_spares)
+  router.change("POST /write-offs", write_off)
+}
+
+fn lots_with_pieces() -> sql.Rows<Lot> {
+  """
+    select l.id, l.box_id, l.count, c.run_id, c.name, c.kind, c.design, c.card_backs
+    from {access.lots()} l join {runs.contents()} c on c.run_id = l.run_id and c.name = l.name
+    """
 }
 
 // Finds the lots for each need. Loose spares come first, and then the emptiest box, so that the
@@ -22,15 +31,17 @@ pub fn add_routes(edit router: http.Router<Text>) {
 pub fn wants(edit tx: Tx, needs: [Batch]) -> List<Want> {
   names = needs.map(need => need.piece.name)
   lots = tx.all<Lot>("""
-    select l.id, l.box_id, l.count, c.run_id, c.name, c.kind, c.design, c.card_backs
-    from {access.lots()} l
-    join {runs.contents()} c on c.run_id = l.run_id and c.name = l.name
+    select l.* from {lots_with_pieces()} l
     left join (select box_id, sum(count) as pieces from {access.lots()} group by box_id) b
       on b.box_id = l.box_id
     where l.name = any({names})
     order by b.pieces nulls first, l.box_id, l.run_id
     """)
 
+  pair_up(needs, lots)
+}
+
+fn pair_up(needs: [Batch], lots: [Lot]) -> List<Want> {
   var by_name = lots.group_by(lot => lot.piece.name)
   needs.map(need => Want { need, lots: by_name.swap_remove(need.piece.name) else [] })
 }
@@ -88,4 +99,22 @@ fn receive_spares(packer: Packer, edit tx: Tx, delivery: Delivery) {
       do update set count = lot.count + excluded.count
       """)
   }
+}
+
+// Pieces that turned out to be lost or damaged. With no box, they're among the run's loose spares.
+data WriteOff is Json { run_id: Int, box_id: Int? = none, pieces: Items }
+
+fn write_off(packer: Packer, edit tx: Tx, gone: WriteOff) {
+  batches = items.of_run(gone.pieces, runs.contents_of(edit tx, gone.run_id))
+  lots = tx.all<Lot>("""
+    select * from {lots_with_pieces()} l
+    where l.run_id = {gone.run_id} and l.box_id is not distinct from {gone.box_id}::bigint
+    """)
+
+  supplies = pair_up(batches, lots).map(want => picking.supply(want))
+  if supplies.find_where(supply => supply.short > 0) is some(at) {
+    fail error.conflict("there isn't that much of item {at} there", code: "not_enough")
+  }
+
+  take_out(packer, edit tx, supplies)
 }

@@ -1,6 +1,8 @@
 import keys
 import server/scenarios
-import ./studio { deliver, hire, manager, print_run, test_keys, with_server }
+import ./studio {
+  deliver, discard, held_in, hire, manager, print_run, take_back, test_keys, with_server,
+}
 
 with scenarios, Keys, keys.KeyChecks = test_keys()
 
@@ -24,5 +26,22 @@ test "a delivery with a mistake adds nothing" {
     expect deliver(run + 1, [("die", 1)]).status() == 404
     expect deliver(run, [("die", 1)], by: hire("sam", "support")).status() == 403
     expect manager().get("/spares").int_at("items.size") == 0
+  })
+}
+
+test "a write-off takes pieces from just the place that it names" {
+  with_server(() => {
+    (run, twin) = (print_run("first"), print_run("second"))
+    box = take_back(run, []).int_at("id")
+    _ = deliver(run, [("coin", 2)])
+
+    expect discard(run, box, [("coin", 1), ("die", 2)]).text_at("code") == "not_enough"
+    expect discard(run, none, [("coin", 3)]).text_at("code") == "not_enough"
+    expect discard(twin, none, [("coin", 1)]).text_at("code") == "not_enough"
+    expect discard(twin, box, [("coin", 1)]).text_at("code") == "not_enough"
+
+    expect discard(run, box, [("coin", 1), ("die", 1)]).status() == 204
+    expect discard(run, none, [("coin", 1)]).status() == 204
+    expect held_in(box) == [4, 0, 2] and manager().get("/spares").int_at("items.0.count") == 1
   })
 }

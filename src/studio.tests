@@ -106,3 +106,12 @@ pub fn picks_in(reply: Reply, field: Str = "picks") -> List<Text> {
 pub fn unseal(request: Int, run: Int, by: TestClient = manager()) -> Reply {
   by.post("/requests/{request}/open", json.object().int("run_id", run).finish())
 }
+
+pub fn discard(run: Int, box: Int?, pieces: Pieces) -> Reply {
+  manager().post(
+    "/write-offs",
+    """
+      \{"run_id": {run}, "box_id": {json.encode(box)}, "pieces": {pieces_json(pieces)}}
+      """,
+  )
+}
