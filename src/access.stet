@@ -155,3 +155,15 @@ Sent is tables.Shared {
 
 pub fn sent() -> sql.Rows<Sent> { Sent.rows().read_only() }
 pub fn sent_to_add(_: Packer) -> sql.Writable<Sent, sql.Everyone> { Sent.rows() }
+
+pub type Rebuilds {}
+Rebuilds is tables.Shared { name = "rebuild" }
+
+pub fn rebuilds() -> sql.Rows<Rebuilds> { Rebuilds.rows().read_only() }
+pub fn rebuilds_to_add(_: Packer) -> sql.Writable<Rebuilds, sql.Everyone> { Rebuilds.rows() }
+
+pub type Reused {}
+Reused is tables.Shared { name = "reused" }
+
+pub fn reused() -> sql.Rows<Reused> { Reused.rows().read_only() }
+pub fn reused_to_add(_: Packer) -> sql.Writable<Reused, sql.Everyone> { Reused.rows() }

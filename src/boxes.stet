@@ -38,6 +38,14 @@ fn summaries() -> sql.Rows<Summary> {
     """
 }
 
+// The run's box that has the most left in it, unless all are empty.
+pub fn fullest(edit tx: Tx, run_id: Int) -> Int? {
+  tx.one<Int>("""
+    select id from {summaries()} s where run_id = {run_id} and pieces_left > 0
+    order by pieces_left desc, id limit 1
+    """)
+}
+
 // An empty box is left out.
 fn list_boxes(_: Colleague, paging: owned.Wanted<100>) -> Page<Summary> {
   db.page<Summary>(summaries().where("pieces_left > 0"), "id", paging.page())

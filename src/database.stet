@@ -174,5 +174,48 @@ pub Migrations is db.Schema {
             select 1 from lot l where l.box_id = new.id and l.name = c.name and l.count = c.per_copy))
         """,
     ),
+    // `reused` has all of a rebuilt game's pieces, and where each came from.
+    db.step(
+      "create_rebuild",
+      """
+        create table rebuild (
+          id bigserial primary key,
+          run_id bigint not null references print_run,
+          box_id bigint unique,
+          added_at timestamptz not null default now(),
+          foreign key (run_id, box_id) references box (run_id, id));
+        create index rebuild_by_run on rebuild (run_id);
+        create table reused (
+          id bigserial primary key,
+          rebuild_id bigint not null references rebuild,
+          name text not null,
+          run_id bigint not null,
+          box_id bigint,
+          count bigint not null check (count > 0),
+          foreign key (run_id, name) references content,
+          foreign key (run_id, box_id) references box (run_id, id));
+        create index reused_by_rebuild on reused (rebuild_id, name)
+        """,
+    ),
+    db_rules.always(
+      "rebuild_adds_one_copy",
+      "print_run",
+      "rebuilt = (select count(*) from rebuild where rebuild.run_id = print_run.id)",
+    ),
+    db_rules.on_insert(
+      "rebuilt_game_is_whole",
+      "rebuild",
+      """
+        not exists (
+          select 1 from content c join print_run own on own.id = c.run_id
+          where c.run_id = new.run_id and c.per_copy <> (
+            select coalesce(sum(u.count), 0) from reused u
+            join content given on given.run_id = u.run_id and given.name = u.name
+            join print_run source on source.id = u.run_id
+            where u.rebuild_id = new.id and u.name = c.name
+              and given.kind = c.kind and given.design = c.design
+              and (c.kind <> 'card' or source.card_backs = own.card_backs)))
+        """,
+    ),
   ]
 }

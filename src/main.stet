@@ -15,6 +15,7 @@ import ./boxes
 import ./database
 import ./filling
 import ./planning
+import ./rebuilds
 import ./requests
 import ./runs
 import ./shelf
@@ -34,6 +35,7 @@ fn add_routes(edit router: http.Router<Text>) {
   boxes.add_routes(edit router)
   requests.add_routes(edit router)
   filling.add_routes(edit router)
+  rebuilds.add_routes(edit router)
   router.health("/healthz", () => true)
 }
 

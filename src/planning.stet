@@ -1,8 +1,9 @@
 // Decides what to do about a request: fill it, open sealed copies first, or wait for more stock.
 import json { Json }
 import ./cover
+import ./leftovers { Totals }
 import ./picking { Supply, Want, fitting }
-import ./pieces { Content, Part, Piece }
+import ./pieces { Content, Piece }
 
 // A run that could be opened. `contents` has at least the pieces that are wanted, by name.
 pub data SealedRun { run_id: Int, sealed: Size, contents: Map<Text, Content> }
@@ -62,11 +63,11 @@ fn SealedRun.gives(self, piece: Piece) -> Size {
 // Puts the runs that have sealed copies in the order that it's best to open them. `unmet` is what
 // stock lacks for all of the waiting requests. A copy that covers more of that saves opening
 // another later, and among equals, the run with the most copies can best spare one.
-pub fn ranked(shelf: [SealedRun], unmet: Map<Part, Int>) -> List<SealedRun> {
+pub fn ranked(shelf: [SealedRun], unmet: Totals) -> List<SealedRun> {
   shelf.filter(run => run.sealed > 0).sorted_by(run => (-run.covers(unmet), -run.sealed))
 }
 
-fn SealedRun.covers(self, unmet: Map<Part, Int>) -> Int {
+fn SealedRun.covers(self, unmet: Totals) -> Int {
   var covered = 0
   for _, content in @contents {
     if unmet.get(content.piece.part()) is some(count) { covered += min(count, content.per_copy) }

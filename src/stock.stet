@@ -26,16 +26,16 @@ fn lots_with_pieces() -> sql.Rows<Lot> {
     """
 }
 
-// Finds the lots for each need. Loose spares come first, and then the emptiest box, so that the
-// boxes which are nearest to a whole game stay that way.
-pub fn wants(edit tx: Tx, needs: [Batch]) -> List<Want> {
+// Finds the lots for each need. After `first_box` come the loose spares, and then the emptiest
+// box, so that the boxes which are nearest to a whole game stay that way.
+pub fn wants(edit tx: Tx, needs: [Batch], first_box: Int? = none) -> List<Want> {
   names = needs.map(need => need.piece.name)
   lots = tx.all<Lot>("""
     select l.* from {lots_with_pieces()} l
     left join (select box_id, sum(count) as pieces from {access.lots()} group by box_id) b
       on b.box_id = l.box_id
     where l.name = any({names})
-    order by b.pieces nulls first, l.box_id, l.run_id
+    order by (l.box_id = {first_box}) is not true, b.pieces nulls first, l.box_id, l.run_id
     """)
 
   pair_up(needs, lots)

@@ -115,3 +115,7 @@ pub fn discard(run: Int, box: Int?, pieces: Pieces) -> Reply {
       """,
   )
 }
+
+pub fn reassemble(run: Int, by: TestClient = manager()) -> Reply {
+  by.post("/rebuilds", json.object().int("run_id", run).finish())
+}

@@ -2,13 +2,12 @@
 import sql { Row }
 import server/db { Tx }
 import ./access
-import ./pieces { Part, Piece }
+import ./leftovers { Totals, count_of }
+import ./pieces { Piece }
 import ./runs
 
-pub type Totals = Map<Part, Int>
-
 data Subtotal is Row { run_id: Int, name: Text, count: Int }
-data PieceTotal is Row { piece: Piece, count: Int }
+data PieceTotal is Row { piece: Piece, count: Size }
 
 fn by_part(edit tx: Tx, subtotals: sql.Rows<Subtotal>) -> Totals {
   rows = tx.all<PieceTotal>("""
@@ -42,7 +41,7 @@ pub fn waiting(edit tx: Tx) -> Totals {
 pub fn excess(more: Totals, less: Totals) -> Totals {
   var left = Totals()
   for part, count in more {
-    difference = count - (less.get(part) else 0)
+    difference = count - count_of(less, part)
     if difference > 0 { left[part] = difference }
   }
 
