@@ -13,6 +13,7 @@ import ./access { Role }
 import ./accounts
 import ./boxes
 import ./database
+import ./extras
 import ./filling
 import ./planning
 import ./rebuilds
@@ -36,6 +37,7 @@ fn add_routes(edit router: http.Router<Text>) {
   requests.add_routes(edit router)
   filling.add_routes(edit router)
   rebuilds.add_routes(edit router)
+  extras.add_routes(edit router)
   router.health("/healthz", () => true)
 }
 

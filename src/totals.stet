@@ -37,6 +37,38 @@ pub fn waiting(edit tx: Tx) -> Totals {
     """)
 }
 
+data BoxOfRun is Row { id: Int, run_id: Int }
+
+// The boxes that have at least three quarters of their pieces.
+fn nearly_whole_boxes() -> sql.Rows<BoxOfRun> {
+  """
+    select held.id, held.run_id
+    from (select box_id as id, run_id, sum(count) as pieces from {access.lots()}
+      where box_id is not null group by box_id, run_id) held
+    join (select run_id, sum(per_copy) as pieces from {access.contents()} group by run_id) whole
+      on whole.run_id = held.run_id
+    where 4 * held.pieces >= 3 * whole.pieces
+    """
+}
+
+pub fn lacking_in_nearly_whole_boxes(edit tx: Tx) -> Totals {
+  by_part(edit tx, """
+    select c.run_id, c.name, sum(c.per_copy - coalesce(l.count, 0))::bigint as count
+    from {nearly_whole_boxes()} b
+    join {access.contents()} c on c.run_id = b.run_id
+    left join {access.lots()} l on l.box_id = b.id and l.name = c.name
+    group by c.run_id, c.name
+    """)
+}
+
+pub fn outside_nearly_whole_boxes(edit tx: Tx) -> Totals {
+  by_part(edit tx, """
+    select l.run_id, l.name, sum(l.count)::bigint as count
+    from {access.lots()} l left join {nearly_whole_boxes()} b on b.id = l.box_id
+    where b.id is null group by l.run_id, l.name
+    """)
+}
+
 // How far `more` exceeds `less`, for the parts where it does.
 pub fn excess(more: Totals, less: Totals) -> Totals {
   var left = Totals()
