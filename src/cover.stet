@@ -30,6 +30,8 @@ pub fn choose(short: [Size], offers: [Offer]) -> List<Size>? {
 // Adds `more` copies to `chosen`, as offers' positions in rising order, so as to cover the
 // shortage. Returns false, with `chosen` as it was, if there's no way to.
 fn search(short: [Size], offers: [Offer], more: Size, edit chosen: List<Size>) -> Bool {
+  claim terminates
+
   if more == 0 {
     for at, count in short {
       if chosen.sum(offer => offers[offer].gives[at]) < count { return false }
