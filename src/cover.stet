@@ -29,6 +29,7 @@ pub fn choose(short: [Size], offers: [Offer]) -> List<Size>? {
 
 // Adds `more` copies to `chosen`, as offers' positions in rising order, so as to cover the
 // shortage. Returns false, with `chosen` as it was, if there's no way to.
+// allow(deep-input): `more` starts at `most_searched` or less, and falls with each call.
 fn search(short: [Size], offers: [Offer], more: Size, edit chosen: List<Size>) -> Bool {
   claim terminates
 

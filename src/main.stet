@@ -51,7 +51,8 @@ pub fn main() {
     fail config.invalid("ADMIN_TOKEN", "it's under 16 bytes, so it could be guessed")
   }
 
-  http_config = http.Config { max_body: 1 << 20, staff_role: Int(Role.manager) }
+  // These fit the largest run that's allowed, and a plan that looks at a hundred of them.
+  http_config = http.Config { max_body: 1 << 20, cpu: 2s, staff_role: Int(Role.manager) }
 
   // Check the settings first, since a migration can't be undone.
   http_config.validate(host)

@@ -44,11 +44,18 @@ pub fn plan(wants: [Want], shelf: [SealedRun]) -> Plan {
 }
 
 fn copies_to_open(lacking: [Supply], shelf: [SealedRun]) -> List<Opening>? {
+  // With the scarcest piece first, the search rules out most combinations at a glance.
+  sources = lacking.map(supply => shelf.count(run => run.gives(supply.need.piece) >= supply.short))
+  scarcest_first =
+    List.filled_by(lacking.size, at => at).sorted_by(at => sources[at]).map(at => lacking[at])
   offers = shelf.map(run => {
-    cover.Offer { sealed: run.sealed, gives: lacking.map(supply => run.gives(supply.need.piece)) }
+    cover.Offer {
+      sealed: run.sealed,
+      gives: scarcest_first.map(supply => run.gives(supply.need.piece)),
+    }
   })
 
-  copies = try cover.choose(lacking.map(supply => Size(supply.short)), offers)
+  copies = try cover.choose(scarcest_first.map(supply => Size(supply.short)), offers)
   List
     .filled_by(shelf.size, at => Opening { run_id: shelf[at].run_id, copies: copies[at] })
     .filter(opening => opening.copies > 0)

@@ -29,13 +29,26 @@ fn lots_with_pieces() -> sql.Rows<Lot> {
 // Finds the lots for each need. After `first_box` come the loose spares, and then the emptiest
 // box, so that the boxes which are nearest to a whole game stay that way.
 pub fn wants(edit tx: Tx, needs: [Batch], first_box: Int? = none) -> List<Want> {
-  names = needs.map(need => need.piece.name)
+  (names, counts) = (needs.map(need => need.piece.name), needs.map(need => Int(need.count)))
+
+  // A run's lots of one piece either all fit or all don't. So once they add up to the need, the
+  // rest of that run's can't matter, and aren't loaded.
   lots = tx.all<Lot>("""
-    select l.* from {lots_with_pieces()} l
-    left join (select box_id, sum(count) as pieces from {access.lots()} group by box_id) b
-      on b.box_id = l.box_id
-    where l.name = any({names})
-    order by (l.box_id = {first_box}) is not true, b.pieces nulls first, l.box_id, l.run_id
+    select l.* from {lots_with_pieces()} l join (
+      select o.id as lot_id, o.is_later, o.pieces, o.needed,
+        sum(o.count) over (partition by o.run_id, o.name order by o.is_later, o.pieces, o.box_id)
+          - o.count as ahead
+      from (
+        select l.*, n.needed, (l.box_id = {first_box}) is not true as is_later,
+          coalesce(b.pieces, 0) as pieces
+        from {access.lots()} l
+        join unnest({names}::text[], {counts}::bigint[]) n (name, needed) on n.name = l.name
+        left join (select box_id, sum(count) as pieces from {access.lots()} group by box_id) b
+          on b.box_id = l.box_id
+      ) o
+    ) queued on queued.lot_id = l.id
+    where queued.ahead < queued.needed
+    order by queued.is_later, queued.pieces, l.box_id, l.run_id
     """)
 
   pair_up(needs, lots)

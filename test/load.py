@@ -1,0 +1,126 @@
+#!/usr/bin/env python3
+"""Runs the built server: many packers at once, and then the largest game that it accepts."""
+import json
+import os
+import subprocess
+import time
+import urllib.error
+import urllib.request
+from concurrent.futures import ThreadPoolExecutor
+
+TOKEN = "a token that is only for this test"
+MAX_PIECES, MAX_PER_COPY, MAX_RUNS = 1000, 10000, 100
+RETURNS = int(os.environ.get("RETURNS", 50))
+
+
+def call(method, path, body=None):
+    request = urllib.request.Request(
+        os.environ["URL"] + path,
+        method=method,
+        data=None if body is None else json.dumps(body).encode(),
+        headers={"authorization": f"Bearer {TOKEN}", "content-type": "application/json"},
+    )
+    started = time.monotonic()
+    try:
+        response = urllib.request.urlopen(request, timeout=60)
+    except urllib.error.HTTPError as refusal:
+        response = refusal
+    text = response.read()
+    if (took := time.monotonic() - started) > 0.5:
+        print(f"{method} {path} took {took:.1f} s")
+    return response.status, json.loads(text) if text else None
+
+
+def ok(method, path, body=None):
+    status, reply = call(method, path, body)
+    assert status < 300, (method, path, status, reply)
+    return reply
+
+
+def add_run(name, contents, sealed):
+    run = ok("POST", "/runs", {"name": name, "card_backs": "blue", "contents": contents})["id"]
+    if sealed:
+        ok("POST", f"/runs/{run}/copies", {"event": "received", "count": sealed})
+    return run
+
+
+def ask(run, pieces):
+    body = {"run_id": run, "player": "Robin", "address": "1 Elm Row", "pieces": pieces}
+    return ok("POST", "/requests", body)["id"]
+
+
+def packers_at_once():
+    """Forty players each lack one of a box's ten coins, so exactly four copies are opened."""
+    run = add_run("small", [{"piece": "coin", "kind": "component", "count": 10}], sealed=20)
+    waiting = [ask(run, [{"piece": "coin", "count": 1}]) for _ in range(40)]
+
+    def serve(request):
+        for _ in range(10):
+            status, reply = call("POST", f"/requests/{request}/open", {"run_id": run})
+            assert status == 201 or reply.get("code") == "not_needed", (status, reply)
+            status, reply = call("POST", f"/requests/{request}/fill")
+            if status == 200:
+                return
+            assert reply.get("code") == "short", (status, reply)
+        raise AssertionError(f"request {request} was never filled")
+
+    with ThreadPoolExecutor(8) as packers:
+        list(packers.map(serve, waiting))
+    assert ok("GET", f"/runs/{run}")["run"]["sealed"] == 16
+    assert ok("GET", "/boxes")["items"] == []
+
+
+def largest_game():
+    """Only the last of the other runs has the player's last four cards, and just one of each."""
+    names = [f"{number:04} ".ljust(100, "é") for number in range(MAX_PIECES)]
+
+    def contents(count_of_last_four, design_of_last_four):
+        cards = [{"piece": name, "kind": "card", "count": MAX_PER_COPY} for name in names]
+        for card in cards[-4:]:
+            card.update(count=count_of_last_four, design=design_of_last_four)
+        return cards
+
+    theirs = add_run("sold out", contents(4, "foil"), sealed=0)
+    for number in range(MAX_RUNS - 3):
+        add_run(f"plain {number}", contents(4, "plain"), sealed=1_000_000)
+    scarce = add_run("scarce", contents(1, "foil"), sealed=9)
+    extra_run = {"name": "one more", "card_backs": "blue", "contents": contents(1, "foil")}
+    assert call("POST", "/runs", extra_run)[1]["code"] == "too_many_runs"
+    assert len(ok("GET", f"/runs/{theirs}")["contents"]) == MAX_PIECES
+
+    whole_game = [{"piece": card["piece"], "count": card["count"]} for card in contents(4, "foil")]
+    request = ask(theirs, whole_game)
+    assert ok("GET", f"/requests/{request}/plan")["open"] == [{"run_id": scarce, "copies": 4}]
+    for _ in range(4):
+        ok("POST", f"/requests/{request}/open", {"run_id": scarce})
+
+    for _ in range(RETURNS):
+        ok("POST", "/returns", {"run_id": theirs, "unusable": whole_game[:1]})
+    ok("POST", "/spares", {"run_id": theirs, "pieces": whole_game})
+    ok("POST", "/write-offs", {"run_id": theirs, "pieces": whole_game})
+    picks = ok("POST", f"/requests/{request}/fill")["picks"]
+    assert sum(pick["count"] for pick in picks) == sum(piece["count"] for piece in whole_game)
+
+    assert {"run_id": theirs, "games": 3} in ok("GET", "/rebuildable")["items"]
+    assert len(ok("POST", "/rebuilds", {"run_id": theirs})["picks"]) >= 1
+    assert ok("GET", f"/runs/{theirs}/extras?copies=1000000")["items"][0]["piece"] == names[0]
+    assert ok("GET", "/boxes")["items"]
+
+
+def wait_until_up():
+    for _ in range(300):
+        try:
+            return urllib.request.urlopen(os.environ["URL"] + "/healthz", timeout=5)
+        except OSError:
+            time.sleep(0.1)
+    raise AssertionError("the server didn't start")
+
+
+server = subprocess.Popen([os.environ["PROGRAM"]], env={**os.environ, "ADMIN_TOKEN": TOKEN})
+try:
+    wait_until_up()
+    packers_at_once()
+    largest_game()
+finally:
+    server.terminate()
+    server.wait()
