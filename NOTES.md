@@ -12,6 +12,8 @@ SPEC.md is a brief, so these were decided without the owner.
   piece in every run.
 - **Does support always know the player's print run?** A request has to name it, since a guess could
   send the wrong backs.
+- **Can two runs turn out not to match after they've been entered?** A run's backs and contents can't
+  be edited, so they have to be right from the start. Only an unused run can be deleted.
 
 ## What must always hold
 1. A sealed copy is never opened if loose parts or opened copies can fill the request.
@@ -20,3 +22,22 @@ SPEC.md is a brief, so these were decided without the owner.
 4. A player is sent exactly the pieces that they asked for, once, and each fits their copy.
 5. No piece is handed out twice, and no count goes below zero.
 6. A rebuilt game is complete, and takes nothing that a waiting player needs.
+
+## Other rules
+- A request may ask for no more of a piece than one copy of its run holds.
+- A request is filled whole or not at all. Nothing is reserved, so packers choose the order, and a
+  fill's reply may differ from an earlier plan.
+- Loose spares are used first, and then the box with the fewest pieces left.
+- A copy is opened only for a waiting request, and not if that still couldn't be filled.
+- The fewest possible copies are opened if three will do. Beyond that, none in the plan is needless.
+- Among equally few, the plan prefers a run that also covers more of what other waiting requests
+  lack, and then the one with the most sealed copies. A packer may open another that does as well.
+- A returned copy becomes an opened box, and doesn't change the counts of sealed or sold copies.
+- A rebuild completes its run's fullest box. Each run's rebuildable games are counted by themselves,
+  so rebuilding one may use up another's pieces.
+- The extras to order are the requests expected, plus those waiting, plus what nearly whole boxes
+  lack, less the other pieces on hand. A box is nearly whole with three quarters of its pieces.
+- The rate of requests goes by a piece's name, over all runs with recorded sales, and leaves out
+  canceled requests.
+- Names, designs and backs are compared exactly. A piece can't be a card in one run and a component
+  in another.

@@ -1,4 +1,102 @@
 # Spare pieces from opened boxes
 
 An HTTP service, on Postgres, that fills a board game studio's missing-piece requests from spares
-and opened copies. SPEC.md has the brief, and NOTES.md the rules.
+and opened copies, while sacrificing few sellable games. It knows what's left in every opened box,
+chooses where each replacement comes from, spots when leftovers make a complete game, and suggests
+extras for the next printing. NOTES.md has the rules, and the open questions.
+
+## Running it
+
+Build it with `stet build`, and run tmp/main with these settings. It creates its own tables.
+
+| Setting | |
+|-|-|
+| `DATABASE_URL` | Postgres 14 or later |
+| `ADMIN_TOKEN` | The first manager's token, of at least 16 bytes |
+| `HOST`, `PORT`, `HOSTS` | Where it listens (127.0.0.1:8080), and the names that it answers to |
+
+To try it on a development database:
+
+    export ADMIN_TOKEN=$(openssl rand -hex 16)
+    kit/bin/with-database tmp/main &
+
+When it's listening:
+
+    api() { curl -s "127.0.0.1:8080$1" -H "Authorization: Bearer $ADMIN_TOKEN" ${2:+--json "$2"}; echo; }
+
+    api /runs '{"name": "First printing", "card_backs": "blue", "contents": [
+      {"piece": "carton", "kind": "component", "count": 1},
+      {"piece": "coin", "kind": "component", "count": 20},
+      {"piece": "dragon", "kind": "card", "count": 2}]}'
+    api /runs/1/copies '{"event": "received", "count": 500}'
+    api /runs/1/copies '{"event": "sold", "count": 400}'
+
+    api /requests '{"run_id": 1, "player": "Robin", "address": "1 Elm Row",
+      "pieces": [{"piece": "dragon", "count": 1}]}'
+    api /requests/1/plan                   # There are no spares, so it says to open a copy.
+    api /requests/1/open '{"run_id": 1}'   # Write the id, 1, on that box.
+    api /requests/1/fill '{}'              # Take one dragon from box 1.
+
+    api /returns '{"run_id": 1, "unusable": [{"piece": "carton", "count": 1}]}'
+    api /rebuildable                       # The two boxes make one game.
+    api /rebuilds '{"run_id": 1}'
+    api '/runs/1/extras?copies=2000'
+
+Pieces of two runs are interchangeable if they have the same name and `design`, and for cards, if
+the runs also have the same `card_backs`. A `design` is "original" unless you give another, so give
+one whenever a piece changes. List the carton as a piece, so that a rebuilt game has one.
+
+## Routes
+
+Each takes a bearer token. Anyone with one may read, apart from accounts, and a manager may do
+everything. `pieces` and `unusable` are lists of `{"piece", "count"}`.
+
+| Route | Who | What it does |
+|-|-|-|
+| `GET`, `POST /accounts` | manager | `name`, and a `role` of `support`, `packer` or `manager` |
+| `POST`, `DELETE /accounts/:id/token` | manager | Issues a new token, or revokes it |
+| `POST /runs`, `DELETE /runs/:id` | manager | Adds a print run, or deletes one that's unused |
+| `GET /runs`, `GET /runs/:id` | | Sealed copies, contents, and which runs each piece is interchangeable with |
+| `POST /runs/:id/copies` | packer | A `count` of sealed copies, and an `event` of `received`, `sold`, `unsold` or `lost` |
+| `POST /spares` | packer | Spares received: `run_id`, `pieces` |
+| `POST /returns` | packer | A damaged copy: `run_id`, `unusable`. Replies with its box's id |
+| `POST /write-offs` | packer | Pieces lost or damaged: `run_id`, `pieces`, and `box_id` unless they're loose |
+| `GET /spares`, `GET /boxes`, `GET /boxes/:id` | | What's loose, and what each box has and lacks |
+| `POST /requests` | support | `run_id` of the player's copy, `player`, `address`, `pieces`, and perhaps a `note` |
+| `POST /requests/:id/cancel` | support | Cancels a waiting request |
+| `GET /requests?status=`, `GET /requests/:id` | | Requests that are `waiting`, `filled` or `canceled`, and what was sent |
+| `GET /requests/:id/plan` | | An `action` of `fill`, `open` or `wait`, with the `picks`, what's `short` and what to `open` |
+| `POST /requests/:id/open` | packer | Opens one copy of `run_id`. It may be refused, so call it before breaking the seal |
+| `POST /requests/:id/fill` | packer | Takes the pieces out of stock, and replies with where to find them |
+| `GET /rebuildable` | | How many games of each run the leftovers make |
+| `POST /rebuilds`, `GET /rebuilds/:id` | packer | Rebuilds a game of `run_id`: which box to complete, and what to add |
+| `GET /runs/:id/extras?copies=` | | What to order with that many copies, and why. If anything will change, add the next run first |
+
+A refusal is `{"error"}`, usually with a `code`. A write that's repeated with the same
+`Idempotency-Key` header within a day is done once, unless it issues a token. A long list has a
+`next`, to pass as `?after=`. There may be 100 runs, each with 1,000 kinds of piece, and 10,000 of
+each in a copy.
+
+## What's proved, and what isn't
+
+**Proved,** for whatever stock a decision is given. Loading the right stock for the right request,
+and saving the decision, are only tested.
+- The function that opens a sealed copy is called only after a plan, in the same transaction, found
+  that loose parts and opened copies fall short. The plan is to fill exactly when they don't.
+- A piece that's picked has the name and design that were asked for, and a card has the same backs.
+- A plan to fill has exactly the number asked for of each piece, and takes no more of one from a
+  place than is there.
+- The count of rebuildable games is the most that stock allows, after what waiting players need.
+- The requests expected from a printing are never more than its copies hold. Below that, they're the
+  past rate, rounded up.
+
+**Checked by the database at each commit.**
+- An opened box starts with exactly its run's contents, and costs one sealed copy.
+- What's sent fits the player's copy, backs included, and adds up to the request. A closed request
+  stays closed.
+- A rebuilt game has all of its pieces, they fit, and it adds one sealed copy.
+- No count of pieces or sealed copies is below zero.
+
+**Only tested.** That the fewest copies are opened (against trying every combination), which box or
+run is preferred, the amounts to order, and who may call what. The server is also compared with a
+plain model, and tested with packers acting at once, crashes, lost replies and the largest game.
