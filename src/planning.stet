@@ -28,6 +28,7 @@ pub fn plan(wants: [Want], shelf: [SealedRun]) -> Plan {
   // A request that's filled gets all of every piece.
   claim result.supplies.size == wants.size
   claim every at, supply in result.supplies { supply.need == wants[at].need }
+  claim every at, supply in result.supplies { supply == picking.supply(wants[at]) }
   claim if result.action == :fill {
     every supply in result.supplies { supply.picks.sum(pick => pick.count) == supply.need.count }
   }
