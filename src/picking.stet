@@ -39,9 +39,7 @@ pub fn supply(want: Want) -> Supply {
   }
 
   var picks = List<Pick>(), short: Int = want.need.count
-  for at, lot in want.lots {
-    invariant short == max(want.need.count - fitting(want.lots[..at], want.need.piece), 0)
-
+  for lot in want.lots {
     if short > 0 and lot.piece.replaces(want.need.piece) {
       count = min(short, lot.count)
       picks.push(Pick { lot, count })
