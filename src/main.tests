@@ -1,121 +1,95 @@
 // Tests of the server as a whole: against a plain model, and by generated requests.
+import arrays
+import json
+import random
+import sql
 import server/access_test { Customer }
 import server/request_search
-import server/scenarios { kill, start }
+import server/scenarios { Reply, kill, start }
 import server/test_db
+import ./model { Copies, Counts, Edition, Model, Pick, Piece, Place, Request }
 import ./studio {
-  ask, deliver, discard, hire, manager, move_copies, plan_for, print_run, reassemble, sealed_copies,
-  send_out, take_back, test_keys, unseal, with_server,
+  ask, deliver, discard, hire, manager, move_copies, picks_in, pieces_json, plan_for, print_run,
+  reassemble, run_of, send_out, take_back, test_keys, unseal, with_server,
 }
 
 with scenarios, Keys, keys.KeyChecks = test_keys()
 
 // ## A plain model
-// It has five heaps of interchangeable pieces, and doesn't track which box a piece is in.
 
-table Edition | id: Int | dragons: Size | dice: Size | coins: Size {
-  first       | 1       | 0             | 2          | 3
-  teal_backs  | 2       | 1             | 2          | 3
-  metal_coins | 3       | 0             | 2          | 4
-}
+type Few = Int where 0 <= it <= 5
 
-type Heaps = [Int; 5]
+// A step takes no more of these than a copy of its edition holds.
+type Handful = [Few; 3]
 
-data Handful { dragons: Int where 0 <= it <= 2, has_die: Bool, coins: Int where 0 <= it <= 5 }
-
-const whole_box = Handful { dragons: 2, has_die: true, coins: 5 }
-
-fn Handful.listed(self) -> List<(Str, Int)> {
-  all: List<(Str, Int)> = [
-    ("dragon", @dragons),
-    ("die", if @has_die { 1 } else { 0 }),
-    ("coin", @coins),
-  ]
-  all.filter(((_, count)) => count > 0)
-}
-
-fn plus(take heaps: Heaps, times: Int, handful: Handful, edition: Edition) -> Heaps {
-  heaps[edition.dragons] += times * handful.dragons
-  heaps[edition.dice] += if handful.has_die { times } else { 0 }
-  heaps[edition.coins] += times * handful.coins
-  heaps
-}
-
-data Waiting { id: Int, edition: Edition, handful: Handful }
-data Model { heaps: Heaps = [0; 5], sealed: [Int; 3] = [0; 3], waiting: List<Waiting> = [] }
-
-// The fewest copies to open for a request, with at least one of `including`, or none if it's
-// hopeless. No request takes more than one copy of an edition.
-fn Model.fewest(self, request: Waiting, including: Edition? = none) -> Int? {
-  var sizes = List<Int>()
-  for subset in 0..8 {
-    opened = Edition.all.filter(edition => ((subset >> Int(edition)) & 1) == 1)
-    if including is some(edition) and not opened.has(edition) { continue }
-    if opened.any(edition => @sealed[Int(edition)] == 0) { continue }
-    var heaps = plus(@heaps, -1, request.handful, request.edition)
-    for edition in opened { heaps = plus(heaps, 1, whole_box, edition) }
-    if heaps.all(count => count >= 0) { sizes.push(opened.size) }
-  }
-
-  sizes.min()
-}
-
-fn Model.can_rebuild(self, edition: Edition) -> Bool {
-  var heaps = plus(@heaps, -1, whole_box, edition)
-  for request in @waiting { heaps = plus(heaps, -1, request.handful, request.edition) }
-  [edition.dragons, edition.dice, edition.coins].all(heap => heaps[heap] >= 0)
-}
-
-fn stored_heaps() -> Heaps {
-  var heaps: Heaps = [0; 5]
-  for row in test_db.rows("select run_id, name, count from lot") {
-    [some(run), some(name), some(count)] = row else panic("no column is null")
-    edition = Edition.all.first_where(each => "{each.id}" == run) else panic("there are three runs")
-    heap = match name {
-      "dragon" => edition.dragons
-      "die" => edition.dice
-      else => edition.coins
-    }
-
-    heaps[heap] += count.to_int() else panic("a count is a number")
-  }
-
-  heaps
-}
-
-// `serve` tries to open a copy for the oldest waiting request, and then to fill it.
+// `serve` tries to open a copy for a waiting request, and then to fill it. `follow_plan` opens what
+// the request's plan says to, and fills it.
 type Step =
   | spares(Edition, Handful)
   | returned(Edition, Handful)
   | request(Edition, Handful)
-  | serve(Edition)
+  | serve(Few, Edition)
+  | follow_plan(Few)
   | rebuild(Edition)
   | cancel
   | crash
 
+fn within_copy(handful: Handful, edition: Edition) -> Counts {
+  arrays.map([0, 1, 2], at => min(handful[at], edition.holds[at]))
+}
+
+fn listed(counts: Counts) -> List<(Str, Int)> {
+  Piece.all.map(piece => (piece.name, counts[Int(piece)])).filter(((_, count)) => count > 0)
+}
+
+fn set_up_editions(sealed: Copies) -> Model {
+  for edition in Edition.all {
+    _ = run_of(
+      listed(edition.holds),
+      edition.name,
+      sealed[Int(edition)],
+      edition.backs,
+      edition.coins,
+    )
+  }
+
+  Model { sealed }
+}
+
+// Takes the step in both the server and the model, and compares them.
 fn Model.take_step(edit self, step: Step) {
   match step {
-    :spares(edition, handful) => if not handful.listed().is_empty() {
-      expect deliver(edition.id, handful.listed()).status() == 204
-      @heaps = plus(@heaps, 1, handful, edition)
+    :spares(edition, handful) => {
+      counts = within_copy(handful, edition)
+      if counts.sum() > 0 { expect deliver(edition.id, listed(counts)).status() == 204 }
+      for at, count in counts { @places[Int(edition)].counts[at] += count }
     }
-    :returned(edition, lacking) => {
-      expect take_back(edition.id, lacking.listed()).status() == 201
-      @heaps = plus(plus(@heaps, 1, whole_box, edition), -1, lacking, edition)
+    :returned(edition, handful) => {
+      unusable = within_copy(handful, edition)
+      @add_box(edition, take_back(edition.id, listed(unusable)))
+      for at, count in unusable { @places[@places.size - 1].counts[at] -= count }
     }
-    :request(edition, handful) => if not handful.listed().is_empty() {
-      @waiting.push(Waiting { id: ask(edition.id, handful.listed()), edition, handful })
+    :request(edition, handful) => {
+      counts = within_copy(handful, edition)
+      if counts.sum() == 0 { return }
+      @waiting.push(Request { id: ask(edition.id, listed(counts)), edition, counts })
     }
-    :serve(edition) => if not @waiting.is_empty() { @serve(edition) }
-    :rebuild(edition) => {
-      is_possible = @can_rebuild(edition)
-      expect manager().get("/rebuildable").contains(`"run_id":` + "{edition.id}") == is_possible
-      expect reassemble(edition.id).status() == if is_possible { 201 } else { 409 }
-      if is_possible {
-        @heaps = plus(@heaps, -1, whole_box, edition)
-        @sealed[Int(edition)] += 1
+    :serve(which, edition) => if not @waiting.is_empty() {
+      request = @waiting[which % @waiting.size]
+      @open(request, edition, @plan(request))
+      @fill(request)
+    }
+    :follow_plan(which) => if not @waiting.is_empty() {
+      request = @waiting[which % @waiting.size]
+      loop {
+        planned = @plan(request)
+        edition = Edition.all.last_where(each => planned[Int(each)] > 0) else break
+        @open(request, edition, planned)
       }
+
+      @fill(request)
     }
+    :rebuild(edition) => @rebuild(edition)
     :cancel => if @waiting.pop() is some(request) {
       expect manager().post("/requests/{request.id}/cancel", "").status() == 204
     }
@@ -124,54 +98,164 @@ fn Model.take_step(edit self, step: Step) {
       start([])
     }
   }
+
+  @compare_stock()
 }
 
-fn Model.serve(edit self, edition: Edition) {
-  request = @waiting[0]
-  fewest = @fewest(request)
-  plan = plan_for(request.id)
-  expect plan.text_at("action") == match fewest {
-    none => "wait"
-    some(0) => "fill"
-    else => "open"
+fn Model.add_box(edit self, edition: Edition, reply: Reply) {
+  expect reply.status() == 201
+  @places.push(Place { edition, box_id: reply.int_at("id"), counts: edition.holds })
+}
+
+// These are worded as `picks_in` words a reply's.
+fn Model.describe(self, picks: [Pick]) -> List<Text> {
+  picks.map(pick => {
+    place = @places[pick.place]
+    box = if place.box_id is some(id) { "box {id}" } else { "loose" }
+    "{pick.count} {pick.piece} of run {place.edition.id}, {box}"
+  })
+}
+
+// Checks the server's plan, and returns what it says to open.
+fn Model.plan(self, request: Request) -> Copies {
+  reply = plan_for(request.id)
+  expect picks_in(reply) == @describe(@picks(request.edition, request.counts))
+  expect reply.json_at("short") == pieces_json(listed(@short(request)))
+
+  var planned: Copies = [0; 4]
+  for at in 0..reply.int_at("open.size") {
+    planned[reply.int_at("open.{at}.run_id") - 1] += reply.int_at("open.{at}.copies")
   }
 
-  expect plan.int_at("open.size") == (fewest else 0)
+  ways = @ways_to_fill(request)
+  best = @best_of(ways) else {
+    expect reply.text_at("action") == "wait" and planned.sum() == 0
+    return planned
+  }
 
-  may_open = fewest is not none and @fewest(request, including: edition) == fewest
-  expect unseal(request.id, edition.id).status() == if may_open { 201 } else { 409 }
-  if may_open {
-    @heaps = plus(@heaps, 1, whole_box, edition)
+  expect reply.text_at("action") == if best.sum() == 0 { "fill" } else { "open" }
+  if best.sum() <= 3 { expect planned == best } else { expect ways.has(planned) }
+  planned
+}
+
+fn Model.open(edit self, request: Request, edition: Edition, planned: Copies) {
+  ways = @ways_to_fill(request)
+  does_as_well = ways.any(copies => copies[Int(edition)] > 0 and copies.sum() <= planned.sum())
+  reply = unseal(request.id, edition.id)
+
+  // Beyond three copies, the server isn't bound to find every way that does as well as its plan.
+  has_to_accept = does_as_well and (planned.sum() <= 3 or planned[Int(edition)] > 0)
+  if has_to_accept or (does_as_well and reply.status() == 201) {
+    @add_box(edition, reply)
     @sealed[Int(edition)] -= 1
+  } else {
+    why = if ways.is_empty() {
+      "short"
+    } else if planned.sum() == 0 {
+      "not_needed"
+    } else {
+      "wrong_run"
+    }
+
+    expect reply.status() == 409 and reply.text_at("code") == why
+  }
+}
+
+fn Model.fill(edit self, request: Request) {
+  reply = send_out(request.id)
+  if @short(request).sum() > 0 {
+    expect reply.status() == 409 and reply.text_at("code") == "short"
+    return
   }
 
-  can_fill = @fewest(request) == some(0)
-  expect send_out(request.id).status() == if can_fill { 200 } else { 409 }
-  if can_fill {
-    @heaps = plus(@heaps, -1, request.handful, request.edition)
-    _ = @waiting.remove(0)
+  picks = @picks(request.edition, request.counts)
+  expect reply.status() == 200 and picks_in(reply) == @describe(picks)
+  expect picks_in(manager().get("/requests/{request.id}"), "sent") == @describe(picks)
+  @remove(picks)
+  @waiting.retain(other => other.id != request.id)
+}
+
+fn Model.rebuild(edit self, edition: Edition) {
+  spotted = Edition.all
+    .filter(each => @games(each) > 0)
+    .map(each => json.object().int("run_id", each.id).int("games", @games(each)).finish())
+  expect manager().get("/rebuildable").json_at("items") == "[{spotted.join(",")}]"
+
+  reply = reassemble(edition.id)
+  if @games(edition) == 0 {
+    expect reply.status() == 409 and reply.text_at("code") == "short"
+    return
   }
+
+  box = @fullest_box(edition)
+  picks = @picks(edition, edition.holds, first: box)
+  expect reply.status() == 201
+  expect reply.json_at("box_id")
+    == json.encode(if box is some(at) { @places[at].box_id } else { none })
+  expect picks_in(reply) == @describe(picks.filter(pick => box != some(pick.place)))
+  @remove(picks)
+  @sealed[Int(edition)] += 1
+}
+
+fn stored(query: Sql) -> List<Text> { test_db.rows(query).map(row => row[0] else "null") }
+
+fn Model.compare_stock(self) {
+  lots = @places.flat_map(place => listed(place.counts)
+    .map(((piece, count)) => { "{place.box_id else 0} {place.edition.id} {piece} {count}" }))
+
+  expect stored("""
+    select concat_ws(' ', coalesce(box_id, 0), run_id, name, count) from lot
+    order by box_id nulls first, run_id, name
+    """)
+    == lots
+  expect stored("select sealed from print_run order by id") == @sealed.map(count => "{count}")
 }
 
 type Steps = List<Step> where it.size <= 20
-type FewCopies = Int where 0 <= it <= 2
 
 // The last steps serve whoever is still waiting, which random ones seldom get to.
-test "the server agrees with a plain model" (sealed: [FewCopies; 3], steps: Steps) {
+test "the server agrees with a plain model" (sealed: [Few; 4], steps: Steps) {
   set_time_limit(5m)
   with_server(() => {
-    _ = print_run("first", sealed[0])
-    _ = print_run("teal backs", sealed[1], backs: "teal")
-    _ = print_run("metal coins", sealed[2], coins: "metal")
-    var model = Model { sealed: [sealed[0], sealed[1], sealed[2]] }
-    for step in steps + Edition.all.flat_map(edition => [Step.serve(edition), :rebuild(edition)]) {
+    var model = set_up_editions([sealed[0], sealed[1], sealed[2], sealed[3]])
+    for step in steps + Edition.all.flat_map(each => [Step.serve(0, each), :rebuild(each)]) {
       model.take_step(step)
-      expect stored_heaps() == model.heaps
+    }
+  })
+}
+
+fn draw_step(edit rng: random.Rng) -> Step {
+  edition = Edition.all[rng.below(4)]
+  (which, handful) = (Few(rng.below(6)), [Few(rng.below(6)), Few(rng.below(2)), Few(rng.below(3))])
+  match rng.below(16) {
+    0 => :spares(edition, handful)
+    1..=2 => :returned(edition, handful)
+    3..=7 => :request(edition, handful)
+    8..=10 => :serve(which, edition)
+    11..=12 => :follow_plan(which)
+    13..=14 => :rebuild(edition)
+    else => :cancel
+  }
+}
+
+// Short histories seldom have several boxes to choose from, or sell a run out.
+test "the server agrees with a plain model over a long history" (seed: u64) {
+  set_time_limit(5m)
+  with_server(() => {
+    var rng = random.new(seed), model = set_up_editions([1, 3, 3, 9])
+    for _ in 0..80 { model.take_step(draw_step(edit rng)) }
+  })
+}
+
+test "the server agrees with a plain model when a request takes several copies of one run" {
+  with_server(() => {
+    var model = set_up_editions([0, 0, 0, 9])
+    coins: Few = each(2, 3, 4, 5)
+    for step in [Step.request(:first, [coins, 0, 2]), :follow_plan(0), :rebuild(:pocket)] {
+      model.take_step(step)
     }
 
-    for edition in Edition.all {
-      expect sealed_copies(edition.id) == model.sealed[Int(edition)]
-    }
+    expect model.waiting.is_empty() and model.sealed[Int(Edition.pocket)] == 9 - coins
   })
 }
 

@@ -30,17 +30,30 @@ pub fn hire(name: Str, role: Str) -> TestClient {
 
 // Adds a run of the tests' game, which has 2 dragon cards, 1 die and 5 coins. Returns its id.
 pub fn print_run(name: Str, sealed: Int = 0, backs: Str = "blue", coins: Str = "original") -> Int {
-  id = manager()
-    .post(
-      "/runs",
-      """
-        \{"name": "{name}", "card_backs": "{backs}", "contents": [
-          \{"piece": "dragon", "kind": "card", "count": 2},
-          \{"piece": "die", "kind": "component", "count": 1},
-          \{"piece": "coin", "kind": "component", "design": "{coins}", "count": 5}]}
-        """,
-    )
-    .int_at("id")
+  run_of([("dragon", 2), ("die", 1), ("coin", 5)], name, sealed, backs, coins)
+}
+
+// Like `print_run`, with other numbers of those pieces in a copy.
+pub fn run_of(
+  pieces: Pieces,
+  name: Str,
+  sealed: Int = 0,
+  backs: Str = "blue",
+  coins: Str = "original",
+) -> Int {
+  contents = pieces.map(((piece, count)) => {
+    json.object()
+      .text("piece", piece)
+      .text("kind", if piece == "dragon" { "card" } else { "component" })
+      .text("design", if piece == "coin" { coins } else { "original" })
+      .int("count", count)
+      .finish()
+  })
+
+  body = """
+    \{"name": "{name}", "card_backs": "{backs}", "contents": [{contents.join(",")}]}
+    """
+  id = manager().post("/runs", body).int_at("id")
   if sealed > 0 { expect move_copies(id, "received", sealed).status() == 200 }
   id
 }

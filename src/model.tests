@@ -1,0 +1,156 @@
+// A plain model of the studio, written from SPEC.md and NOTES.md. It knows what's in every box, and
+// shares no code with the server. main.tests compares the two.
+
+pub type Piece = coin | die | dragon
+
+// So many of each piece.
+pub type Counts = [Int; 3]
+
+// It takes five pocket editions to replace the first one's coins.
+pub table Edition | id: Int | backs: Str | coins: Str | holds: Counts {
+  first           | 1       | "blue"     | "original" | [5, 1, 2]
+  teal_backs      | 2       | "teal"     | "original" | [2, 2, 3]
+  metal_coins     | 3       | "blue"     | "metal"    | [4, 1, 1]
+  pocket          | 4       | "blue"     | "original" | [1, 0, 1]
+}
+
+// So many copies of each edition.
+pub type Copies = [Int; 4]
+
+fn fits(piece: Piece, a: Edition, b: Edition) -> Bool {
+  match piece {
+    :coin => a.coins == b.coins
+    :die => true
+    :dragon => a.backs == b.backs
+  }
+}
+
+// An opened box, or an edition's loose spares.
+pub data Place { edition: Edition, box_id: Int?, counts: Counts }
+
+pub data Request { id: Int, edition: Edition, counts: Counts }
+
+// `place` is a position in the model's places.
+pub data Pick { piece: Piece, count: Int, place: Size }
+
+pub data Model {
+  sealed: Copies,
+  // The editions' spares, and then the boxes from the oldest on.
+  places: List<Place> = Edition.all.map(edition => Place { edition, box_id: none, counts: [0; 3] }),
+  waiting: List<Request> = [],
+}
+
+fn Model.in_stock(self, piece: Piece, edition: Edition) -> Int {
+  @places.filter(place => fits(piece, place.edition, edition)).sum(it => it.counts[Int(piece)])
+}
+
+fn Model.awaited(self, piece: Piece, edition: Edition) -> Int {
+  @waiting.filter(request => fits(piece, request.edition, edition)).sum(it => it.counts[Int(piece)])
+}
+
+// ## Picking
+
+// As much as stock has: from `first`, then from the spares, and then from the emptiest box.
+pub fn Model.picks(self, edition: Edition, counts: Counts, first: Size? = none) -> List<Pick> {
+  order = List.filled_by(@places.size, at => at).sorted_by(at => {
+    (first != some(at), if @places[at].box_id is none { 0 } else { @places[at].counts.sum() })
+  })
+
+  var picks = List<Pick>()
+  for piece in Piece.all {
+    var left = counts[Int(piece)]
+    for place in order.filter(at => fits(piece, @places[at].edition, edition)) {
+      count = min(left, @places[place].counts[Int(piece)])
+      if count > 0 { picks.push(Pick { piece, count, place }) }
+      left -= count
+    }
+  }
+
+  picks
+}
+
+pub fn Model.remove(edit self, picks: [Pick]) {
+  for pick in picks { @places[pick.place].counts[Int(pick.piece)] -= pick.count }
+}
+
+// ## Opening
+
+pub fn Model.short(self, request: Request) -> Counts {
+  var short = request.counts
+  for piece in Piece.all {
+    short[Int(piece)] = max(short[Int(piece)] - @in_stock(piece, request.edition), 0)
+  }
+
+  short
+}
+
+// Every choice of sealed copies that would fill the request and has none that it could do without.
+pub fn Model.ways_to_fill(self, request: Request) -> List<Copies> {
+  short = @short(request)
+  var choices: List<Copies> = [[0; 4]]
+  for edition in Edition.all {
+    most = min(@sealed[Int(edition)], short.max() else 0)
+    choices = choices.flat_map(copies => List.filled_by(Size(most + 1), more => {
+      plus(copies, more, edition)
+    }))
+  }
+
+  choices.filter(copies => {
+    makes_up(copies, short, request.edition) and Edition.all.all(edition => {
+      copies[Int(edition)] == 0 or not makes_up(plus(copies, -1, edition), short, request.edition)
+    })
+  })
+}
+
+fn plus(take copies: Copies, more: Int, edition: Edition) -> Copies {
+  copies[Int(edition)] += more
+  copies
+}
+
+fn makes_up(copies: Copies, short: Counts, theirs: Edition) -> Bool {
+  Piece.all.all(
+    piece => short[Int(piece)] <= Edition.all.sum(edition => {
+      if fits(piece, edition, theirs) {
+        copies[Int(edition)] * edition.holds[Int(piece)]
+      } else {
+        0
+      }
+    })
+  )
+}
+
+// The fewest copies. Among those, the editions that cover most of what waiting players lack, and
+// then the ones with the most sealed copies.
+pub fn Model.best_of(self, ways: [Copies]) -> Copies? {
+  order = Edition.all.sorted_by(edition => {
+    covered = Piece.all.sum(piece => {
+      (@awaited(piece, edition) - @in_stock(piece, edition)).clamp(0, edition.holds[Int(piece)])
+    })
+
+    (-covered, -@sealed[Int(edition)])
+  })
+
+  ways.min_by(copies => (copies.sum(), order.map(edition => -copies[Int(edition)])))
+}
+
+// ## Rebuilding
+
+pub fn Model.games(self, edition: Edition) -> Int {
+  var games = 0
+  while Piece.all.all(piece => {
+    held = edition.holds[Int(piece)]
+    held == 0 or (games + 1) * held + @awaited(piece, edition) <= @in_stock(piece, edition)
+  }) {
+    games += 1
+  }
+
+  games
+}
+
+pub fn Model.fullest_box(self, edition: Edition) -> Size? {
+  List
+    .filled_by(@places.size, at => at)
+    .filter(at => @places[at].edition == edition and @places[at].box_id is not none)
+    .filter(at => @places[at].counts.sum() > 0)
+    .min_by(at => -@places[at].counts.sum())
+}
