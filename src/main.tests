@@ -10,7 +10,7 @@ import server/test_db
 import ./model { Copies, Counts, Edition, Model, Pick, Piece, Place, Request }
 import ./studio {
   ask, deliver, discard, hire, manager, move_copies, picks_in, pieces_json, plan_for, print_run,
-  reassemble, run_of, send_out, take_back, test_keys, unseal, with_server,
+  reassemble, run_of, sealed_copies, send_out, take_back, test_keys, unseal, with_server,
 }
 
 with scenarios, Keys, keys.KeyChecks = test_keys()
@@ -22,15 +22,20 @@ type Few = Int where 0 <= it <= 5
 // A step takes no more of these than a copy of its edition holds.
 type Handful = [Few; 3]
 
+type Event = received | sold | unsold | lost
+
 // `serve` tries to open a copy for a waiting request, and then to fill it. `follow_plan` opens what
-// the request's plan says to, and fills it.
+// the request's plan says to, and fills it. `write_off` counts places back from the newest box.
 type Step =
   | spares(Edition, Handful)
   | returned(Edition, Handful)
+  | write_off(Few, Piece, Few)
+  | copies(Edition, Event, Few)
   | request(Edition, Handful)
   | serve(Few, Edition)
   | follow_plan(Few)
   | rebuild(Edition)
+  | extras(Edition)
   | cancel
   | crash
 
@@ -69,6 +74,10 @@ fn Model.take_step(edit self, step: Step) {
       @add_box(edition, take_back(edition.id, listed(unusable)))
       for at, count in unusable { @places[@places.size - 1].counts[at] -= count }
     }
+    :write_off(back, piece, count) => if count > 0 {
+      @write_off(@places.size - 1 - back % @places.size, piece, count)
+    }
+    :copies(edition, event, count) => if count > 0 { @move(edition, event, count) }
     :request(edition, handful) => {
       counts = within_copy(handful, edition)
       if counts.sum() == 0 { return }
@@ -90,6 +99,10 @@ fn Model.take_step(edit self, step: Step) {
       @fill(request)
     }
     :rebuild(edition) => @rebuild(edition)
+    :extras(edition) => {
+      reply = manager().get("/runs/{edition.id}/extras?copies=7")
+      expect reply.json_at("items") == json.encode(@extras(edition, 7))
+    }
     :cancel => if @waiting.pop() is some(request) {
       expect manager().post("/requests/{request.id}/cancel", "").status() == 204
     }
@@ -105,6 +118,39 @@ fn Model.take_step(edit self, step: Step) {
 fn Model.add_box(edit self, edition: Edition, reply: Reply) {
   expect reply.status() == 201
   @places.push(Place { edition, box_id: reply.int_at("id"), counts: edition.holds })
+}
+
+fn Model.write_off(edit self, at: Size, piece: Piece, count: Int) {
+  edit place = @places[at]
+  reply = discard(place.edition.id, place.box_id, [(piece.name, count)])
+  if place.edition.holds[Int(piece)] == 0 {
+    expect reply.status() == 400 and reply.text_at("code") == "unknown_piece"
+  } else if place.counts[Int(piece)] < count {
+    expect reply.status() == 409 and reply.text_at("code") == "not_enough"
+  } else {
+    expect reply.status() == 204
+    place.counts[Int(piece)] -= count
+  }
+}
+
+fn Model.move(edit self, edition: Edition, event: Event, count: Int) {
+  (to_sealed, to_sold) = match event {
+    :received => (count, 0)
+    :sold => (-count, count)
+    :unsold => (count, -count)
+    :lost => (-count, 0)
+  }
+
+  (sealed, sold) = (@sealed[Int(edition)] + to_sealed, @sold[Int(edition)] + to_sold)
+  reply = move_copies(edition.id, event.name, count)
+  if sealed < 0 or sold < 0 {
+    expect reply.status() == 409 and reply.text_at("code") == "not_enough"
+    return
+  }
+
+  expect reply.body == json.object().int("sealed", sealed).int("sold", sold).finish()
+  @sealed[Int(edition)] = sealed
+  @sold[Int(edition)] = sold
 }
 
 // These are worded as `picks_in` words a reply's.
@@ -173,6 +219,7 @@ fn Model.fill(edit self, request: Request) {
   expect picks_in(manager().get("/requests/{request.id}"), "sent") == @describe(picks)
   @remove(picks)
   @waiting.retain(other => other.id != request.id)
+  @filled.push(request)
 }
 
 fn Model.rebuild(edit self, edition: Edition) {
@@ -211,6 +258,41 @@ fn Model.compare_stock(self) {
   expect stored("select sealed from print_run order by id") == @sealed.map(count => "{count}")
 }
 
+// What packers are shown of the stock.
+fn Model.compare_listings(self) {
+  spares = @places.filter(place => place.box_id is none).flat_map(place => {
+    listed(place.counts).map(((piece, count)) => {
+      json.object()
+        .int("run_id", place.edition.id)
+        .text("piece", piece)
+        .int("count", count)
+        .finish()
+    })
+  })
+
+  expect manager().get("/spares").json_at("items") == "[{spares.join(",")}]"
+
+  boxes = @places.filter(place => place.box_id is not none and place.counts.sum() > 0)
+  list = manager().get("/boxes")
+  expect list.int_at("items.size") == boxes.size
+  for at, box in boxes {
+    expect list.int_at("items.{at}.pieces_left") == box.counts.sum()
+    shown = manager().get("/boxes/{list.int_at("items.{at}.id")}")
+    expect some(shown.int_at("box.id")) == box.box_id
+    for row, (piece, whole) in listed(box.edition.holds) {
+      left = box.counts[Int(Piece.from_name(piece) else panic("it's a piece's name"))]
+      expect shown.json_at("contents.{row}")
+        == json.object()
+          .text("piece", piece)
+          .int("count", left)
+          .int("missing", whole - left)
+          .finish()
+    }
+  }
+
+  for edition in Edition.all { expect sealed_copies(edition.id) == @sealed[Int(edition)] }
+}
+
 type Steps = List<Step> where it.size <= 20
 
 // The last steps serve whoever is still waiting, which random ones seldom get to.
@@ -221,19 +303,24 @@ test "the server agrees with a plain model" (sealed: [Few; 4], steps: Steps) {
     for step in steps + Edition.all.flat_map(each => [Step.serve(0, each), :rebuild(each)]) {
       model.take_step(step)
     }
+
+    model.compare_listings()
   })
 }
 
 fn draw_step(edit rng: random.Rng) -> Step {
   edition = Edition.all[rng.below(4)]
   (which, handful) = (Few(rng.below(6)), [Few(rng.below(6)), Few(rng.below(2)), Few(rng.below(3))])
-  match rng.below(16) {
+  match rng.below(23) {
     0 => :spares(edition, handful)
     1..=2 => :returned(edition, handful)
     3..=7 => :request(edition, handful)
     8..=10 => :serve(which, edition)
     11..=12 => :follow_plan(which)
     13..=14 => :rebuild(edition)
+    15..=17 => :write_off(which, Piece.all[rng.below(3)], Few(1 + rng.below(2)))
+    18..=19 => :copies(edition, Event.all[rng.below(4)], which)
+    20..=21 => :extras(edition)
     else => :cancel
   }
 }
@@ -242,8 +329,10 @@ fn draw_step(edit rng: random.Rng) -> Step {
 test "the server agrees with a plain model over a long history" (seed: u64) {
   set_time_limit(5m)
   with_server(() => {
-    var rng = random.new(seed), model = set_up_editions([1, 3, 3, 9])
+    var rng = random.new(seed), model = set_up_editions([2, 4, 3, 9])
+    for edition in [Edition.first, :teal_backs] { model.take_step(:copies(edition, :sold, 1)) }
     for _ in 0..80 { model.take_step(draw_step(edit rng)) }
+    model.compare_listings()
   })
 }
 

@@ -1,5 +1,6 @@
 // A plain model of the studio, written from SPEC.md and NOTES.md. It knows what's in every box, and
 // shares no code with the server. main.tests compares the two.
+import json { Json }
 
 pub type Piece = coin | die | dragon
 
@@ -35,9 +36,11 @@ pub data Pick { piece: Piece, count: Int, place: Size }
 
 pub data Model {
   sealed: Copies,
+  sold: Copies = [0; 4],
   // The editions' spares, and then the boxes from the oldest on.
   places: List<Place> = Edition.all.map(edition => Place { edition, box_id: none, counts: [0; 3] }),
   waiting: List<Request> = [],
+  filled: List<Request> = [],
 }
 
 fn Model.in_stock(self, piece: Piece, edition: Edition) -> Int {
@@ -153,4 +156,43 @@ pub fn Model.fullest_box(self, edition: Edition) -> Size? {
     .filter(at => @places[at].edition == edition and @places[at].box_id is not none)
     .filter(at => @places[at].counts.sum() > 0)
     .min_by(at => -@places[at].counts.sum())
+}
+
+// ## Extras
+
+pub data Reasons { expected: Int, waiting: Int, to_complete_boxes: Int, on_hand: Int }
+pub data Extra is Json { piece: Piece, order: Int, because: Reasons }
+
+fn Place.is_nearly_whole(self) -> Bool {
+  @box_id is not none and F64(@counts.sum()) >= 0.75 * F64(@edition.holds.sum())
+}
+
+pub fn Model.extras(self, edition: Edition, copies: Int) -> List<Extra> {
+  var extras = List<Extra>()
+  for piece in Piece.all.filter(piece => edition.holds[Int(piece)] > 0) {
+    at = Int(piece)
+    sold = Edition.all.filter(each => each.holds[at] > 0).sum(each => @sold[Int(each)])
+    asked = (@waiting + @filled)
+      .filter(request => @sold[Int(request.edition)] > 0)
+      .sum(request => request.counts[at])
+    var expected = 0
+    while expected * sold < asked * copies and expected < copies * edition.holds[at] {
+      expected += 1
+    }
+
+    places = @places.filter(place => fits(piece, place.edition, edition))
+    because = Reasons {
+      expected,
+      waiting: @awaited(piece, edition),
+      to_complete_boxes: places
+        .filter(place => place.is_nearly_whole())
+        .sum(place => place.edition.holds[at] - place.counts[at]),
+      on_hand: places.filter(place => not place.is_nearly_whole()).sum(place => place.counts[at]),
+    }
+
+    order = because.expected + because.waiting + because.to_complete_boxes - because.on_hand
+    if order > 0 { extras.push(Extra { piece, order, because }) }
+  }
+
+  extras.sorted_by(extra => -extra.order)
 }
