@@ -27,11 +27,12 @@ SPEC.md is a brief, so these were decided without the owner.
 - A request may ask for no more of a piece than one copy of its run holds.
 - A request is filled whole or not at all. Nothing is reserved, so packers choose the order, and a
   fill's reply may differ from an earlier plan.
-- Loose spares are used first, and then the box with the fewest pieces left.
+- Loose spares are used first, and then the box with the fewest pieces left, or the oldest of those.
 - A copy is opened only for a waiting request, and not if that still couldn't be filled.
 - The fewest possible copies are opened if three will do. Beyond that, none in the plan is needless.
 - Among equally few, the plan prefers a run that also covers more of what other waiting requests
-  lack, and then the one with the most sealed copies. A packer may open another that does as well.
+  lack, and then the one with the most sealed copies. A packer may open another, if the plan that
+  prefers it opens no more copies.
 - A returned copy becomes an opened box, and doesn't change the counts of sealed or sold copies.
 - A rebuild completes its run's fullest box. Each run's rebuildable games are counted by themselves,
   so rebuilding one may use up another's pieces.

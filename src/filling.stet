@@ -64,21 +64,16 @@ fn show_plan(_: Colleague, edit tx: Tx, id: Int) -> PlanView {
 
 data CopyToOpen is Json { run_id: Int }
 
-// The packer may name another run than the plan's, if it does as well.
 fn open_copy(packer: Packer, edit tx: Tx, id: Int, chosen: CopyToOpen) -> Created<boxes.Added> {
   wants = wants_of(edit tx, id)
   run = runs.find(edit tx, chosen.run_id)
-  plan = planning.plan(wants, sealed_runs(edit tx, wants).sorted_by(each => each.run_id != run.id))
-  match plan.action {
-    :fill =>
+  match planning.refusal_to_open(wants, sealed_runs(edit tx, wants), run.id) {
+    none => Created(boxes.open_sealed(packer, edit tx, run.id, id))
+    some(:not_needed) =>
       fail error.conflict("loose parts and opened copies can fill that request", code: "not_needed")
-    :wait => fail error.conflict("even sealed copies can't fill that request", code: "short")
-    :open => if not plan.to_open.any(opening => opening.run_id == run.id) {
-      fail error.conflict("see the plan for which run to open", code: "wrong_run")
-    }
+    some(:short) => fail error.conflict("even sealed copies can't fill that request", code: "short")
+    some(:wrong_run) => fail error.conflict("see the plan for which run to open", code: "wrong_run")
   }
-
-  Created(boxes.open_sealed(packer, edit tx, run.id, id))
 }
 
 data SentRow is Row { request_id: Int, name: Text, box_id: Int?, run_id: Int, count: Int }

@@ -2,7 +2,7 @@ import keys
 import tasks
 import server/scenarios { kill, start }
 import ./studio {
-  ask, deliver, held_in, hire, manager, picks_in, plan_for, print_run, send_out, take_back,
+  ask, deliver, held_in, hire, manager, picks_in, plan_for, print_run, run_of, send_out, take_back,
   sealed_copies, test_keys, unseal, with_server,
 }
 
@@ -123,6 +123,24 @@ test "the plan names the run with most copies, and a packer may open one that do
     request = ask(scarce, [("die", 1)])
     expect plan_for(request).int_at("open.0.run_id") == plenty
     expect unseal(request, scarce).status() == 201
+  })
+}
+
+test "a packer may not open a run that takes more copies than the plan, however many that is" {
+  with_server(() => {
+    coins = each(6, 8)
+    theirs = run_of([("coin", coins)], "sold out")
+    (pairs, singles, other_pairs) = (
+      run_of([("coin", 2)], "pairs", sealed: 50),
+      run_of([("coin", 1)], "singles", sealed: 20),
+      run_of([("coin", 2)], "other pairs", sealed: 10),
+    )
+
+    request = ask(theirs, [("coin", coins)])
+    expect plan_for(request).int_at("open.0.run_id") == pairs
+    expect plan_for(request).int_at("open.0.copies") == coins / 2
+    expect unseal(request, singles).text_at("code") == "wrong_run"
+    expect unseal(request, other_pairs).status() == 201
   })
 }
 

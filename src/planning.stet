@@ -44,6 +44,26 @@ pub fn plan(wants: [Want], shelf: [SealedRun]) -> Plan {
   }
 }
 
+pub type Refusal = not_needed | short | wrong_run
+
+// Why a copy of this run may not be opened for the wants, or none if it may. The packer may name
+// another run than the plan's, if the plan that prefers it opens no more copies.
+pub fn refusal_to_open(wants: [Want], shelf: [SealedRun], run_id: Int) -> Refusal? {
+  best = plan(wants, shelf)
+  match best.action {
+    :fill => return :not_needed
+    :wait => return :short
+    :open => if best.opens(run_id) { return none }
+  }
+
+  other = plan(wants, shelf.sorted_by(run => run.run_id != run_id))
+  if other.opens(run_id) and other.copies() <= best.copies() { none } else { :wrong_run }
+}
+
+fn Plan.opens(self, run_id: Int) -> Bool { @to_open.any(opening => opening.run_id == run_id) }
+
+fn Plan.copies(self) -> Int { @to_open.sum(opening => Int(opening.copies)) }
+
 fn copies_to_open(lacking: [Supply], shelf: [SealedRun]) -> List<Opening>? {
   // With the scarcest piece first, the search rules out most combinations at a glance.
   sources = lacking.map(supply => shelf.count(run => run.gives(supply.need.piece) >= supply.short))

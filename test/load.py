@@ -91,6 +91,9 @@ def largest_game():
     whole_game = [{"piece": card["piece"], "count": card["count"]} for card in contents(4, "foil")]
     request = ask(theirs, whole_game)
     assert ok("GET", f"/requests/{request}/plan")["open"] == [{"run_id": scarce, "copies": 4}]
+    # This refusal takes two plans, since the run is tried as the preferred one too.
+    _, refusal = call("POST", f"/requests/{request}/open", {"run_id": scarce - 1})
+    assert refusal["code"] == "wrong_run", refusal
     for _ in range(4):
         ok("POST", f"/requests/{request}/open", {"run_id": scarce})
 
