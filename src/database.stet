@@ -217,5 +217,29 @@ pub Migrations is db.Schema {
               and (c.kind <> 'card' or source.card_backs = own.card_backs)))
         """,
     ),
+    // The request is waiting, and the box has a piece for it that all the other stock is short of.
+    db_rules.on_insert(
+      "opened_box_is_needed",
+      "box",
+      """
+        new.origin <> 'opened' or exists (
+          select 1 from request r
+          join need n on n.request_id = r.id
+          join print_run theirs on theirs.id = n.run_id
+          join content wanted on wanted.run_id = n.run_id and wanted.name = n.name
+          join print_run source on source.id = new.run_id
+          join content given on given.run_id = new.run_id and given.name = n.name
+          where r.id = new.request_id and r.status = 'waiting'
+            and given.kind = wanted.kind and given.design = wanted.design
+            and (wanted.kind <> 'card' or source.card_backs = theirs.card_backs)
+            and n.count > (
+              select coalesce(sum(l.count), 0) from lot l
+              join content held on held.run_id = l.run_id and held.name = l.name
+              join print_run maker on maker.id = l.run_id
+              where l.name = n.name and (l.box_id is null or l.box_id <> new.id)
+                and held.kind = wanted.kind and held.design = wanted.design
+                and (wanted.kind <> 'card' or maker.card_backs = theirs.card_backs)))
+        """,
+    ),
   ]
 }
