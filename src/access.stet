@@ -167,3 +167,8 @@ Reused is tables.Shared { name = "reused" }
 
 pub fn reused() -> sql.Rows<Reused> { Reused.rows().read_only() }
 pub fn reused_to_add(_: Packer) -> sql.Writable<Reused, sql.Everyone> { Reused.rows() }
+
+pub type WrittenOff {}
+WrittenOff is tables.Shared { name = "written_off" }
+
+pub fn written_off_to_add(_: Packer) -> sql.Writable<WrittenOff, sql.Everyone> { WrittenOff.rows() }

@@ -11,6 +11,7 @@ import ./access { Colleague, Packer }
 import ./items { Item }
 import ./pieces { Batch, Content }
 import ./runs
+import ./stock
 
 pub fn add_routes(edit router: http.Router<Text>) {
   router.read("GET /boxes", list_boxes)
@@ -80,6 +81,7 @@ fn record_return(packer: Packer, edit tx: Tx, returned: Return) -> Created<Added
     """))
 
   add_lots(packer, edit tx, box, contents, less: unusable)
+  stock.record_written_off(packer, edit tx, box.id, unusable)
   Created(box)
 }
 

@@ -241,5 +241,48 @@ pub Migrations is db.Schema {
                 and (wanted.kind <> 'card' or maker.card_backs = theirs.card_backs)))
         """,
     ),
+    // Pieces that were lost or damaged, which includes what a returned copy came without. For the
+    // boxes that are already there, that's whatever they lack and didn't give. An older build
+    // doesn't record these, so it must not start.
+    db.step(
+      "create_written_off",
+      """
+        create table written_off (
+          id bigserial primary key,
+          name text not null,
+          run_id bigint not null,
+          box_id bigint,
+          count bigint not null check (count > 0),
+          foreign key (run_id, name) references content on delete cascade,
+          foreign key (run_id, box_id) references box (run_id, id));
+        create index written_off_by_box on written_off (box_id, run_id);
+        create index sent_by_box on sent (box_id, run_id);
+        create index reused_by_box on reused (box_id, run_id);
+        insert into written_off (name, run_id, box_id, count)
+          select name, run_id, box_id, sum(count) from (
+            select c.name, c.run_id, b.id as box_id, c.per_copy as count
+              from box b join content c on c.run_id = b.run_id
+            union all select name, run_id, box_id, -count from lot
+            union all select name, run_id, box_id, -count from sent
+            union all select name, run_id, box_id, -count from reused) entry
+          where box_id is not null group by name, run_id, box_id having sum(count) > 0
+        """,
+    ).block_rollback(),
+    // Each piece of a copy is in its box, or was sent, reused or written off, and only one of
+    // those.
+    db_rules.always(
+      "box_adds_up",
+      "box",
+      """
+        not exists (
+          select 1 from (
+            select c.name, -c.per_copy as count from content c where c.run_id = box.run_id
+            union all select l.name, l.count from lot l where l.box_id = box.id
+            union all select s.name, s.count from sent s where s.box_id = box.id
+            union all select u.name, u.count from reused u where u.box_id = box.id
+            union all select w.name, w.count from written_off w where w.box_id = box.id) entry
+          group by entry.name having sum(entry.count) <> 0)
+        """,
+    ),
   ]
 }

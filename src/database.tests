@@ -5,7 +5,10 @@ import keys
 import sql
 import server/scenarios
 import server/test_db
-import ./studio { ask, deliver, manager, print_run, take_back, test_keys, with_server }
+import ./main
+import ./studio {
+  ask, deliver, held_in, manager, send_out, print_run, take_back, test_keys, with_server,
+}
 
 with scenarios, Keys, keys.KeyChecks = test_keys()
 
@@ -23,11 +26,14 @@ fn refusal(statements: [Sql]) -> Text? {
   }
 }
 
+const close: Sql = "update request set status = 'filled', closed_at = now()"
+const tally_rebuilt: Sql = "update print_run set rebuilt = rebuilt + 1 where id = 1"
+const add_game: Sql = "insert into rebuild (id, run_id) values (7, 1)"
+
 test "the database refuses a card with other backs, and too few or too many" {
   with_server(() => {
     _ = [print_run("first"), print_run("teal backs", backs: "teal"), print_run("reprint")]
     _ = ask(1, [("dragon", 2)])
-    close: Sql = "update request set status = 'filled', closed_at = now()"
     teal: Sql = "insert into sent (request_id, name, run_id, count) values (1, 'dragon', 2, 1)"
     blue: Sql = "insert into sent (request_id, name, run_id, count) values (1, 'dragon', 3, 1)"
     expect refusal([close, blue, teal]) == "sent_piece_fits"
@@ -53,8 +59,10 @@ test "the database refuses an opened box that isn't whole, or doesn't cost one c
     _ = ask(print_run("first", sealed: 1), [("die", 1)])
     expect refusal([add_box, add_lots]) == "opened_box_costs_one_copy"
     expect refusal([tally_opened]) == "opened_box_costs_one_copy"
-    expect refusal([tally_opened, add_box, add_lots, "delete from lot where name = 'die'"])
-      == "opened_box_is_whole"
+    lose_die: Sql = "delete from lot where name = 'die'"
+    write_off: Sql = "insert into written_off (name, run_id, box_id, count) values ('die', 1, 7, 1)"
+    expect refusal([tally_opened, add_box, add_lots, lose_die, write_off]) == "opened_box_is_whole"
+    expect refusal([tally_opened, add_box, add_lots, lose_die]) == "opened_box_is_whole"
     expect refusal([tally_opened, add_box, add_lots, "update lot set count = 2 where name = 'die'"])
       == "opened_box_is_whole"
     expect refusal([tally_opened, add_box, add_lots]) is none
@@ -99,21 +107,94 @@ test "the database refuses to open a copy for a request that isn't waiting" {
   })
 }
 
+test "the database refuses to let a box gain pieces, or lose them unrecorded" {
+  with_server(() => {
+    run = print_run("first")
+    _ = [take_back(run, [("die", 1), ("coin", 1)]), take_back(run, [])]
+    changes: List<Sql> = [
+      "update lot set count = count + 1 where box_id = 1 and name = 'coin'",
+      "update lot set count = count + 1 where box_id = 2 and name = 'coin'",
+      "update lot set count = count - 1 where box_id = 2 and name = 'coin'",
+      "update lot set box_id = 1 where box_id = 2 and name = 'die'",
+      "insert into lot (box_id, run_id, name, count) values (1, 1, 'die', 1)",
+      "insert into box (id, run_id, origin) values (7, 1, 'returned')",
+      "insert into content values (1, 'pawn', 'component', 'original', 1)",
+    ]
+
+    for change in changes { expect refusal([change]) == "box_adds_up" }
+  })
+}
+
+test "the database refuses to send or reuse a piece that didn't leave its box" {
+  with_server(() => {
+    run = print_run("first")
+    _ = [take_back(run, []), take_back(run, []), take_back(run, [])]
+    _ = ask(run, [("die", 1)])
+    send: Sql = """
+      insert into sent (request_id, name, run_id, box_id, count) values (1, 'die', 1, 1, 1)
+      """
+    expect refusal([close, send]) == "box_adds_up"
+    expect refusal([close, send, "delete from lot where box_id = 2 and name = 'die'"])
+      == "box_adds_up"
+    expect refusal([close, send, "delete from lot where box_id = 1 and name = 'die'"]) is none
+
+    reuse: Sql = """
+      insert into reused (rebuild_id, run_id, box_id, name, count)
+      select 7, 1, 2, name, per_copy from content
+      """
+    expect refusal([tally_rebuilt, add_game, reuse]) == "box_adds_up"
+    expect refusal([tally_rebuilt, add_game, reuse, "delete from lot where box_id = 2"]) is none
+  })
+}
+
 test "the database refuses a rebuilt game that isn't whole, or has other backs" {
   with_server(() => {
     _ = [print_run("first"), print_run("teal backs", backs: "teal")]
-    tally: Sql = "update print_run set rebuilt = rebuilt + 1 where id = 1"
-    game: Sql = "insert into rebuild (id, run_id) values (7, 1)"
     parts: Sql = """
       insert into reused (rebuild_id, run_id, name, count)
       select 7, 1, name, per_copy from content where run_id = 1
       """
-    expect refusal([tally]) == "rebuild_adds_one_copy"
-    expect refusal([game, parts]) == "rebuild_adds_one_copy"
-    expect refusal([tally, game, parts, "delete from reused where name = 'die'"])
+    expect refusal([tally_rebuilt]) == "rebuild_adds_one_copy"
+    expect refusal([add_game, parts]) == "rebuild_adds_one_copy"
+    expect refusal([tally_rebuilt, add_game, parts, "delete from reused where name = 'die'"])
       == "rebuilt_game_is_whole"
-    expect refusal([tally, game, parts, "update reused set run_id = 2 where name = 'dragon'"])
-      == "rebuilt_game_is_whole"
-    expect refusal([tally, game, parts, "update reused set run_id = 2 where name = 'die'"]) is none
+    expect refusal([
+      tally_rebuilt,
+      add_game,
+      parts,
+      "update reused set run_id = 2 where name = 'dragon'",
+    ]) == "rebuilt_game_is_whole"
+    expect refusal([
+      tally_rebuilt,
+      add_game,
+      parts,
+      "update reused set run_id = 2 where name = 'die'",
+    ]) is none
+  })
+}
+
+// What a build that didn't record write-offs left: a box that came back without its dragons, gave
+// two coins, and lost a third.
+const older_rows: List<Sql> = [
+  """
+    insert into print_run (name, card_backs) values ('first', 'blue');
+    insert into content values (1, 'coin', 'component', 'original', 5),
+      (1, 'die', 'component', 'original', 1), (1, 'dragon', 'card', 'original', 2);
+    insert into box (run_id, origin) values (1, 'returned');
+    insert into lot (box_id, run_id, name, count) values (1, 1, 'coin', 2), (1, 1, 'die', 1);
+    insert into request (run_id, player, address, note) values (1, 'Robin', '1 Elm Row', '');
+    insert into need values (1, 1, 'coin', 2);
+    with closed as (update request set status = 'filled', closed_at = now())
+      insert into sent (request_id, name, run_id, box_id, count) values (1, 'coin', 1, 1, 2)
+    """,
+]
+
+fn stored(query: Sql) -> List<Text> { test_db.rows(query).map(row => row[0] else "null") }
+
+test "stock from before the books were kept is brought into them" {
+  test_db.run(main.main, Migrations.steps[..17], inserts: older_rows, () => {
+    expect stored("select concat_ws(' ', count, name, box_id) from written_off order by name")
+      == ["1 coin 1", "2 dragon 1"]
+    expect send_out(ask(1, [("coin", 2)])).status() == 200 and held_in(1) == [0, 1, 0]
   })
 }

@@ -130,4 +130,16 @@ fn write_off(packer: Packer, edit tx: Tx, gone: WriteOff) {
   }
 
   take_out(packer, edit tx, supplies)
+  record_written_off(packer, edit tx, gone.box_id, batches)
+}
+
+data WrittenOffRow is Row { name: Text, run_id: Int, box_id: Int?, count: Int }
+
+// The database refuses to let pieces leave a place unless it's told where they went.
+pub fn record_written_off(packer: Packer, edit tx: Tx, box_id: Int?, batches: [Batch]) {
+  rows = batches.map(batch => {
+    WrittenOffRow { name: batch.piece.name, run_id: batch.piece.run_id, box_id, count: batch.count }
+  })
+
+  _ = tx.insert_all(access.written_off_to_add(packer), rows)
 }
