@@ -172,3 +172,8 @@ pub type WrittenOff {}
 WrittenOff is tables.Shared { name = "written_off" }
 
 pub fn written_off_to_add(_: Packer) -> sql.Writable<WrittenOff, sql.Everyone> { WrittenOff.rows() }
+
+pub type Delivered {}
+Delivered is tables.Shared { name = "delivered" }
+
+pub fn delivered_to_add(_: Packer) -> sql.Writable<Delivered, sql.Everyone> { Delivered.rows() }

@@ -284,5 +284,45 @@ pub Migrations is db.Schema {
           group by entry.name having sum(entry.count) <> 0)
         """,
     ),
+    // Spares that arrived. For those that came before this table, it's whatever is left or was
+    // used.
+    db.step(
+      "create_delivered",
+      """
+        create table delivered (
+          id bigserial primary key,
+          name text not null,
+          run_id bigint not null,
+          count bigint not null check (count > 0),
+          foreign key (run_id, name) references content on delete cascade);
+        create index delivered_by_run on delivered (run_id, name);
+        insert into delivered (name, run_id, count)
+          select name, run_id, sum(count) from (
+            select name, run_id, box_id, count from lot
+            union all select name, run_id, box_id, count from sent
+            union all select name, run_id, box_id, count from reused
+            union all select name, run_id, box_id, count from written_off) entry
+          where box_id is null group by name, run_id
+        """,
+    ).block_rollback(),
+    // Each spare that arrived is loose, or was sent, reused or written off, and only one of those.
+    db_rules.always(
+      "spares_add_up",
+      "print_run",
+      """
+        not exists (
+          select 1 from (
+            select d.name, -d.count as count from delivered d where d.run_id = print_run.id
+            union all select l.name, l.count from lot l
+              where l.run_id = print_run.id and l.box_id is null
+            union all select s.name, s.count from sent s
+              where s.run_id = print_run.id and s.box_id is null
+            union all select u.name, u.count from reused u
+              where u.run_id = print_run.id and u.box_id is null
+            union all select w.name, w.count from written_off w
+              where w.run_id = print_run.id and w.box_id is null) entry
+          group by entry.name having sum(entry.count) <> 0)
+        """,
+    ),
   ]
 }

@@ -30,17 +30,28 @@ const close: Sql = "update request set status = 'filled', closed_at = now()"
 const tally_rebuilt: Sql = "update print_run set rebuilt = rebuilt + 1 where id = 1"
 const add_game: Sql = "insert into rebuild (id, run_id) values (7, 1)"
 
+// Sends one of a run's loose dragons for the first request.
+const send_teal: Sql = """
+  with taken as (update lot set count = count - 1 where run_id = 2)
+  insert into sent (request_id, name, run_id, count) values (1, 'dragon', 2, 1)
+  """
+const send_blue: Sql = """
+  with taken as (update lot set count = count - 1 where run_id = 3)
+  insert into sent (request_id, name, run_id, count) values (1, 'dragon', 3, 1)
+  """
+
 test "the database refuses a card with other backs, and too few or too many" {
   with_server(() => {
-    _ = [print_run("first"), print_run("teal backs", backs: "teal"), print_run("reprint")]
+    for run in [print_run("first"), print_run("teal backs", backs: "teal"), print_run("reprint")] {
+      _ = deliver(run, [("dragon", 9)])
+    }
+
     _ = ask(1, [("dragon", 2)])
-    teal: Sql = "insert into sent (request_id, name, run_id, count) values (1, 'dragon', 2, 1)"
-    blue: Sql = "insert into sent (request_id, name, run_id, count) values (1, 'dragon', 3, 1)"
-    expect refusal([close, blue, teal]) == "sent_piece_fits"
-    expect refusal([close, blue]) == "sent_what_was_asked"
-    expect refusal([close, blue, blue, blue]) == "sent_what_was_asked"
-    expect refusal([blue, blue]) == "sent_what_was_asked"
-    expect refusal([close, blue, blue]) is none
+    expect refusal([close, send_blue, send_teal]) == "sent_piece_fits"
+    expect refusal([close, send_blue]) == "sent_what_was_asked"
+    expect refusal([close, send_blue, send_blue, send_blue]) == "sent_what_was_asked"
+    expect refusal([send_blue, send_blue]) == "sent_what_was_asked"
+    expect refusal([close, send_blue, send_blue]) is none
     expect refusal(["delete from sent", "update request set status = 'waiting', closed_at = null"])
       == "closed_request_stays_closed"
   })
@@ -147,45 +158,83 @@ test "the database refuses to send or reuse a piece that didn't leave its box" {
   })
 }
 
-test "the database refuses a rebuilt game that isn't whole, or has other backs" {
+// Puts the first run's contents in the rebuilt game, and says that they're its loose spares.
+const reuse_spares: Sql = """
+  insert into reused (rebuild_id, run_id, name, count)
+  select 7, 1, name, per_copy from content where run_id = 1
+  """
+
+test "the database refuses spares that come from nowhere, vanish or are handed out twice" {
   with_server(() => {
-    _ = [print_run("first"), print_run("teal backs", backs: "teal")]
-    parts: Sql = """
-      insert into reused (rebuild_id, run_id, name, count)
-      select 7, 1, name, per_copy from content where run_id = 1
-      """
-    expect refusal([tally_rebuilt]) == "rebuild_adds_one_copy"
-    expect refusal([add_game, parts]) == "rebuild_adds_one_copy"
-    expect refusal([tally_rebuilt, add_game, parts, "delete from reused where name = 'die'"])
-      == "rebuilt_game_is_whole"
-    expect refusal([
-      tally_rebuilt,
-      add_game,
-      parts,
-      "update reused set run_id = 2 where name = 'dragon'",
-    ]) == "rebuilt_game_is_whole"
-    expect refusal([
-      tally_rebuilt,
-      add_game,
-      parts,
-      "update reused set run_id = 2 where name = 'die'",
-    ]) is none
+    (run, twin) = (print_run("first"), print_run("second"))
+    for each_run in [run, twin] {
+      _ = deliver(each_run, [("coin", 5), ("die", 1), ("dragon", 2)])
+    }
+
+    _ = ask(run, [("die", 1)])
+    send: Sql = "insert into sent (request_id, name, run_id, count) values (1, 'die', 1, 1)"
+    attempts: List<List<Sql>> = [
+      ["update lot set count = count + 1 where run_id = 1 and name = 'coin'"],
+      ["delete from lot where run_id = 1 and name = 'coin'"],
+      ["insert into delivered (name, run_id, count) values ('die', 1, 1)"],
+      ["insert into written_off (name, run_id, count) values ('die', 1, 1)"],
+      [close, send],
+      [close, send, "delete from lot where run_id = 2 and name = 'die'"],
+      [tally_rebuilt, add_game, reuse_spares],
+      [close, send, tally_rebuilt, add_game, reuse_spares, "delete from lot where run_id = 1"],
+    ]
+
+    for attempt in attempts { expect refusal(attempt) == "spares_add_up" }
+    expect refusal([close, send, "delete from lot where run_id = 1 and name = 'die'"]) is none
   })
 }
 
-// What a build that didn't record write-offs left: a box that came back without its dragons, gave
-// two coins, and lost a third.
+// Rebuilds a game of the first run from all of the loose spares, whatever they are.
+fn rebuild_from_spares() -> Text? {
+  reuse: Sql =
+    "insert into reused (rebuild_id, run_id, name, count) select 7, run_id, name, count from lot"
+  refusal([tally_rebuilt, add_game, reuse, "delete from lot"])
+}
+
+test "the database refuses a rebuilt game that doesn't add one copy" {
+  with_server(() => {
+    _ = deliver(print_run("first"), [("coin", 5), ("die", 1), ("dragon", 2)])
+    expect refusal([tally_rebuilt]) == "rebuild_adds_one_copy"
+    expect refusal([add_game, reuse_spares, "delete from lot"]) == "rebuild_adds_one_copy"
+  })
+}
+
+test "the database refuses a rebuilt game that isn't whole, or has other backs" {
+  with_server(() => {
+    (blue, teal) = (print_run("first"), print_run("teal backs", backs: "teal"))
+    _ = deliver(blue, [("coin", 5), ("dragon", 1)])
+    (has_die, backs) = (each(true, false), each(blue, teal))
+    if has_die { _ = deliver(teal, [("die", 1)]) }
+    _ = deliver(backs, [("dragon", 1)])
+    expect rebuild_from_spares()
+      == if has_die and backs == blue { none } else { "rebuilt_game_is_whole" }
+  })
+}
+
+// What a build that recorded no deliveries or write-offs left. A box came back without its dragons,
+// lost a coin, and gave one each to a player and a rebuilt game. The rest of theirs were spares.
 const older_rows: List<Sql> = [
   """
     insert into print_run (name, card_backs) values ('first', 'blue');
     insert into content values (1, 'coin', 'component', 'original', 5),
       (1, 'die', 'component', 'original', 1), (1, 'dragon', 'card', 'original', 2);
     insert into box (run_id, origin) values (1, 'returned');
-    insert into lot (box_id, run_id, name, count) values (1, 1, 'coin', 2), (1, 1, 'die', 1);
+    insert into lot (box_id, run_id, name, count) values (1, 1, 'coin', 2), (1, 1, 'die', 1),
+      (null, 1, 'coin', 1);
     insert into request (run_id, player, address, note) values (1, 'Robin', '1 Elm Row', '');
     insert into need values (1, 1, 'coin', 2);
     with closed as (update request set status = 'filled', closed_at = now())
-      insert into sent (request_id, name, run_id, box_id, count) values (1, 'coin', 1, 1, 2)
+      insert into sent (request_id, name, run_id, box_id, count)
+      values (1, 'coin', 1, 1, 1), (1, 'coin', 1, null, 1);
+    with tallied as (update print_run set rebuilt = 1),
+      added as (insert into rebuild (run_id) values (1))
+      insert into reused (rebuild_id, name, run_id, box_id, count) values (1, 'coin', 1, 1, 1),
+        (1, 'coin', 1, null, 4), (1, 'die', 1, null, 1), (1, 'dragon', 1, null, 2)
     """,
 ]
 
@@ -195,6 +244,8 @@ test "stock from before the books were kept is brought into them" {
   test_db.run(main.main, Migrations.steps[..17], inserts: older_rows, () => {
     expect stored("select concat_ws(' ', count, name, box_id) from written_off order by name")
       == ["1 coin 1", "2 dragon 1"]
-    expect send_out(ask(1, [("coin", 2)])).status() == 200 and held_in(1) == [0, 1, 0]
+    expect stored("select concat_ws(' ', count, name) from delivered order by name")
+      == ["6 coin", "1 die", "2 dragon"]
+    expect send_out(ask(1, [("coin", 3)])).status() == 200 and held_in(1) == [0, 1, 0]
   })
 }

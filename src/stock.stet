@@ -102,9 +102,16 @@ fn list_spares(_: Colleague, paging: owned.Wanted<1_000>) -> Page<Spare> {
 }
 
 data Delivery is Json { run_id: Int, pieces: Items }
+data DeliveredRow is Row { name: Text, run_id: Int, count: Int }
 
 fn receive_spares(packer: Packer, edit tx: Tx, delivery: Delivery) {
-  for batch in items.of_run(delivery.pieces, runs.contents_of(edit tx, delivery.run_id)) {
+  batches = items.of_run(delivery.pieces, runs.contents_of(edit tx, delivery.run_id))
+  rows = batches.map(batch => {
+    DeliveredRow { name: batch.piece.name, run_id: batch.piece.run_id, count: batch.count }
+  })
+
+  _ = tx.insert_all(access.delivered_to_add(packer), rows)
+  for batch in batches {
     tx.execute("""
       insert into {access.lots_to_change(packer)} (run_id, name, count)
       values ({batch.piece.run_id}, {batch.piece.name}, {batch.count})

@@ -14,6 +14,10 @@ test "deliveries of spares add up" {
     expect manager().get("/spares").json_at("items")
       == `[{"run_id":1,"piece":"coin","count":3},{"run_id":1,"piece":"die","count":21}]`
     expect manager().delete("/runs/{run}").status() == 409
+
+    // A run that was entered wrongly can still be deleted, once its spares are written off.
+    _ = discard(run, none, [("die", 21), ("coin", 3)])
+    expect manager().delete("/runs/{run}").status() == 204
   })
 }
 
