@@ -324,5 +324,19 @@ pub Migrations is db.Schema {
           group by entry.name having sum(entry.count) <> 0)
         """,
     ),
+    // If these rows could change, a piece that has left could be put back and handed out again.
+    db_rules.on_update("sent_is_final", "sent", "false"),
+    db_rules.on_delete("sent_is_kept", "sent", "false"),
+    db_rules.on_update("reused_is_final", "reused", "false"),
+    db_rules.on_delete("reused_is_kept", "reused", "false"),
+    // `rebuilt_game_is_whole` only counts the pieces that fit, and only when the game is added.
+    db_rules.always(
+      "rebuilt_game_has_nothing_else",
+      "rebuild",
+      """
+        (select sum(u.count) from reused u where u.rebuild_id = rebuild.id)
+        = (select sum(c.per_copy) from content c where c.run_id = rebuild.run_id)
+        """,
+    ),
   ]
 }

@@ -7,7 +7,8 @@ import server/scenarios
 import server/test_db
 import ./main
 import ./studio {
-  ask, deliver, held_in, manager, send_out, print_run, take_back, test_keys, with_server,
+  ask, deliver, held_in, manager, send_out, print_run, reassemble, take_back, test_keys,
+  with_server,
 }
 
 with scenarios, Keys, keys.KeyChecks = test_keys()
@@ -53,6 +54,15 @@ test "the database refuses a card with other backs, and too few or too many" {
     expect refusal([send_blue, send_blue]) == "sent_what_was_asked"
     expect refusal([close, send_blue, send_blue]) is none
     expect refusal(["delete from sent", "update request set status = 'waiting', closed_at = null"])
+      is not none
+  })
+}
+
+test "the database refuses to reopen a request" {
+  with_server(() => {
+    request = ask(print_run("first"), [("die", 1)])
+    _ = manager().post("/requests/{request}/cancel", "")
+    expect refusal(["update request set status = 'waiting', closed_at = null"])
       == "closed_request_stays_closed"
   })
 }
@@ -213,6 +223,47 @@ test "the database refuses a rebuilt game that isn't whole, or has other backs" 
     _ = deliver(backs, [("dragon", 1)])
     expect rebuild_from_spares()
       == if has_die and backs == blue { none } else { "rebuilt_game_is_whole" }
+  })
+}
+
+test "the database refuses a rebuilt game with a piece too many, then or later" {
+  with_server(() => {
+    (blue, teal) = (print_run("first"), print_run("teal backs", backs: "teal"))
+    _ = deliver(blue, [("coin", 5), ("die", 1), ("dragon", 2)])
+    _ = deliver(teal, [("dragon", 1)])
+    expect rebuild_from_spares() == "rebuilt_game_has_nothing_else"
+
+    expect reassemble(blue).status() == 201
+    slip_in: Sql = "insert into reused (rebuild_id, run_id, name, count) values (1, 2, 'dragon', 1)"
+    expect refusal([slip_in, "delete from lot"]) == "rebuilt_game_has_nothing_else"
+  })
+}
+
+test "the database refuses to take back a piece that has left, even if the counts add up" {
+  with_server(() => {
+    run = print_run("first")
+    _ = deliver(run, [("coin", 6), ("die", 1), ("dragon", 2)])
+    expect send_out(ask(run, [("coin", 1)])).status() == 200 and reassemble(run).status() == 201
+    _ = take_back(run, [])
+
+    // Each of these says that a coin came from the box instead, and puts the loose one back.
+    swap: List<Sql> = [
+      "insert into lot (run_id, name, count) values (1, 'coin', 1)",
+      "update lot set count = 4 where box_id = 1 and name = 'coin'",
+    ]
+    resend: Sql =
+      "insert into sent (request_id, name, run_id, box_id, count) values (1, 'coin', 1, 1, 1)"
+    expect refusal(swap + ["update sent set box_id = 1"]) == "sent_is_final"
+    expect refusal(swap + ["delete from sent", resend]) == "sent_is_kept"
+
+    from_box: Sql = """
+      insert into reused (rebuild_id, name, run_id, box_id, count) values (1, 'coin', 1, 1, 1)
+      """
+    fewer: Sql = "update reused set count = 4 where name = 'coin'"
+    remove: Sql = "delete from reused where name = 'coin'"
+    rest: Sql = "insert into reused (rebuild_id, name, run_id, count) values (1, 'coin', 1, 4)"
+    expect refusal(swap + [fewer, from_box]) == "reused_is_final"
+    expect refusal(swap + [remove, rest, from_box]) == "reused_is_kept"
   })
 }
 
