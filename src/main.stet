@@ -28,6 +28,9 @@ claim before boxes.open_sealed(_, _, _, _) inside db.change {
   any planning.plan(wants, _) returned _ { not planning.stock_can_fill(wants) }
 }
 
+// That function claims which pieces a rebuilt game takes.
+claim never uses access.rebuilds_to_add except [rebuilds.rebuild]
+
 fn add_routes(edit router: http.Router<Text>) {
   accounts.add_routes(edit router)
   runs.add_routes(edit router)

@@ -11,7 +11,6 @@ import ./access { Colleague, Packer }
 import ./boxes
 import ./leftovers
 import ./pieces { Batch, Content }
-import ./planning
 import ./runs
 import ./stock { Source }
 import ./totals
@@ -65,24 +64,36 @@ data NewRebuild is Json { run_id: Int }
 data ReusedRow is Row { rebuild_id: Int, name: Text, box_id: Int?, run_id: Int, count: Int }
 
 fn rebuild(packer: Packer, edit tx: Tx, new: NewRebuild) -> Created<Rebuild> {
-  run_id = new.run_id
-  contents = runs.contents_of(edit tx, run_id)
-  if leftovers.complete_games(contents, totals.in_stock(edit tx), totals.waiting(edit tx)) == 0 {
-    fail error.conflict("the leftovers that no player needs don't make a game", code: "short")
+  // What's taken out of stock is one game of this run, and nothing that a waiting player needs.
+  claim stock.take_out.calls.size <= 1
+  claim before stock.take_out(_, _, supplies) {
+    any runs.contents_of(_, run_id) returned contents {
+      run_id == new.run_id and leftovers.is_one_game(supplies, contents)
+    }
   }
 
+  claim before stock.take_out(_, _, supplies) {
+    last totals.in_stock returned in_stock
+      and last totals.waiting returned waiting
+      and leftovers.leaves_enough(supplies, in_stock, waiting)
+  }
+
+  run_id = new.run_id
+  contents = runs.contents_of(edit tx, run_id)
+  (in_stock, waiting) = (totals.in_stock(edit tx), totals.waiting(edit tx))
   box_id = boxes.fullest(edit tx, run_id)
   whole_game = contents.map(content => Batch { piece: content.piece, count: content.per_copy })
-  plan = planning.plan(stock.wants(edit tx, whole_game, first_box: box_id), [])
-  if plan.action != :fill { panic("the lots add up to the totals") }
-  stock.take_out(packer, edit tx, plan.supplies)
+  wants = stock.wants(edit tx, whole_game, first_box: box_id)
+  supplies = leftovers.pick_game(contents, wants, in_stock, waiting)
+    else fail error.conflict("the leftovers that no player needs don't make a game", code: "short")
+  stock.take_out(packer, edit tx, supplies)
 
   id = row.required(tx.execute_one<Int>("""
     insert into {access.rebuilds_to_add(packer)} (run_id, box_id) values ({run_id}, {box_id})
     returning id
     """))
 
-  rows = stock.sources(plan.supplies).map(pick => {
+  rows = stock.sources(supplies).map(pick => {
     ReusedRow {
       rebuild_id: id,
       name: pick.piece,

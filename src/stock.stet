@@ -29,6 +29,10 @@ fn lots_with_pieces() -> sql.Rows<Lot> {
 // Finds the lots for each need. After `first_box` come the loose spares, and then the emptiest
 // box, so that the boxes which are nearest to a whole game stay that way.
 pub fn wants(edit tx: Tx, needs: [Batch], first_box: Int? = none) -> List<Want> {
+  claim if succeeds {
+    result.size == needs.size and every at, want in result { want.need == needs[at] }
+  }
+
   (names, counts) = (needs.map(need => need.piece.name), needs.map(need => Int(need.count)))
 
   // A run's lots of one piece either all fit or all don't. So once they add up to the need, the
