@@ -338,5 +338,24 @@ pub Migrations is db.Schema {
         = (select sum(c.per_copy) from content c where c.run_id = rebuild.run_id)
         """,
     ),
+    // For each of the game's pieces, what's left that fits is no less than waiting players need.
+    db_rules.on_insert(
+      "rebuild_leaves_enough",
+      "rebuild",
+      """
+        not exists (
+          select 1 from (
+            select l.run_id, l.name, sum(l.count) as count from lot l group by l.run_id, l.name
+            union all select n.run_id, n.name, -n.count from need n
+              join request r on r.id = n.request_id where r.status = 'waiting') entry
+          join content held on held.run_id = entry.run_id and held.name = entry.name
+          join print_run maker on maker.id = entry.run_id
+          join content c on c.run_id = new.run_id and c.name = entry.name
+          join print_run own on own.id = new.run_id
+          where held.kind = c.kind and held.design = c.design
+            and (c.kind <> 'card' or maker.card_backs = own.card_backs)
+          group by entry.name having sum(entry.count) < 0)
+        """,
+    ),
   ]
 }

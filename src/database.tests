@@ -239,6 +239,27 @@ test "the database refuses a rebuilt game with a piece too many, then or later" 
   })
 }
 
+test "the database refuses a rebuilt game that takes what a waiting player needs" {
+  with_server(() => {
+    (first, twin) = (print_run("first"), print_run("twin"))
+    other = print_run("teal backs, metal coins", backs: "teal", coins: "metal")
+    _ = deliver(first, [("coin", 5), ("die", 1), ("dragon", 2)])
+    rebuild: List<Sql> = [tally_rebuilt, add_game, reuse_spares, "delete from lot where run_id = 1"]
+
+    // These need nothing that the game takes.
+    _ = ask(other, [("dragon", 2), ("coin", 2)])
+    _ = manager().post("/requests/{ask(first, [("die", 1)])}/cancel", "")
+
+    piece = each("dragon", "coin")
+    _ = [ask(first, [(piece, 1)]), ask(twin, [(piece, 1)])]
+    _ = [deliver(twin, [(piece, 1)]), deliver(other, [("dragon", 1), ("coin", 1)])]
+    expect refusal(rebuild) == "rebuild_leaves_enough"
+
+    _ = take_back(twin, [("die", 1), (piece, 1)])
+    expect refusal(rebuild) is none
+  })
+}
+
 test "the database refuses to take back a piece that has left, even if the counts add up" {
   with_server(() => {
     run = print_run("first")

@@ -97,12 +97,15 @@ def largest_game():
     for _ in range(4):
         ok("POST", f"/requests/{request}/open", {"run_id": scarce})
 
+    # The fill takes the last of this card from each box, so the database has to check them all.
+    all_but_one = [{"piece": names[0], "count": MAX_PER_COPY - 1}]
     for _ in range(RETURNS):
-        ok("POST", "/returns", {"run_id": theirs, "unusable": whole_game[:1]})
+        ok("POST", "/returns", {"run_id": theirs, "unusable": all_but_one})
     ok("POST", "/spares", {"run_id": theirs, "pieces": whole_game})
     ok("POST", "/write-offs", {"run_id": theirs, "pieces": whole_game})
     picks = ok("POST", f"/requests/{request}/fill")["picks"]
     assert sum(pick["count"] for pick in picks) == sum(piece["count"] for piece in whole_game)
+    assert len({pick["box_id"] for pick in picks}) == RETURNS + 1
 
     assert {"run_id": theirs, "games": 3} in ok("GET", "/rebuildable")["items"]
     assert len(ok("POST", "/rebuilds", {"run_id": theirs})["picks"]) >= 1
