@@ -1,11 +1,32 @@
 // Finds few sealed copies that together make up a shortage. This is the set cover problem, so it's
 // solved exactly only for the sizes that come up. One copy of the player's own run is always
 // enough.
+part proofs/cover
 
 // A run's sealed copies. `gives` says how many of each short piece one copy has.
 pub data Offer { sealed: Size, gives: List<Size> }
 
 const most_searched = 3
+
+pub spec fn Offer.gives_of(self, piece: Int) -> Int { @gives.get(piece) else 0 }
+
+// How many of one short piece are in so many copies of each offer.
+pub spec fn given(offers: [Offer], copies: [Size], piece: Int) -> Int {
+  range_list(0, offers.size)
+    .sum(index => (copies.get(index) else 0) * offers[index].gives_of(piece))
+}
+
+// There are that many sealed copies of each offer, and they make up the shortage.
+pub spec fn makes_up(short: [Size], offers: [Offer], copies: [Size]) -> Bool {
+  copies.size == offers.size
+    and every index, offer in offers { copies[index] <= offer.sealed }
+    and every piece, count in short { given(offers, copies, piece) >= count }
+}
+
+// With one copy less of this offer, some piece would still be short.
+pub spec fn is_needed(short: [Size], offers: [Offer], copies: [Size], offer: Offer) -> Bool {
+  any piece, count in short { given(offers, copies, piece) - offer.gives_of(piece) < count }
+}
 
 // Returns how many copies to open of each offer, or none if all of them together aren't enough.
 // It's the fewest possible if `most_searched` will do, and otherwise has no copy that could be left
@@ -13,39 +34,104 @@ const most_searched = 3
 pub fn choose(short: [Size], offers: [Offer]) -> List<Size>? {
   require offers.all(offer => offer.gives.size == short.size)
 
-  everything = offers.map(offer => offer.sealed)
-  surplus = List.filled_by(short.size, at => offers.sum(it => it.sealed * it.gives[at]) - short[at])
-  if surplus.any(count => count < 0) { return none }
+  claim if result is some(copies) { makes_up(short, offers, copies) }
+  claim if result is none {
+    every other: [Size] { not makes_up(short, offers, other) }
+  }
 
-  for size in 0..=most_searched {
-    var chosen = List<Size>()
-    if search(short, offers, size, edit chosen) {
-      return List.filled_by(offers.size, offer => chosen.count(each => each == offer))
+  claim if result is some(copies) {
+    every index, offer in offers {
+      copies[index] == 0 or is_needed(short, offers, copies, offer)
     }
   }
 
-  without_surplus(offers, everything, surplus)
+  claim if result is some(copies) {
+    every other: [Size] {
+      if makes_up(short, offers, other) and other.sum() <= 3 { copies.sum() <= other.sum() }
+    }
+  }
+
+  everything = offers.map(offer => offer.sealed)
+  surplus = List.filled_by(short.size, at => offers.sum(it => it.sealed * it.gives[at]) - short[at])
+  proof all_copies_give_most(offers, everything)
+  prove every at in 0..short.size { surplus[at] == given(offers, everything, at) - short[at] } by {
+    all_copies_give(offers, everything, at)
+  }
+
+  if surplus.any(count => count < 0) { return none }
+
+  for size in 0..most_searched + 1 {
+    invariant takes_at_least(short, offers, size)
+
+    var chosen = List<Size>()
+    if search(short, offers, size, edit chosen) {
+      copies: List<Size> = List.filled_by(offers.size, offer => chosen.count(each => each == offer))
+      proof tallies_agree(short, offers, chosen, copies)
+      proof fewest_are_needed(short, offers, copies)
+      return copies
+    }
+  }
+
+  without_surplus(short, offers, everything, surplus)
 }
 
 // Adds `more` copies to `chosen`, as offers' positions in rising order, so as to cover the
 // shortage. Returns false, with `chosen` as it was, if there's no way to.
 // allow(deep-input): `more` starts at `most_searched` or less, and falls with each call.
 fn search(short: [Size], offers: [Offer], more: Size, edit chosen: List<Size>) -> Bool {
+  proved require offers.all(offer => offer.gives.size == short.size)
+  proved require are_in_stock(offers, chosen)
   claim terminates
+  claim if result {
+    chosen.size == (old chosen).size + more
+      and are_in_stock(offers, chosen)
+      and every piece, count in short { given_by(offers, chosen, piece) >= count }
+  }
+
+  claim if not result {
+    chosen == old chosen and every other: [Size] {
+      not completes(short, offers, other, chosen, more, chosen.last() else 0)
+    }
+  }
 
   if more == 0 {
     for at, count in short {
-      if chosen.sum(offer => offers[offer].gives[at]) < count { return false }
+      invariant every piece in 0..at { given_by(offers, chosen, piece) >= short[piece] }
+
+      prove chosen.sum(offer => offers[offer].gives[at]) == given_by(offers, chosen, at)
+      if chosen.sum(offer => offers[offer].gives[at]) < count {
+        prove every other: [Size] {
+          not completes(short, offers, other, chosen, 0, chosen.last() else 0)
+        } by {
+          nothing_more_completes(short, offers, other, chosen, chosen.last() else 0, at)
+        }
+
+        return false
+      }
     }
 
     return true
   }
 
   for offer in (chosen.last() else 0)..offers.size {
+    invariant chosen == old chosen
+    invariant every other: [Size] {
+      if completes(short, offers, other, chosen, more, chosen.last() else 0) {
+        completes(short, offers, other, chosen, more, offer)
+      }
+    }
+
+    proof takes_one_or_none(short, offers, chosen, more, offer)
     if chosen.count(each => each == offer) >= offers[offer].sealed { continue }
     chosen.push(offer)
     if search(short, offers, more - 1, edit chosen) { return true }
     _ = chosen.pop()
+  }
+
+  prove every other: [Size] {
+    not completes(short, offers, other, chosen, more, offers.size)
+  } by {
+    tallies_agree(short, offers, chosen, other)
   }
 
   false
@@ -53,18 +139,54 @@ fn search(short: [Size], offers: [Offer], more: Size, edit chosen: List<Size>) -
 
 // Puts back every copy that the surplus can spare, starting with the last offer's.
 fn without_surplus(
+  short: [Size],
   offers: [Offer],
   take copies: List<Size>,
   take surplus: List<Int>,
 ) -> List<Size> {
+  proved require offers.all(offer => offer.gives.size == short.size)
+  proved require makes_up(short, offers, copies) and is_surplus(short, offers, copies, surplus)
+  claim makes_up(short, offers, result)
+  claim every index, offer in offers {
+    result[index] == 0 or is_needed(short, offers, result, offer)
+  }
+
   for index, offer in reverse offers {
-    var spared: Int = copies[index]
-    for at, given in offer.gives {
-      if given > 0 { spared = min(spared, surplus[at] / given) }
+    invariant makes_up(short, offers, copies) and is_surplus(short, offers, copies, surplus)
+    invariant every done in index..offers.size {
+      copies[done] == 0 or is_needed(short, offers, copies, offers[done])
     }
 
+    var spared: Int = copies[index]
+    for at, count in offer.gives {
+      invariant 0 <= spared <= copies[index]
+      invariant every piece in 0..at { spared * offer.gives[piece] <= surplus[piece] }
+      invariant spared == copies[index] or any piece in 0..at {
+        surplus[piece] - spared * offer.gives[piece] < offer.gives[piece]
+      }
+
+      if count > 0 { spared = min(spared, surplus[at] / count) }
+    }
+
+    spec (copies_before, surplus_before) = (copies, surplus)
     copies[index] -= spared
-    for at, given in offer.gives { surplus[at] -= spared * given }
+    for at, count in offer.gives {
+      invariant surplus.size == short.size
+      invariant every piece in 0..short.size {
+        surplus[piece]
+          == surplus_before[piece] - if piece < at { spared * offer.gives[piece] } else { 0 }
+      }
+
+      surplus[at] -= spared * count
+    }
+
+    proof fewer_give_less(offers, copies_before, copies, index)
+    prove every piece in 0..short.size {
+      given(offers, copies, piece) <= given(offers, copies_before, piece)
+    }
+
+    prove is_surplus(short, offers, copies, surplus)
+    prove copies[index] == 0 or is_needed(short, offers, copies, offer)
   }
 
   copies
