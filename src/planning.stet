@@ -1,4 +1,6 @@
 // Decides what to do about a request: fill it, open sealed copies first, or wait for more stock.
+part proofs/planning
+
 import json { Json }
 import ./cover
 import ./leftovers { Totals }
@@ -19,6 +21,35 @@ pub spec fn stock_can_fill(wants: [Want]) -> Bool {
   every want in wants { fitting(want.lots, want.need.piece) >= want.need.count }
 }
 
+// How many pieces that fit are in one of the run's copies.
+pub spec fn SealedRun.fitting(self, piece: Piece) -> Int {
+  match @contents.get(piece.name) {
+    some(content) if content.piece.replaces(piece) => content.per_copy
+    else => 0
+  }
+}
+
+// A copy of the run has a piece that's wanted, and that stock is short of.
+pub spec fn SealedRun.helps(self, wants: [Want]) -> Bool {
+  any want in wants {
+    fitting(want.lots, want.need.piece) < want.need.count and @fitting(want.need.piece) > 0
+  }
+}
+
+// The shelf has so many copies of each run, and with those opened, stock has all that's wanted.
+pub spec fn would_fill(wants: [Want], shelf: [SealedRun], copies: [Size]) -> Bool {
+  copies.size == shelf.size
+    and every at, run in shelf { copies[at] <= run.sealed }
+    and every want in wants {
+      fitting(want.lots, want.need.piece) + in_copies(shelf, copies, want.need.piece)
+        >= want.need.count
+    }
+}
+
+pub spec fn in_copies(shelf: [SealedRun], copies: [Size], piece: Piece) -> Int {
+  range_list(0, shelf.size).sum(at => (copies.get(at) else 0) * shelf[at].fitting(piece))
+}
+
 // Nothing is opened for a request that still couldn't be filled, since the spares that it waits
 // for may make that needless. Runs that are earlier in `shelf` are preferred.
 pub fn plan(wants: [Want], shelf: [SealedRun]) -> Plan {
@@ -33,15 +64,57 @@ pub fn plan(wants: [Want], shelf: [SealedRun]) -> Plan {
     every supply in result.supplies { supply.picks.sum(pick => pick.count) == supply.need.count }
   }
 
+  // A player waits only if no copies would do, and otherwise those that are listed will.
+  claim if result.action == :wait {
+    every copies: [Size] { not would_fill(wants, shelf, copies) }
+  }
+
+  claim if result.action == :open {
+    any copies: [Size] {
+      is_best(wants, shelf, copies) and result.to_open == openings(shelf, copies)
+    }
+  }
+
+  claim every opening in result.to_open {
+    any run in shelf {
+      run.run_id == opening.run_id and run.sealed > 0 and run.helps(wants)
+    }
+  }
+
   supplies = wants.map(want => picking.supply(want))
   if supplies.all(supply => supply.short == 0) {
     return Plan { action: :fill, supplies, to_open: [] }
   }
 
-  match copies_to_open(supplies.filter(supply => supply.short > 0), shelf) {
-    some(to_open) => Plan { action: :open, supplies, to_open }
-    none => Plan { action: :wait, supplies, to_open: [] }
-  }
+  lacking = scarcest_first(supplies.filter(supply => supply.short > 0), shelf)
+  short = lacking.map(supply => Size(supply.short))
+  offers = shelf.map(run => {
+    cover.Offer { sealed: run.sealed, gives: lacking.map(supply => run.gives(supply.need.piece)) }
+  })
+
+  prove are_lacking(wants, lacking)
+  prove are_offers(lacking, shelf, short, offers)
+  proof is_same_problem(wants, shelf, lacking, short, offers)
+  copies = cover.choose(short, offers) else return Plan { action: :wait, supplies, to_open: [] }
+  proof needed_copies_help(wants, shelf, lacking, short, offers, copies)
+  prove is_best(wants, shelf, copies)
+  Plan { action: :open, supplies, to_open: openings(shelf, copies) }
+}
+
+// The copies would fill the wants, but not with one less, and they're the fewest if three will do.
+pub spec fn is_best(wants: [Want], shelf: [SealedRun], copies: [Size]) -> Bool {
+  would_fill(wants, shelf, copies)
+    and every at, run in shelf {
+      copies[at] == 0 or any want in wants {
+        fitting(want.lots, want.need.piece)
+            + in_copies(shelf, copies, want.need.piece)
+            - run.fitting(want.need.piece)
+          < want.need.count
+      }
+    }
+    and every other: [Size] {
+      if would_fill(wants, shelf, other) and other.sum() <= 3 { copies.sum() <= other.sum() }
+    }
 }
 
 pub type Refusal = not_needed | short | wrong_run
@@ -64,19 +137,25 @@ fn Plan.opens(self, run_id: Int) -> Bool { @to_open.any(opening => opening.run_i
 
 fn Plan.copies(self) -> Int { @to_open.sum(opening => Int(opening.copies)) }
 
-fn copies_to_open(lacking: [Supply], shelf: [SealedRun]) -> List<Opening>? {
-  // With the scarcest piece first, the search rules out most combinations at a glance.
-  sources = lacking.map(supply => shelf.count(run => run.gives(supply.need.piece) >= supply.short))
-  scarcest_first =
-    List.filled_by(lacking.size, at => at).sorted_by(at => sources[at]).map(at => lacking[at])
-  offers = shelf.map(run => {
-    cover.Offer {
-      sealed: run.sealed,
-      gives: scarcest_first.map(supply => run.gives(supply.need.piece)),
-    }
-  })
+// With the scarcest piece first, the search rules out most combinations at a glance.
+fn scarcest_first(lacking: [Supply], shelf: [SealedRun]) -> List<Supply> {
+  claim every supply in result { lacking.has(supply) }
+  claim every supply in lacking { result.has(supply) }
 
-  copies = try cover.choose(scarcest_first.map(supply => Size(supply.short)), offers)
+  sources = lacking.map(supply => shelf.count(run => run.gives(supply.need.piece) >= supply.short))
+  order = List.filled_by(lacking.size, at => at).sorted_by(at => sources[at])
+  prove every at in 0..lacking.size { order.has(at) }
+  order.map(at => lacking[at])
+}
+
+fn openings(shelf: [SealedRun], copies: [Size]) -> List<Opening> {
+  require copies.size == shelf.size
+
+  claim every id: Int {
+    result.sum(opening => if opening.run_id == id { opening.copies } else { 0 })
+      == range_list(0, shelf.size).sum(at => if shelf[at].run_id == id { copies[at] } else { 0 })
+  }
+
   List
     .filled_by(shelf.size, at => Opening { run_id: shelf[at].run_id, copies: copies[at] })
     .filter(opening => opening.copies > 0)
