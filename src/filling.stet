@@ -65,6 +65,9 @@ fn show_plan(_: Colleague, edit tx: Tx, id: Int) -> PlanView {
 data CopyToOpen is Json { run_id: Int }
 
 fn open_copy(packer: Packer, edit tx: Tx, id: Int, chosen: CopyToOpen) -> Created<boxes.Added> {
+  // The lots that main.stet's claim goes by aren't stale, so one plan can't open two copies.
+  claim before boxes.open_sealed(_, _, _, _) { not access.lots_to_change called }
+
   wants = wants_of(edit tx, id)
   run = runs.find(edit tx, chosen.run_id)
   match planning.refusal_to_open(wants, sealed_runs(edit tx, wants), run.id) {

@@ -22,13 +22,21 @@ import ./runs
 import ./shelf
 import ./stock
 
-// A sealed copy is never opened if loose parts or opened copies can fill the request, as they stood
-// in the same transaction.
-claim before boxes.open_sealed(_, _, _, _) inside db.change {
-  any planning.plan(wants, _) returned _ { not planning.stock_can_fill(wants) }
+// A sealed copy is never opened if loose parts or opened copies can fill the request. That's judged
+// by this request's needs and every lot that was loaded for them, in the same transaction. The copy
+// has a piece that the player lacks, and the sealed copies have all of them.
+claim before boxes.open_sealed(_, _, run_id, request_id) inside db.change {
+  last requests.waiting_needs(_, id) returned needs
+    and id == request_id
+    and last stock.wants(_, asked, _) returned wants
+    and asked == needs
+    and last filling.sealed_runs returned sealed
+    and planning.is_worth_opening(wants, sealed, run_id)
 }
 
-// That function claims which pieces a rebuilt game takes.
+claim never uses access.boxes_to_add except [boxes.open_sealed, boxes.record_return]
+
+// `rebuild` claims which pieces a rebuilt game takes, so nothing else may add one.
 claim never uses access.rebuilds_to_add except [rebuilds.rebuild]
 
 fn add_routes(edit router: http.Router<Text>) {

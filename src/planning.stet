@@ -117,11 +117,24 @@ pub spec fn is_best(wants: [Want], shelf: [SealedRun], copies: [Size]) -> Bool {
     }
 }
 
+// Stock can't fill the wants, sealed copies can, and this run's have a piece that's short.
+pub spec fn is_worth_opening(wants: [Want], shelf: [SealedRun], run_id: Int) -> Bool {
+  not stock_can_fill(wants)
+    and any copies: [Size] { would_fill(wants, shelf, copies) }
+    and any run in shelf { run.run_id == run_id and run.sealed > 0 and run.helps(wants) }
+}
+
 pub type Refusal = not_needed | short | wrong_run
 
 // Why a copy of this run may not be opened for the wants, or none if it may. The packer may name
 // another run than the plan's, if the plan that prefers it opens no more copies.
 pub fn refusal_to_open(wants: [Want], shelf: [SealedRun], run_id: Int) -> Refusal? {
+  claim if result is none { is_worth_opening(wants, shelf, run_id) }
+  claim (result == some(:not_needed)) == stock_can_fill(wants)
+
+  // What the plan says to open is never refused.
+  claim every opening in plan(wants, shelf).to_open { opening.run_id != run_id or result is none }
+
   best = plan(wants, shelf)
   match best.action {
     :fill => return :not_needed

@@ -59,8 +59,33 @@ pub fn wants(edit tx: Tx, needs: [Batch], first_box: Int? = none) -> List<Want> 
 }
 
 fn pair_up(needs: [Batch], lots: [Lot]) -> List<Want> {
+  // No lot is left out, provided that no piece is listed twice.
+  claim result.size == needs.size
+  claim every at, want in result {
+    want.need == needs[at]
+      and (needs[..at].any(earlier => earlier.piece.name == want.need.piece.name)
+        or want.lots == lots.filter(lot => lot.piece.name == want.need.piece.name))
+  }
+
   var by_name = lots.group_by(lot => lot.piece.name)
-  needs.map(need => Want { need, lots: by_name.swap_remove(need.piece.name) else [] })
+  var paired = List<Want>()
+  for done, need in needs {
+    invariant paired.size == done
+    invariant every name: Text {
+      needs[..done].any(earlier => earlier.piece.name == name)
+        or (by_name.get(name) else []) == lots.filter(lot => lot.piece.name == name)
+    }
+
+    invariant every at, want in paired {
+      want.need == needs[at]
+        and (needs[..at].any(earlier => earlier.piece.name == want.need.piece.name)
+          or want.lots == lots.filter(lot => lot.piece.name == want.need.piece.name))
+    }
+
+    paired.push(Want { need, lots: by_name.swap_remove(need.piece.name) else [] })
+  }
+
+  paired
 }
 
 pub fn take_out(packer: Packer, edit tx: Tx, supplies: [Supply]) {
