@@ -2,8 +2,8 @@ import keys
 import tasks
 import server/scenarios
 import ./studio {
-  ask, deliver, held_in, hire, manager, picks_in, print_run, reassemble, sealed_copies, send_out,
-  take_back, test_keys, unseal, with_server,
+  ask, deliver, discard, held_in, hire, manager, picks_in, print_run, reassemble, sealed_copies,
+  send_out, take_back, test_keys, unseal, with_server,
 }
 
 with scenarios, Keys, keys.KeyChecks = test_keys()
@@ -64,5 +64,47 @@ test "two runs can't both be rebuilt from the same pieces at once" {
     twins = [print_run("first"), print_run("second")]
     _ = take_back(twins[0], [])
     expect tasks.map_index(2, at => reassemble(twins[at]).status()).sorted() == [201, 409]
+  })
+}
+
+test "a fill, a rebuild and a write-off at once share two dice between two of them" {
+  set_time_limit(5m)
+  with_server(() => {
+    run = print_run("first")
+    _ = deliver(run, [("coin", 5), ("die", 2), ("dragon", 2)])
+    request = ask(run, [("die", 1)])
+    statuses = simulate(only: [], () => tasks.map_index(3, at => match at {
+      0 => send_out(request).status()
+      1 => reassemble(run).status()
+      else => discard(run, none, [("die", 1)]).status()
+    }))
+
+    winners: List<List<Int>> = [[409, 201, 204], [200, 409, 204], [200, 201, 409]]
+    expect winners.has(statuses)
+    expect manager().get("/spares").int_at("items.size") == if statuses[1] == 201 { 0 } else { 2 }
+    expect not manager().get("/spares").contains("die")
+    expect sealed_copies(run) == if statuses[1] == 201 { 1 } else { 0 }
+  })
+}
+
+test "a retry delivers, rebuilds and sends once, even if replies are lost" {
+  set_time_limit(5m)
+  with_server(() => {
+    run = print_run("first")
+    request = ask(run, [("die", 1)])
+    keyed = ["deliver", "rebuild", "fill"].map(key => manager().with_header("idempotency-key", key))
+    spares: List<(Str, Int)> = [("coin", 15), ("die", 4), ("dragon", 6)]
+    simulate(only: [:lost_reply], () => {
+      _ = deliver(run, spares, by: keyed[0])
+      _ = reassemble(run, by: keyed[1])
+      _ = send_out(request, by: keyed[2])
+    })
+
+    expect deliver(run, spares, by: keyed[0]).status() == 204
+    expect reassemble(run, by: keyed[1]).status() == 201
+    expect picks_in(send_out(request, by: keyed[2])) == ["1 die of run 1, loose"]
+    left = manager().get("/spares")
+    expect [0, 1, 2].map(at => left.int_at("items.{at}.count")) == [10, 2, 4]
+    expect sealed_copies(run) == 1
   })
 }
