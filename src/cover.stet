@@ -54,13 +54,12 @@ pub fn choose(short: [Size], offers: [Offer]) -> List<Size>? {
   everything = offers.map(offer => offer.sealed)
   surplus = List.filled_by(short.size, at => offers.sum(it => it.sealed * it.gives[at]) - short[at])
   proof all_copies_give_most(offers, everything)
-  prove every at in 0..short.size { surplus[at] == given(offers, everything, at) - short[at] } by {
-    all_copies_give(offers, everything, at)
-  }
+  prove every at in 0..short.size { surplus[at] == given(offers, everything, at) - short[at] }
 
   if surplus.any(count => count < 0) { return none }
 
-  for size in 0..most_searched + 1 {
+  for size in 0..=most_searched {
+    // Every smaller number of copies has been tried.
     invariant takes_at_least(short, offers, size)
 
     var chosen = List<Size>()
@@ -96,8 +95,6 @@ fn search(short: [Size], offers: [Offer], more: Size, edit chosen: List<Size>) -
 
   if more == 0 {
     for at, count in short {
-      invariant every piece in 0..at { given_by(offers, chosen, piece) >= short[piece] }
-
       prove chosen.sum(offer => offers[offer].gives[at]) == given_by(offers, chosen, at)
       if chosen.sum(offer => offers[offer].gives[at]) < count {
         prove every other: [Size] {
@@ -153,6 +150,8 @@ fn without_surplus(
 
   for index, offer in reverse offers {
     invariant makes_up(short, offers, copies) and is_surplus(short, offers, copies, surplus)
+
+    // The surplus only falls, so a copy that couldn't be spared then can't be later.
     invariant every done in index..offers.size {
       copies[done] == 0 or is_needed(short, offers, copies, offers[done])
     }
@@ -168,25 +167,15 @@ fn without_surplus(
       if count > 0 { spared = min(spared, surplus[at] / count) }
     }
 
-    spec (copies_before, surplus_before) = (copies, surplus)
+    spec copies_before = copies
     copies[index] -= spared
     for at, count in offer.gives {
       invariant surplus.size == short.size
-      invariant every piece in 0..short.size {
-        surplus[piece]
-          == surplus_before[piece] - if piece < at { spared * offer.gives[piece] } else { 0 }
-      }
 
       surplus[at] -= spared * count
     }
 
     proof fewer_give_less(offers, copies_before, copies, index)
-    prove every piece in 0..short.size {
-      given(offers, copies, piece) <= given(offers, copies_before, piece)
-    }
-
-    prove is_surplus(short, offers, copies, surplus)
-    prove copies[index] == 0 or is_needed(short, offers, copies, offer)
   }
 
   copies

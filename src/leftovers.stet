@@ -98,9 +98,6 @@ proof fn takes_what_it_needs(supplies: [Supply], contents: [Content], part: Part
 
   if supplies.last() is some(last) {
     takes_what_it_needs(supplies[..supplies.size - 1], contents[..contents.size - 1], part)
-    prove every pick in last.picks { pick.lot.piece.part() == last.need.piece.part() }
-    prove last.picks.sum(pick => if pick.lot.piece.part() == part { pick.count } else { 0 })
-      == if last.need.piece.part() == part { last.need.count } else { 0 }
   }
 }
 
@@ -116,10 +113,6 @@ proof fn one_game_is_spare(contents: [Content], stock: Totals, waiting: Totals, 
   if contents.last() is some(last) {
     rest = contents[..contents.size - 1]
     one_game_is_spare(rest, stock, waiting, part)
-    if last.piece.part() == part {
-      prove every content in rest { content.piece.part() != part }
-      prove in_copy(rest, part) == 0
-    }
   }
 }
 

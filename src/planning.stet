@@ -92,8 +92,6 @@ pub fn plan(wants: [Want], shelf: [SealedRun]) -> Plan {
     cover.Offer { sealed: run.sealed, gives: lacking.map(supply => run.gives(supply.need.piece)) }
   })
 
-  prove are_lacking(wants, lacking)
-  prove are_offers(lacking, shelf, short, offers)
   proof is_same_problem(wants, shelf, lacking, short, offers)
   copies = cover.choose(short, offers) else return Plan { action: :wait, supplies, to_open: [] }
   proof needed_copies_help(wants, shelf, lacking, short, offers, copies)
@@ -157,7 +155,6 @@ fn scarcest_first(lacking: [Supply], shelf: [SealedRun]) -> List<Supply> {
 
   sources = lacking.map(supply => shelf.count(run => run.gives(supply.need.piece) >= supply.short))
   order = List.filled_by(lacking.size, at => at).sorted_by(at => sources[at])
-  prove every at in 0..lacking.size { order.has(at) }
   order.map(at => lacking[at])
 }
 

@@ -76,12 +76,6 @@ fn pair_up(needs: [Batch], lots: [Lot]) -> List<Want> {
         or (by_name.get(name) else []) == lots.filter(lot => lot.piece.name == name)
     }
 
-    invariant every at, want in paired {
-      want.need == needs[at]
-        and (needs[..at].any(earlier => earlier.piece.name == want.need.piece.name)
-          or want.lots == lots.filter(lot => lot.piece.name == want.need.piece.name))
-    }
-
     paired.push(Want { need, lots: by_name.swap_remove(need.piece.name) else [] })
   }
 

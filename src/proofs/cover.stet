@@ -44,13 +44,6 @@ spec fn completes(
     }
 }
 
-proof fn all_copies_give(offers: [Offer], everything: [Size], piece: Int) {
-  require everything.size == offers.size
-    and every index, offer in offers { everything[index] == offer.sealed }
-  require every offer in offers { 0 <= piece < offer.gives.size }
-  claim given(offers, everything, piece) == offers.sum(it => it.sealed * it.gives[piece])
-}
-
 proof fn all_copies_give_most(offers: [Offer], everything: [Size]) {
   require everything.size == offers.size
     and every index, offer in offers { everything[index] == offer.sealed }
@@ -58,12 +51,6 @@ proof fn all_copies_give_most(offers: [Offer], everything: [Size]) {
     if other.size == offers.size and every index, offer in offers { other[index] <= offer.sealed } {
       given(offers, other, piece) <= given(offers, everything, piece)
     }
-  } by {
-    sum_le(
-      range_list(0, offers.size),
-      index => (other.get(index) else 0) * offers[index].gives_of(piece),
-      index => (everything.get(index) else 0) * offers[index].gives_of(piece),
-    )
   }
 }
 
@@ -109,27 +96,20 @@ proof fn tallies_agree(short: [Size], offers: [Offer], chosen: [Size], copies: [
   fewer_give_less(offers, copies, fewer, last)
 }
 
-// If a copy could be left out, fewer would do.
+// If a copy could be left out, fewer would do. `takes_at_least` is about lists that code can hold,
+// and without the limit on the size, the proof is slow to find that out.
 proof fn fewest_are_needed(short: [Size], offers: [Offer], copies: [Size]) {
   require makes_up(short, offers, copies) and takes_at_least(short, offers, copies.sum())
+  require copies.size <= 1 << 48
   claim every index, offer in offers {
     if copies[index] > 0 { is_needed(short, offers, copies, offer) }
   } by {
-    if copies[index] > 0 { one_is_needed(short, offers, copies, index) }
+    if copies[index] > 0 {
+      fewer = copies.with_item_at(index, copies[index] - 1)
+      fewer_give_less(offers, copies, fewer, index)
+      prove not makes_up(short, offers, fewer)
+    }
   }
-}
-
-proof fn one_is_needed(short: [Size], offers: [Offer], copies: [Size], index: Int) {
-  require makes_up(short, offers, copies) and takes_at_least(short, offers, copies.sum())
-  require 0 <= index < offers.size and copies[index] > 0
-  claim is_needed(short, offers, copies, offers[index])
-
-  fewer = copies.with_item_at(index, copies[index] - 1)
-  fewer_give_less(offers, copies, fewer, index)
-
-  // These steps keep the proof quick.
-  prove not makes_up(short, offers, fewer)
-  prove any piece, count in short { given(offers, fewer, piece) < count }
 }
 
 proof fn nothing_more_completes(
@@ -157,10 +137,6 @@ proof fn has_no_more(chosen: [Size], copies: [Size]) {
 
   last = chosen.last() else return
   earlier = chosen[..chosen.size - 1]
-  prove every index: Int {
-    times(chosen, index) == times(earlier, index) + if index == last { 1 } else { 0 }
-  }
-
   has_no_more(earlier, copies.with_item_at(last, copies[last] - 1))
 }
 

@@ -42,12 +42,6 @@ proof fn gives_the_same(
   require are_offers(lacking, shelf, short, offers)
   claim every piece, supply in lacking {
     cover.given(offers, copies, piece) == in_copies(shelf, copies, supply.need.piece)
-  } by {
-    sum_same(
-      range_list(0, shelf.size),
-      at => (copies.get(at) else 0) * offers[at].gives_of(piece),
-      at => (copies.get(at) else 0) * shelf[at].fitting(supply.need.piece),
-    )
   }
 
   claim every piece: Piece { in_copies(shelf, copies, piece) >= 0 }
