@@ -20,7 +20,8 @@ SPEC.md is a brief, so these were decided without the owner.
 2. Opening a box adds exactly its print run's contents and removes one sellable game.
 3. Replacement cards always come from a run whose backs match the player's copy.
 4. A player is sent exactly the pieces that they asked for, once, and each fits their copy.
-5. No piece is handed out twice, and no count goes below zero.
+5. No piece is handed out twice, and no count goes below zero. Each piece that came in is in stock,
+   or was sent, put in a rebuilt game or written off.
 6. A rebuilt game is complete, and takes nothing that a waiting player needs.
 
 ## Other rules

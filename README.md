@@ -15,6 +15,9 @@ Build it with `stet build`, and run tmp/main with these settings. It creates its
 | `ADMIN_TOKEN` | The first manager's token, of at least 16 bytes |
 | `HOST`, `PORT`, `HOSTS` | Where it listens (127.0.0.1:8080), and the names that it answers to |
 
+To upgrade from a build that didn't record deliveries and write-offs, stop it first. The new one
+works those out from the stock as it starts, and the older one won't start again.
+
 To try it on a development database:
 
     export ADMIN_TOKEN=$(openssl rand -hex 16)
@@ -79,24 +82,40 @@ each in a copy.
 
 ## What's proved, and what isn't
 
-**Proved,** for whatever stock a decision is given. Loading the right stock for the right request,
-and saving the decision, are only tested.
-- The function that opens a sealed copy is called only after a plan, in the same transaction, found
-  that loose parts and opened copies fall short. The plan is to fill exactly when they don't.
+**Proved,** for the rows that a transaction loads. A proof can't see what SQL does, so it doesn't
+cover loading the right rows or saving the answer.
+- A copy is opened only if the lots that were loaded for that very request, in the same transaction,
+  fall short. The run that's opened has a piece that's short, and the sealed copies have them all.
+  A run that the plan names isn't refused.
+- The plan is to fill exactly when stock is enough, and to wait only if no sealed copies would do.
+  Otherwise the copies that it lists are enough, and none is needless. They're the fewest possible
+  if three will do.
 - A piece that's picked has the name and design that were asked for, and a card has the same backs.
 - A plan to fill has exactly the number asked for of each piece, and takes no more of one from a
   place than is there.
 - The count of rebuildable games is the most that stock allows, after what waiting players need.
+- A rebuild takes no more than one game's pieces, and leaves as many of each as waiting players
+  need. That its lots have the whole game, and that the run lists no piece twice, are checked on
+  every call.
 - The requests expected from a printing are never more than its copies hold. Below that, they're the
   past rate, rounded up.
 
-**Checked by the database at each commit.**
+**Checked by the database at each commit,** whichever route or program made it.
+- A copy is opened only for a waiting request, and has a piece that fits it and that all the other
+  stock is short of. This counts every lot, whereas the server stops loading once it has enough.
 - An opened box starts with exactly its run's contents, and costs one sealed copy.
+- Each piece of a box, and each spare that was delivered, is in stock, sent, reused or written off,
+  and only one of those. So no piece is handed out twice, and no box holds more than a copy does.
 - What's sent fits the player's copy, backs included, and adds up to the request. A closed request
-  stays closed.
-- A rebuilt game has all of its pieces, they fit, and it adds one sealed copy.
+  stays closed, and what was sent or reused can't be changed.
+- A rebuilt game has all of its pieces and no others, they fit, and it adds one sealed copy. What's
+  left of each is no less than waiting players need.
 - No count of pieces or sealed copies is below zero.
 
-**Only tested.** That the fewest copies are opened (against trying every combination), which box or
-run is preferred, the amounts to order, and who may call what. The server is also compared with a
-plain model, and tested with packers acting at once, crashes, lost replies and the largest game.
+These take a run's backs and designs as they were entered. `stet test` refuses a statement of the
+server's that updates them, but the database doesn't stop another program.
+
+**Only tested.** Which box or run is preferred, which other runs a packer may open, that replies say
+what was saved, the amounts to order, and who may call what. All but the last are compared with a
+plain model that knows what's in each box (src/model.tests). The server is also tested with packers
+acting at once, crashes, lost replies and the largest game.
