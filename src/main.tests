@@ -1,5 +1,4 @@
 // Tests of the server as a whole: against a plain model, and by generated requests.
-import arrays
 import json
 import random
 import sql
@@ -40,7 +39,9 @@ type Step =
   | crash
 
 fn within_copy(handful: Handful, edition: Edition) -> Counts {
-  arrays.map([0, 1, 2], at => min(handful[at], edition.holds[at]))
+  var counts = edition.holds
+  for at, count in handful { counts[at] = min(count, edition.holds[at]) }
+  counts
 }
 
 fn listed(counts: Counts) -> List<(Str, Int)> {
