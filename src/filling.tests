@@ -144,6 +144,20 @@ test "a packer may not open a run that takes more copies than the plan, however 
   })
 }
 
+test "a run that's preferred isn't opened if another takes fewer copies, however many that is" {
+  with_server(() => {
+    coins = each(12, 1_200)
+    theirs = run_of([("coin", coins)], "sold out")
+    singles = run_of([("coin", 1), ("die", 4)], "singles", sealed: 5_000)
+    triples = run_of([("coin", 3)], "triples", sealed: 500)
+    _ = ask(singles, [("die", 4)])  // Another player waits for what only the singles have.
+
+    request = ask(theirs, [("coin", coins)])
+    expect plan_for(request).json_at("open") == "[\{\"run_id\":{triples},\"copies\":{coins / 3}}]"
+    expect unseal(request, singles).text_at("code") == "wrong_run"
+  })
+}
+
 test "the plan prefers a copy whose leftovers also serve other waiting players" {
   with_server(() => {
     (blue, teal) =
