@@ -47,7 +47,9 @@ pub fn choose(short: [Size], offers: [Offer]) -> List<Size>? {
 
   claim if result is some(copies) {
     every other: [Size] {
-      if makes_up(short, offers, other) and other.sum() <= 3 { copies.sum() <= other.sum() }
+      if makes_up(short, offers, other) and other.sum() <= if offers.size <= 5 { 12 } else { 3 } {
+        copies.sum() <= other.sum()
+      }
     }
   }
 

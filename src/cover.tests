@@ -50,11 +50,28 @@ test "it agrees with trying every combination" (short: [Shortage; 3], offers: [S
   expect (found is none) == totals.is_empty()
   copies = (found else return).map(count => Int(count))
   expect is_enough(short, offers, copies)
-  if totals.min() is some(fewest) and fewest <= 3 { expect copies.sum() == fewest }
+  expect totals.min() == some(copies.sum())
   for run in 0..3 {
     expect copies[run] <= offers[run].sealed
     var fewer = copy copies
     fewer[run] -= 1
     expect copies[run] == 0 or not is_enough(short, offers, fewer)
   }
+}
+
+type Many = Size where it <= 10_000
+type Dozen = Size where it <= 12
+data OfOnePiece { sealed: Many, gives: Dozen }
+
+test "if one kind of piece is short, no fewer copies would do" (
+  short: Many,
+  runs: [OfOnePiece; 8],
+) {
+  var most_first = runs.flat_map(run => List.filled(run.sealed, Int(run.gives)))
+  most_first.sort_by_int(gives => -gives)
+  found = choose([short], runs.map(run => offer(run.sealed, [run.gives])))
+  expect (found is none) == (most_first.sum() < short)
+
+  copies = (found else return).sum()
+  expect copies == 0 or most_first[..copies - 1].sum() < short
 }

@@ -181,7 +181,7 @@ fn Model.plan(self, request: Request) -> Copies {
   }
 
   expect reply.text_at("action") == if best.sum() == 0 { "fill" } else { "open" }
-  if best.sum() <= 3 { expect planned == best } else { expect ways.has(planned) }
+  expect planned == best
   planned
 }
 
@@ -189,10 +189,7 @@ fn Model.open(edit self, request: Request, edition: Edition, planned: Copies) {
   ways = @ways_to_fill(request)
   does_as_well = ways.any(copies => copies[Int(edition)] > 0 and copies.sum() <= planned.sum())
   reply = unseal(request.id, edition.id)
-
-  // Beyond three copies, the server isn't bound to find every way that does as well as its plan.
-  has_to_accept = does_as_well and (planned.sum() <= 3 or planned[Int(edition)] > 0)
-  if has_to_accept or (does_as_well and reply.status() == 201) {
+  if does_as_well {
     @add_box(edition, reply)
     @sealed[Int(edition)] -= 1
   } else {

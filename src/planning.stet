@@ -99,7 +99,8 @@ pub fn plan(wants: [Want], shelf: [SealedRun]) -> Plan {
   Plan { action: :open, supplies, to_open: openings(shelf, copies) }
 }
 
-// The copies would fill the wants, but not with one less, and they're the fewest if three will do.
+// The copies would fill the wants, but not with one less. They're the fewest if three will do, or a
+// dozen when there are no more than five runs to choose from.
 pub spec fn is_best(wants: [Want], shelf: [SealedRun], copies: [Size]) -> Bool {
   would_fill(wants, shelf, copies)
     and every at, run in shelf {
@@ -111,7 +112,9 @@ pub spec fn is_best(wants: [Want], shelf: [SealedRun], copies: [Size]) -> Bool {
       }
     }
     and every other: [Size] {
-      if would_fill(wants, shelf, other) and other.sum() <= 3 { copies.sum() <= other.sum() }
+      if would_fill(wants, shelf, other) and other.sum() <= if shelf.size <= 5 { 12 } else { 3 } {
+        copies.sum() <= other.sum()
+      }
     }
 }
 
