@@ -30,7 +30,9 @@ SPEC.md is a brief, so these were decided without the owner.
   fill's reply may differ from an earlier plan.
 - Loose spares are used first, and then the box with the fewest pieces left, or the oldest of those.
 - A copy is opened only for a waiting request, and not if that still couldn't be filled.
-- The fewest possible copies are opened if three will do. Beyond that, none in the plan is needless.
+- The fewest possible copies are opened if three will do, or a dozen when no more than five runs have
+  sealed copies, or if only one kind of piece is short. Otherwise the plan may have more than the
+  fewest, but none in it is needless.
 - Among equally few, the plan prefers a run that also covers more of what other waiting requests
   lack, and then the one with the most sealed copies. A packer may open another, if the plan that
   prefers it opens no more copies.

@@ -89,7 +89,7 @@ cover loading the right rows or saving the answer.
   A run that the plan names isn't refused.
 - The plan is to fill exactly when stock is enough, and to wait only if no sealed copies would do.
   Otherwise the copies that it lists are enough, and none is needless. They're the fewest possible
-  if three will do.
+  if three will do, or a dozen when no more than five runs have sealed copies.
 - A piece that's picked has the name and design that were asked for, and a card has the same backs.
 - A plan to fill has exactly the number asked for of each piece, and takes no more of one from a
   place than is there.
@@ -118,4 +118,5 @@ server's that updates them, but the database doesn't stop another program.
 **Only tested.** Which box or run is preferred, which other runs a packer may open, that replies say
 what was saved, the amounts to order, and who may call what. All but the last are compared with a
 plain model that knows what's in each box (src/model.tests). The server is also tested with packers
-acting at once, crashes, lost replies and the largest game.
+acting at once, crashes, lost replies and the largest game. That any shortage of one kind of piece
+takes the fewest copies is tested on generated ones.

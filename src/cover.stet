@@ -6,8 +6,6 @@ part proofs/cover
 // A run's sealed copies. `gives` says how many of each short piece one copy has.
 pub data Offer { sealed: Size, gives: List<Size> }
 
-const most_searched = 3
-
 pub spec fn Offer.gives_of(self, piece: Int) -> Int { @gives.get(piece) else 0 }
 
 // How many of one short piece are in so many copies of each offer.
@@ -29,8 +27,8 @@ pub spec fn is_needed(short: [Size], offers: [Offer], copies: [Size], offer: Off
 }
 
 // Returns how many copies to open of each offer, or none if all of them together aren't enough.
-// It's the fewest possible if `most_searched` will do, and otherwise has no copy that could be left
-// out. Earlier offers are preferred.
+// It's the fewest possible if `most_searched` will do. Otherwise it's the better of two guesses,
+// and has no copy that could be left out. Earlier offers are preferred.
 pub fn choose(short: [Size], offers: [Offer]) -> List<Size>? {
   require offers.all(offer => offer.gives.size == short.size)
 
@@ -60,7 +58,7 @@ pub fn choose(short: [Size], offers: [Offer]) -> List<Size>? {
 
   if surplus.any(count => count < 0) { return none }
 
-  for size in 0..=most_searched {
+  for size in 0..=most_searched(offers) {
     // Every smaller number of copies has been tried.
     invariant takes_at_least(short, offers, size)
 
@@ -73,7 +71,14 @@ pub fn choose(short: [Size], offers: [Offer]) -> List<Size>? {
     }
   }
 
-  without_surplus(short, offers, everything, surplus)
+  preferred = without_surplus(short, offers, everything, surplus)
+  greedy = most_useful_first(short, offers)
+  if greedy.sum() < preferred.sum() { greedy } else { preferred }
+}
+
+// Five offers have 6,188 combinations of up to 12 copies, and a hundred have 176,851 of up to 3.
+fn most_searched(offers: [Offer]) -> Size {
+  if offers.size <= 5 { 12 } else { 3 }
 }
 
 // Adds `more` copies to `chosen`, as offers' positions in rising order, so as to cover the
@@ -134,6 +139,55 @@ fn search(short: [Size], offers: [Offer], more: Size, edit chosen: List<Size>) -
   }
 
   false
+}
+
+// Keeps taking the copy that has most of what's still short, and then puts back any that the later
+// ones made needless. All of the offers together have to be enough.
+fn most_useful_first(short: [Size], offers: [Offer]) -> List<Size> {
+  proved require offers.all(offer => offer.gives.size == short.size)
+  claim makes_up(short, offers, result)
+  claim every index, offer in offers {
+    result[index] == 0 or is_needed(short, offers, result, offer)
+  }
+
+  var copies = List.filled(offers.size, Size(0))
+  var surplus = short.map(count => -count)
+  while surplus.any(count => count < 0) {
+    invariant copies.size == offers.size
+      and every index, offer in offers { copies[index] <= offer.sealed }
+
+    invariant is_surplus(short, offers, copies, surplus)
+
+    uses = List.filled_by(offers.size, index => {
+      if copies[index] < offers[index].sealed { offers[index].useful_pieces(surplus) } else { 0 }
+    })
+
+    index = uses.find_max_by(count => count) else panic("there's an offer")
+    if uses[index] == 0 { panic("all of the offers together are enough") }
+
+    // Further copies are just as useful until one of its pieces runs out, so they're taken at once.
+    offer = offers[index]
+    var more = offer.sealed - copies[index]
+    for at, count in offer.gives {
+      invariant 0 <= more <= offer.sealed - copies[index]
+
+      if count > 0 and surplus[at] < 0 { more = min(more, max(-surplus[at] / count, 1)) }
+    }
+
+    spec copies_before = copies
+    copies[index] += more
+    for at, count in offer.gives { surplus[at] += more * count }
+    proof fewer_give_less(offers, copies, copies_before, index)
+  }
+
+  without_surplus(short, offers, copies, surplus)
+}
+
+// How many of a copy's pieces are still short.
+fn Offer.useful_pieces(self, surplus: [Int]) -> Int {
+  var useful = 0
+  for at, count in @gives { useful += min(count, max(-surplus[at], 0)) }
+  useful
 }
 
 // Puts back every copy that the surplus can spare, starting with the last offer's.
