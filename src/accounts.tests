@@ -24,3 +24,12 @@ test "a token stops working once it's replaced or revoked" {
     expect ann.get("/accounts").status() == 401 and bo.get("/accounts").status() == 401
   })
 }
+
+test "nobody is told that the admin's token was replaced or revoked, since it's a setting" {
+  with_server(() => {
+    ann = hire("ann", "manager")
+    for reply in [ann.delete("/accounts/1/token"), ann.post("/accounts/1/token", "")] {
+      expect reply.status() == 409 and reply.text_at("code") == "token_is_a_setting"
+    }
+  })
+}
