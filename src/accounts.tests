@@ -1,6 +1,6 @@
 import keys
-import server/scenarios { anonymous }
-import ./studio { hire, manager, test_keys, with_server }
+import server/scenarios { TestClient, anonymous }
+import ./studio { hire, manager, test_keys, with_server, with_token }
 
 with scenarios, Keys, keys.KeyChecks = test_keys()
 
@@ -30,6 +30,43 @@ test "nobody is told that the admin's token was replaced or revoked, since it's 
     ann = hire("ann", "manager")
     for reply in [ann.delete("/accounts/1/token"), ann.post("/accounts/1/token", "")] {
       expect reply.status() == 409 and reply.text_at("code") == "token_is_a_setting"
+    }
+  })
+}
+
+type AccountId = Int where 1 <= it <= 3
+type TokenChange = replace(AccountId) | revoke(AccountId)
+type TokenChanges = List<TokenChange> where it.size <= 6
+data Holder { account: Int, client: TestClient, is_current: Bool = true }
+
+test "a token works until its account's is said to be replaced or revoked" (changes: TokenChanges) {
+  with_server(() => {
+    var holders: List<Holder> = [
+      Holder { account: 1, client: manager() },
+      Holder { account: 2, client: hire("ann", "packer") },
+      Holder { account: 3, client: hire("bo", "manager") },
+    ]
+
+    boss = hire("boss", "manager")
+    for change in changes {
+      (id, reply) = match change {
+        :replace(id) => (id, boss.post("/accounts/{id}/token", ""))
+        :revoke(id) => (id, boss.delete("/accounts/{id}/token"))
+      }
+
+      if reply.status() < 300 {
+        for edit holder in holders {
+          if holder.account == id { holder.is_current = false }
+        }
+
+        if change is :replace(_) {
+          holders.push(Holder { account: id, client: with_token("new", reply.text_at("token")) })
+        }
+      }
+
+      for holder in holders {
+        expect holder.client.get("/runs").status() == if holder.is_current { 200 } else { 401 }
+      }
     }
   })
 }
