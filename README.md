@@ -12,11 +12,12 @@ Build it with `stet build`, and run tmp/main with these settings. It creates its
 | Setting | |
 |-|-|
 | `DATABASE_URL` | Postgres 14 or later |
-| `ADMIN_TOKEN` | The first manager's token, of at least 16 bytes |
+| `ADMIN_TOKEN` | The only token of the first manager, account 1, of at least 16 bytes |
 | `HOST`, `PORT`, `HOSTS` | Where it listens (127.0.0.1:8080), and the names that it answers to |
 
 To upgrade from a build that didn't record deliveries and write-offs, stop it first. The new one
-works those out from the stock as it starts, and the older one won't start again.
+works those out from the stock as it starts, and the older one won't start again. Any token that an
+older build issued to account 1 stops working.
 
 To try it on a development database:
 
@@ -57,7 +58,7 @@ everything. `pieces` and `unusable` are lists of `{"piece", "count"}`.
 | Route | Who | What it does |
 |-|-|-|
 | `GET`, `POST /accounts` | manager | `name`, and a `role` of `support`, `packer` or `manager` |
-| `POST`, `DELETE /accounts/:id/token` | manager | Issues a new token, or revokes it |
+| `POST`, `DELETE /accounts/:id/token` | manager | Issues a new token, or revokes it. For account 1, change `ADMIN_TOKEN` instead |
 | `POST /runs`, `DELETE /runs/:id` | manager | Adds a print run, or deletes one that's unused |
 | `GET /runs`, `GET /runs/:id` | | Sealed copies, contents, and which runs each piece is interchangeable with |
 | `POST /runs/:id/copies` | packer | A `count` of sealed copies, and an `event` of `received`, `sold`, `unsold` or `lost` |

@@ -321,3 +321,15 @@ test "stock from before the books were kept is brought into them" {
     expect send_out(ask(1, [("coin", 3)])).status() == 200 and held_in(1) == [0, 1, 0]
   })
 }
+
+test "a token that an older build issued to the admin is revoked, and no other" {
+  issued: Sql = """
+    update account set token_hash = 'first';
+    insert into account (name, role, token_hash) values ('ann', 'packer', 'second')
+    """
+  test_db.run(main.main, Migrations.steps[..28], inserts: [issued], () => {
+    expect stored("select name from account where token_hash is not null") == ["ann"]
+    expect refusal(["update account set token_hash = 'first' where id = 1"])
+      == "admin_has_no_stored_token"
+  })
+}
