@@ -7,7 +7,7 @@ import server/scenarios
 import server/test_db
 import ./main
 import ./studio {
-  ask, deliver, held_in, manager, send_out, print_run, reassemble, take_back, test_keys,
+  ask, deliver, held_in, manager, send_out, print_run, reassemble, take_back, test_keys, try_to_ask,
   with_server,
 }
 
@@ -285,6 +285,60 @@ test "the database refuses to take back a piece that has left, even if the count
     rest: Sql = "insert into reused (rebuild_id, name, run_id, count) values (1, 'coin', 1, 4)"
     expect refusal(swap + [fewer, from_box]) == "reused_is_final"
     expect refusal(swap + [remove, rest, from_box]) == "reused_is_kept"
+  })
+}
+
+test "the database refuses to change a run's backs or contents" {
+  with_server(() => {
+    _ = print_run("first", sealed: 1)
+    attempts: List<(Sql, Str)> = [
+      ("update print_run set card_backs = 'teal'", "backs_are_final"),
+      ("update content set design = 'metal' where name = 'coin'", "content_is_final"),
+      ("update content set kind = 'component' where name = 'dragon'", "content_is_final"),
+      ("update content set per_copy = 9 where name = 'die'", "content_is_final"),
+      ("delete from content where name = 'die'", "content_goes_with_its_run"),
+      ("insert into content values (1, 'pawn', 'card', 'original', 1)", "content_precedes_copies"),
+    ]
+
+    for (change, rule) in attempts { expect refusal([change]) == rule }
+    expect refusal(["update print_run set name = 'renamed'"]) is none
+  })
+}
+
+test "the database refuses to call a box opened, or a game another run's, after the fact" {
+  with_server(() => {
+    (run, _) = (print_run("first", sealed: 1), print_run("teal backs", backs: "teal"))
+    _ = deliver(run, [("coin", 5), ("die", 1), ("dragon", 2)])
+    expect reassemble(run).status() == 201
+    expect refusal(["update rebuild set run_id = 2", "update print_run set rebuilt = id - 1"])
+      == "rebuild_is_final"
+
+    _ = [take_back(run, []), try_to_ask(run, [("die", 1)])]
+    expect refusal([tally_opened, "update box set origin = 'opened', request_id = 1"])
+      == "box_is_final"
+  })
+}
+
+test "the database refuses to send more for a filled request, or to change whose copy it was for" {
+  with_server(() => {
+    (run, _) = (print_run("first"), print_run("teal backs", backs: "teal"))
+    _ = deliver(run, [("dragon", 2), ("die", 1)])
+    expect send_out(ask(run, [("dragon", 1)])).status() == 200
+
+    send: Sql = """
+      with taken as (delete from lot where name = 'die')
+      insert into sent (request_id, name, run_id, count) values (1, 'die', 1, 1)
+      """
+    expect refusal(["insert into need values (1, 1, 'die', 1)", send])
+      == "need_is_of_waiting_request"
+
+    send_again: Sql = """
+      with taken as (delete from lot where name = 'dragon')
+      insert into sent (request_id, name, run_id, count) values (1, 'dragon', 1, 1)
+      """
+    expect refusal(["update need set count = 2", send_again]) == "need_is_final"
+    expect refusal(["with moved as (update need set run_id = 2) update request set run_id = 2"])
+      == "need_is_final"
   })
 }
 
