@@ -342,6 +342,28 @@ test "the database refuses to send more for a filled request, or to change whose
   })
 }
 
+// A rule on inserts says nothing about a row that's edited afterward. So only call a table editable
+// if the rules that read it also cover its updates.
+test "every table is either known to be editable, or refuses all updates" {
+  with_server(() => {
+    editable: List<Text> = ["account", "delivered", "lot", "print_run", "request", "written_off"]
+    final: List<Literal> = ["box", "content", "need", "rebuild", "reused", "sent"]
+
+    // This leaves out the server library's own.
+    tables = stored("""
+      select tablename::text from pg_tables
+      where schemaname = 'public' and tablename !~ '^st_' and tablename <> 'acted_once'
+      """)
+    expect tables.sorted() == (editable + final.map(name => "{name}")).sorted()
+
+    run = print_run("first")
+    _ = [take_back(run, []), take_back(run, []), send_out(ask(run, [("die", 1)])), reassemble(run)]
+    for name in final {
+      expect refusal(["update {Sql.name(name)} set run_id = run_id"]) == some("{name}_is_final")
+    }
+  })
+}
+
 // What a build that recorded no deliveries or write-offs left. A box came back without its dragons,
 // lost a coin, and gave one each to a player and a rebuilt game. The rest of theirs were spares.
 const older_rows: List<Sql> = [
