@@ -112,9 +112,8 @@ cover loading the right rows or saving the answer.
 - A rebuilt game has all of its pieces and no others, they fit, and it adds one sealed copy. What's
   left of each is no less than waiting players need.
 - No count of pieces or sealed copies is below zero.
-
-These take a run's backs and designs as they were entered. `stet test` refuses a statement of the
-server's that updates them, but the database doesn't stop another program.
+- A run's backs and pieces can't be changed, and it gains none once it has copies. A box's origin, a
+  rebuilt game's run and what a filled request asked for can't be changed either.
 
 **Only tested.** Which box or run is preferred, which other runs a packer may open, that replies say
 what was saved, the amounts to order, and who may call what. All but the last are compared with a

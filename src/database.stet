@@ -366,5 +366,27 @@ pub Migrations is db.Schema {
           add constraint admin_has_no_stored_token check (id <> 1 or token_hash is null)
         """,
     ),
+    // The rules on inserts go by a run's backs and contents, so those mustn't change afterward.
+    db_rules.on_update("backs_are_final", "print_run", "new.card_backs = old.card_backs"),
+    db_rules.on_update("content_is_final", "content", "false"),
+    db_rules.on_delete(
+      "content_goes_with_its_run",
+      "content",
+      "not exists (select 1 from print_run r where r.id = old.run_id)",
+    ),
+    db_rules.on_insert(
+      "content_precedes_copies",
+      "content",
+      "exists (select 1 from print_run r where r.id = new.run_id and r.received = 0)",
+    ),
+    // Nor may the rows that those rules passed, or what a closed request asked for.
+    db_rules.on_update("box_is_final", "box", "false"),
+    db_rules.on_update("rebuild_is_final", "rebuild", "false"),
+    db_rules.on_update("need_is_final", "need", "false"),
+    db_rules.on_insert(
+      "need_is_of_waiting_request",
+      "need",
+      "exists (select 1 from request r where r.id = new.request_id and r.status = 'waiting')",
+    ),
   ]
 }
