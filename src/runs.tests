@@ -52,3 +52,13 @@ test "only a manager adds or deletes a run" {
     expect manager().get("/runs/{run}").status() == 404
   })
 }
+
+test "a run's labels have no space of any kind at either end" {
+  with_server(() => {
+    space = each(" ", "\u{a0}", "\u{2009}", "\u{3000}")
+    word = each("blue", "die", "plain")
+    body = run_with(`{"piece":"die","kind":"component","design":"plain","count":1}`)
+    padded = each("{word}{space}", "{space}{word}")
+    expect manager().post("/runs", body.replace(word, padded)).status() == 400
+  })
+}
