@@ -7,8 +7,8 @@ import server/scenarios
 import server/test_db
 import ./main
 import ./studio {
-  ask, deliver, held_in, manager, send_out, print_run, reassemble, take_back, test_keys, try_to_ask,
-  with_server,
+  ask, deliver, held_in, manager, pieces_json, plan_for, print_run, reassemble, send_out, take_back,
+  test_keys, try_to_ask, with_server,
 }
 
 with scenarios, Keys, keys.KeyChecks = test_keys()
@@ -407,5 +407,19 @@ test "a token that an older build issued to the admin is revoked, and no other" 
     expect stored("select name from account where token_hash is not null") == ["ann"]
     expect refusal(["update account set token_hash = 'first' where id = 1"])
       == "admin_has_no_stored_token"
+  })
+}
+
+test "a piece that was entered with a no-break space can still be asked for and sent" {
+  entered: Sql = """
+    insert into print_run (name, card_backs) values ('first', 'blue');
+    insert into content values (1, 'die' || chr(160), 'component', 'original', 1)
+    """
+  test_db.run(main.main, Migrations.steps[..28], inserts: [entered], () => {
+    die: List<(Str, Int)> = [("die\u{a0}", 1)]
+    request = ask(1, die)
+    expect plan_for(request).json_at("short") == pieces_json(die)
+    expect deliver(1, die).status() == 204 and send_out(request).status() == 200
+    expect manager().get("/requests/{request}").json_at("pieces") == pieces_json(die)
   })
 }

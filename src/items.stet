@@ -2,9 +2,10 @@
 import error
 import json { Json }
 import sql { Row }
-import ./pieces { Batch, Content, Count, Label, max_pieces_per_run }
+import ./pieces { Batch, Content, Count, max_pieces_per_run }
 
-pub data Item is Json, Row { piece: Label, count: Count }
+// A piece may have any name that its run has, even one that a new run would be refused.
+pub data Item is Json, Row { piece: Text, count: Count }
 
 pub type Items = List<Item> where 1 <= it.size <= max_pieces_per_run, "must list 1 to 1000 pieces"
 

@@ -1,10 +1,11 @@
 // What a piece is, and when one can stand in for another.
 import json { Json }
 import sql { Row }
+import unicode
 
 // Labels are compared exactly, so a stray space would quietly keep two runs' parts apart.
 pub type Label = Text
-  where 1 <= it.char_count() <= 100 and it == it.trim(),
+  where 1 <= it.char_count() <= 100 and it == unicode.trim(it),
     "must have 1 to 100 characters, and no space at either end"
 
 // How many of one piece a copy of the game holds.
