@@ -1,0 +1,67 @@
+"""Helpers for the scripts that run the built server."""
+import contextlib
+import json
+import os
+import subprocess
+import time
+import urllib.error
+import urllib.request
+
+TOKEN = "a token that is only for this test"
+MAX_PIECES, MAX_PER_COPY, MAX_RUNS = 1000, 10000, 100
+
+
+def call(method, path, body=None):
+    request = urllib.request.Request(
+        os.environ["URL"] + path,
+        method=method,
+        data=None if body is None else json.dumps(body).encode(),
+        headers={"authorization": f"Bearer {TOKEN}", "content-type": "application/json"},
+    )
+    started = time.monotonic()
+    try:
+        response = urllib.request.urlopen(request, timeout=60)
+    except urllib.error.HTTPError as refusal:
+        response = refusal
+    text = response.read()
+    if (took := time.monotonic() - started) > 0.5:
+        print(f"{method} {path} took {took:.1f} s")
+    return response.status, json.loads(text) if text else None
+
+
+def ok(method, path, body=None):
+    status, reply = call(method, path, body)
+    assert status < 300, (method, path, status, reply)
+    return reply
+
+
+def add_run(name, contents, sealed):
+    run = ok("POST", "/runs", {"name": name, "card_backs": "blue", "contents": contents})["id"]
+    if sealed:
+        ok("POST", f"/runs/{run}/copies", {"event": "received", "count": sealed})
+    return run
+
+
+def ask(run, pieces):
+    body = {"run_id": run, "player": "Robin", "address": "1 Elm Row", "pieces": pieces}
+    return ok("POST", "/requests", body)["id"]
+
+
+def wait_until_up():
+    for _ in range(300):
+        try:
+            return urllib.request.urlopen(os.environ["URL"] + "/healthz", timeout=5)
+        except OSError:
+            time.sleep(0.1)
+    raise AssertionError("the server didn't start")
+
+
+@contextlib.contextmanager
+def running_server():
+    server = subprocess.Popen([os.environ["PROGRAM"]], env={**os.environ, "ADMIN_TOKEN": TOKEN})
+    try:
+        wait_until_up()
+        yield
+    finally:
+        server.terminate()
+        server.wait()
