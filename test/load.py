@@ -3,7 +3,8 @@
 import os
 from concurrent.futures import ThreadPoolExecutor
 
-from studio import MAX_PER_COPY, MAX_PIECES, MAX_RUNS, add_run, ask, call, ok, running_server
+from studio import MAX_PER_COPY, MAX_PIECES, MAX_RUNS
+from studio import add_run, ask, call, longest_label, ok, running_server
 
 RETURNS = int(os.environ.get("RETURNS", 50))
 
@@ -72,6 +73,18 @@ def largest_game():
     assert ok("GET", "/boxes")["items"]
 
 
+def longest_bodies():
+    """The run is deleted again, to leave room for the largest game's."""
+    labels = [longest_label(number) for number in range(MAX_PIECES)]
+    pieces = [{"piece": label, "count": MAX_PER_COPY} for label in labels]
+    contents = [{**piece, "kind": "component", "design": labels[0]} for piece in pieces]
+    run = add_run(labels[0], contents, sealed=0, backs=labels[0])
+    ok("POST", "/spares", {"run_id": run, "pieces": pieces})
+    ok("POST", "/write-offs", {"run_id": run, "pieces": pieces})
+    ok("DELETE", f"/runs/{run}")
+
+
 with running_server():
+    longest_bodies()
     packers_at_once()
     largest_game()

@@ -35,8 +35,13 @@ def ok(method, path, body=None):
     return reply
 
 
-def add_run(name, contents, sealed):
-    run = ok("POST", "/runs", {"name": name, "card_backs": "blue", "contents": contents})["id"]
+def longest_label(number):
+    """Each of its characters takes 4 bytes, or 12 as a JSON escape."""
+    return "".join(chr(0x20000 + part) for part in divmod(number, 1000)).ljust(100, "\N{GAME DIE}")
+
+
+def add_run(name, contents, sealed, backs="blue"):
+    run = ok("POST", "/runs", {"name": name, "card_backs": backs, "contents": contents})["id"]
     if sealed:
         ok("POST", f"/runs/{run}/copies", {"event": "received", "count": sealed})
     return run
