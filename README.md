@@ -79,7 +79,8 @@ everything. `pieces` and `unusable` are lists of `{"piece", "count"}`.
 A refusal is `{"error"}`, usually with a `code`. A write that's repeated with the same
 `Idempotency-Key` header within a day is done once, unless it issues a token. A long list has a
 `next`, to pass as `?after=`. There may be 100 runs, each with 1,000 kinds of piece, and 10,000 of
-each in a copy.
+each in a copy. At all of those limits, with the longest names, one request can take 650 MB and
+several seconds.
 
 ## What's proved, and what isn't
 

@@ -62,8 +62,14 @@ pub fn main() {
     fail config.invalid("ADMIN_TOKEN", "it's under 16 bytes, so it could be guessed")
   }
 
-  // These fit the largest run that's allowed, and a plan that looks at a hundred of them.
-  http_config = http.Config { max_body: 1 << 20, cpu: 2s, staff_role: Int(Role.manager) }
+  // These fit the largest run that's allowed, which is 2.5 MB with every character escaped, and a
+  // plan that looks at a hundred of them, which takes 650 MB (slow/longest_names.py).
+  http_config = http.Config {
+    max_body: 3 << 20,
+    memory: 1 << 30,
+    cpu: 2s,
+    staff_role: Int(Role.manager),
+  }
 
   // Check the settings first, since a migration can't be undone.
   http_config.validate(host)
