@@ -388,5 +388,27 @@ pub Migrations is db.Schema {
       "need",
       "exists (select 1 from request r where r.id = new.request_id and r.status = 'waiting')",
     ),
+    // This is the same rule, but the game's pieces are grouped with the stock and not joined to it.
+    // If Postgres had no statistics on the run, the join could go through all stock for each piece.
+    db_rules.on_insert(
+      "rebuild_spares_the_waiting",
+      "rebuild",
+      """
+        not exists (
+          select 1 from (
+            select l.run_id, l.name, sum(l.count) as count, false as is_in_game
+              from lot l group by l.run_id, l.name
+            union all select n.run_id, n.name, -n.count, false from need n
+              join request r on r.id = n.request_id where r.status = 'waiting'
+            union all select c.run_id, c.name, 0, true from content c
+              where c.run_id = new.run_id) entry
+          join content held on held.run_id = entry.run_id and held.name = entry.name
+          join print_run maker on maker.id = entry.run_id
+          group by held.name, held.kind, held.design,
+            case when held.kind = 'card' then maker.card_backs end
+          having bool_or(entry.is_in_game) and sum(entry.count) < 0)
+        """,
+    ),
+    db_rules.drop("rebuild_leaves_enough"),
   ]
 }

@@ -253,7 +253,7 @@ test "the database refuses a rebuilt game that takes what a waiting player needs
     piece = each("dragon", "coin")
     _ = [ask(first, [(piece, 1)]), ask(twin, [(piece, 1)])]
     _ = [deliver(twin, [(piece, 1)]), deliver(other, [("dragon", 1), ("coin", 1)])]
-    expect refusal(rebuild) == "rebuild_leaves_enough"
+    expect refusal(rebuild) == "rebuild_spares_the_waiting"
 
     _ = take_back(twin, [("die", 1), (piece, 1)])
     expect refusal(rebuild) is none
