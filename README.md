@@ -85,7 +85,8 @@ several seconds.
 ## What's proved, and what isn't
 
 **Proved,** for the rows that a transaction loads. A proof can't see what SQL does, so it doesn't
-cover loading the right rows or saving the answer.
+cover loading the right rows or saving the answer. Gathering those rows into each run's contents,
+and into totals of stock and of what's awaited, is only tested too.
 - A copy is opened only if the lots that were loaded for that very request, in the same transaction,
   fall short. The run that's opened has a piece that's short, and the sealed copies have them all.
   A run that the plan names isn't refused.

@@ -75,3 +75,16 @@ test "if one kind of piece is short, no fewer copies would do" (
   copies = (found else return).sum()
   expect copies == 0 or most_first[..copies - 1].sum() < short
 }
+
+data LargeOffer { sealed: Many, gives: [Dozen; 4] }
+
+// The claims are about calls that return.
+test "a large shortage of several pieces gets an answer" (short: [Many; 4], runs: [LargeOffer; 7]) {
+  found = choose(
+    short.map(count => Size(count)),
+    runs.map(run => offer(run.sealed, run.gives.map(count => Size(count)))),
+  )
+
+  is_possible = [0, 1, 2, 3].all(at => runs.sum(run => run.sealed * run.gives[at]) >= short[at])
+  expect (found is not none) == is_possible
+}

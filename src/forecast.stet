@@ -13,6 +13,10 @@ pub fn expected_requests(history: History, copies: Size, per_copy: PerCopy) -> S
     (result - 1) * history.sold < history.requested * copies <= result * history.sold
   }
 
+  claim if history.sold > 0 and history.requested > history.sold * per_copy {
+    result == copies * per_copy
+  }
+
   if history.sold == 0 { return 0 }
   min((history.requested * copies).ceil_div(history.sold), copies * per_copy)
 }

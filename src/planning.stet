@@ -184,6 +184,10 @@ fn SealedRun.gives(self, piece: Piece) -> Size {
 // stock lacks for all of the waiting requests. A copy that covers more of that saves opening
 // another later, and among equals, the run with the most copies can best spare one.
 pub fn ranked(shelf: [SealedRun], unmet: Totals) -> List<SealedRun> {
+  // A run that was left out could make a player wait, or cost more copies.
+  claim every run in shelf { run.sealed == 0 or result.has(run) }
+  claim every run in result { run.sealed > 0 and shelf.has(run) }
+
   shelf.filter(run => run.sealed > 0).sorted_by(run => (-run.covers(unmet), -run.sealed))
 }
 
