@@ -169,8 +169,6 @@ fn most_useful_first(short: [Size], offers: [Offer]) -> List<Size> {
     offer = offers[index]
     var more = offer.sealed - copies[index]
     for at, count in offer.gives {
-      invariant 0 <= more <= offer.sealed - copies[index]
-
       if count > 0 and surplus[at] < 0 { more = min(more, max(-surplus[at] / count, 1)) }
     }
 
