@@ -14,6 +14,12 @@ SPEC.md is a brief, so these were decided without the owner.
   send the wrong backs.
 - **Can two runs turn out not to match after they've been entered?** A run's backs and contents can't
   be edited, so they have to be right from the start. Only an unused run can be deleted.
+- **Are backs "Blue" and "blue" the same?** They're taken not to be, and nor are labels that differ
+  by an invisible character or by how an accent was typed. Such a slip keeps two runs' parts apart,
+  so a copy may be opened though spares would do. Ignoring those differences could instead mix backs
+  that were meant to differ.
+- **Does a very large request need the very fewest copies?** It's taken not to, since finding them
+  can take too long. If 1,200 each of two pieces are short, a plan can open 666 where 600 would do.
 
 ## What must always hold
 1. A sealed copy is never opened if loose parts or opened copies can fill the request.
