@@ -1,6 +1,10 @@
 import keys
-import server/scenarios
-import ./studio { print_run, hire, manager, test_keys, with_server }
+import tasks
+import server/scenarios { Reply }
+import server/test_db
+import ./database { Migrations }
+import ./main
+import ./studio { ask, deliver, print_run, hire, manager, plan_for, test_keys, with_server }
 
 with scenarios, Keys, keys.KeyChecks = test_keys()
 
@@ -60,5 +64,161 @@ test "a run's labels have no space of any kind at either end" {
     body = run_with(`{"piece":"die","kind":"component","design":"plain","count":1}`)
     padded = each("{word}{space}", "{space}{word}")
     expect manager().post("/runs", body.replace(word, padded)).status() == 400
+  })
+}
+
+// ## Labels that look alike
+
+fn piece_json(name: Str, kind: Kind = :card, design: Str? = none) -> Text {
+  piece = json.object().text("piece", name).put("kind", kind).int("count", 1)
+  if design is some(given) { piece.text("design", given).finish() } else { piece.finish() }
+}
+
+fn enter(name: Str, backs: Str, listed: [Text]) -> Reply {
+  body = """
+    \{"name": "{name}", "card_backs": {json.quote(backs)}, "contents": [{listed.join(",")}]}
+    """
+  manager().post("/runs", body)
+}
+
+fn is_lookalike(reply: Reply) -> Bool {
+  reply.status() == 409 and reply.text_at("code") == "looks_alike"
+}
+
+fn first_pieces() -> List<Text> {
+  [piece_json("dragon"), piece_json("caf\u{e9}", :component, "Wood")]
+}
+
+fn with_first_run(scene: fn()) {
+  with_server(() => {
+    expect enter("first", "dark blue", first_pieces()).status() == 201
+    scene()
+  })
+}
+
+test "backs that look like an earlier run's are refused, and nothing is saved" {
+  with_first_run(() => {
+    for backs in ["Dark Blue", "dark  blue", "dark\u{a0}blue", "dark blue \u{200b}"] {
+      reply = enter("reprint", backs, first_pieces())
+      expect is_lookalike(reply)
+      expect reply.text_at("error")
+        == "the backs \"{backs}\" look like \"dark blue\" in an earlier run"
+    }
+
+    expect manager().get("/runs").int_at("items.size") == 1
+    reprint = enter("reprint", "dark blue", first_pieces()).int_at("id")
+    expect manager().get("/runs/{reprint}").json_at("contents.1.interchangeable_with") == "[1]"
+  })
+}
+
+test "backs that lack a space are other backs" {
+  with_first_run(() => {
+    other = enter("other", "darkblue", first_pieces()).int_at("id")
+    expect manager().get("/runs/{other}").json_at("contents.1.interchangeable_with") == "[]"
+  })
+}
+
+test "a piece whose name looks like an earlier one's is refused, whatever its kind" {
+  with_first_run(() => {
+    for (typed, earlier) in [("Dragon", "dragon"), ("cafe\u{301}", "caf\u{e9}")] {
+      for kind in Kind.all {
+        reply = enter("reprint", "dark blue", [piece_json(typed, kind)])
+        expect is_lookalike(reply)
+        expect reply.text_at("error")
+          == "the piece \"{typed}\" looks like \"{earlier}\" in an earlier run"
+      }
+    }
+
+    expect enter("reprint", "dark blue", [piece_json("cafe")]).status() == 201
+  })
+}
+
+test "a design is refused if it looks like one of the same piece, even the default" {
+  with_first_run(() => {
+    reply = enter("reprint", "dark blue", [piece_json("dragon", design: "Original")])
+    expect is_lookalike(reply)
+    expect reply.text_at("error")
+      == `the design "Original" of "dragon" looks like "original" in an earlier run`
+
+    wooden_cafe = piece_json("caf\u{e9}", :component, "wood")
+    expect is_lookalike(enter("reprint", "dark blue", [wooden_cafe]))
+    expect enter("deluxe", "dark blue", [piece_json("dragon", design: "wood")]).status() == 201
+    expect is_lookalike(enter("reprint", "dark blue", [wooden_cafe]))
+  })
+}
+
+test "two new pieces of one run can't look alike" {
+  with_first_run(() => {
+    reply = enter("elves", "dark blue", [piece_json("elf"), piece_json("Elf")])
+    expect is_lookalike(reply)
+    expect reply.text_at("error") == `the piece "Elf" looks like "elf" in this run`
+
+    twice = enter("elves", "dark blue", [piece_json("elf"), piece_json("elf")])
+    expect twice.status() == 400 and twice.text_at("code") == "listed_twice"
+  })
+}
+
+test "any other refusal comes before a lookalike's" {
+  with_first_run(() => {
+    elf = piece_json("elf")
+    expect enter("first", "Dark Blue", [elf]).text_at("code") == "name_taken"
+    expect enter("other", "Dark Blue", [elf, elf]).text_at("code") == "listed_twice"
+    expect enter("other", "Dark Blue", [piece_json("dragon", :component)]).text_at("code")
+      == "kind_differs"
+    expect enter("other", "dark blue ", [elf]).status() == 400
+    expect enter("other", "Dark Blue", [piece_json("elf\u{0}")]).status() == 400
+  })
+}
+
+test "a deleted run's labels no longer count" {
+  with_first_run(() => {
+    mistyped = enter("mistyped", "Teal", [piece_json("Elf")]).int_at("id")
+    expect is_lookalike(enter("retyped", "teal", first_pieces()))
+    expect manager().delete("/runs/{mistyped}").status() == 204
+    expect enter("retyped", "teal", [piece_json("elf")]).status() == 201
+  })
+}
+
+test "lookalikes that are already stored stay apart, and each can still be entered" {
+  older: Sql = """
+    insert into print_run (name, card_backs) values ('first', 'blue'), ('reprint', 'Blue');
+    insert into content values (1, 'dragon', 'card', 'original', 1), (1, 'elf', 'card', 'foil', 1),
+      (2, 'dragon', 'card', 'original', 1), (2, 'Elf', 'card', 'foil', 1)
+    """
+  test_db.run(main.main, Migrations.steps, inserts: [older], () => {
+    expect deliver(1, [("dragon", 50)]).status() == 204
+    expect plan_for(ask(2, [("dragon", 1)])).text_at("action") == "wait"
+
+    elves = [piece_json("elf"), piece_json("Elf")]
+    for backs in ["blue", "Blue"] { expect enter("more {backs}", backs, elves).status() == 201 }
+    expect is_lookalike(enter("more", "BLUE", elves))
+  })
+}
+
+test "a stored label with a space at an end blocks nothing" {
+  older: Sql = """
+    insert into print_run (name, card_backs) values ('first', 'blue' || chr(160));
+    insert into content values (1, chr(160) || 'elf', 'card', 'original', 1),
+      (1, 'dragon', 'card', 'original' || chr(160), 1)
+    """
+  test_db.run(main.main, Migrations.steps, inserts: [older], () => {
+    expect enter("reprint", "Blue", [piece_json("elf"), piece_json("dragon")]).status() == 201
+  })
+}
+
+test "of two runs that look alike and are entered at once, one is saved" {
+  with_server(() => {
+    (backs, piece, design) =
+      each(("Red", "elf", "foil"), ("red", "Elf", "foil"), ("red", "elf", "Foil"))
+    replies = tasks.map_index(2, at => {
+      if at == 0 {
+        enter("one", "red", [piece_json("elf", design: "foil")])
+      } else {
+        enter("other", backs, [piece_json(piece, :card, design)])
+      }
+    })
+
+    expect replies.count(reply => reply.status() == 201) == 1 and replies.any(is_lookalike)
+    expect manager().get("/runs").int_at("items.size") == 1
   })
 }
