@@ -1,9 +1,11 @@
 import keys
+import random
 import tasks
 import server/scenarios { Reply }
 import server/test_db
 import ./database { Migrations }
 import ./main
+import ./spelling_model { Meant, Slip, Typed, TypedCard, TypedRun }
 import ./studio { ask, deliver, print_run, hire, manager, plan_for, test_keys, with_server }
 
 with scenarios, Keys, keys.KeyChecks = test_keys()
@@ -220,5 +222,83 @@ test "of two runs that look alike and are entered at once, one is saved" {
 
     expect replies.count(reply => reply.status() == 201) == 1 and replies.any(is_lookalike)
     expect manager().get("/runs").int_at("items.size") == 1
+  })
+}
+
+// Most labels have no slip, so that many runs have just one.
+fn draw_label(edit rng: random.Rng, is_older: Bool) -> Typed {
+  slip_count: Size = if rng.below(3) == 0 { 1 + rng.below(3) } else { 0 }
+  Typed {
+    meant: Meant.all[rng.below(Meant.all.size)],
+    slips: List.filled_by(slip_count, _ => Slip.all[rng.below(Slip.all.size)]),
+    ends_in_space: is_older and rng.below(3) == 0,
+  }
+}
+
+fn draw_run(edit rng: random.Rng, is_older: Bool) -> TypedRun {
+  cards = List.filled_by(1 + rng.below(2), _ => {
+    TypedCard { name: draw_label(edit rng, is_older), design: draw_label(edit rng, is_older) }
+  })
+
+  TypedRun { backs: draw_label(edit rng, is_older), cards }
+}
+
+// Saves a run without the server, as an older build would have.
+fn insert_older(id: Int, run: TypedRun) {
+  name = "older {id}"
+  with db.Pool = db.new_pool(), db.Db = test_db.of_scene() {
+    db.transaction(tx => {
+      tx.execute(db.unchecked("insert into print_run values ({id}, {name}, {run.backs.text()})"))
+      for card in run.cards {
+        (piece, design) = (card.name.text(), card.design.text())
+        tx.execute(db.unchecked("insert into content values ({id}, {piece}, 'card', {design}, 1)"))
+      }
+    })
+  }
+}
+
+// Enters a run, and compares the reply with the model's. Returns its id if it's saved.
+fn enter_typed(name: Str, run: TypedRun, stored: [TypedRun]) -> Int? {
+  cards = run.cards.map(card => piece_json(card.name.text(), design: card.design.text()))
+  reply = enter(name, run.backs.text(), cards)
+  clashes = run.clashes(stored)
+  if run.lists_a_card_twice() {
+    expect reply.status() == 400 and reply.text_at("code") == "listed_twice"
+  } else if clashes.is_empty() {
+    expect reply.status() == 201
+    return reply.int_at("id")
+  } else {
+    expect is_lookalike(reply)
+    message = reply.text_at("error")
+    expect clashes.any(clash => {
+      message.starts_with("the {clash.what} \"{clash.typed}\"")
+        and message.contains("like \"{clash.other}\"")
+    })
+  }
+
+  none
+}
+
+test "a run is refused just when it would bring in a second way to type a label" (seed: u64) {
+  set_time_limit(5m)
+  with_server(() => {
+    var rng = random.new(seed), stored = Map<Int, TypedRun>()
+    for id in 1_000..1_000 + rng.below(5) {
+      run = draw_run(edit rng, is_older: true)
+      if run.lists_a_card_twice() { continue }
+      insert_older(id, run)
+      stored[id] = run
+    }
+
+    for step in 0..30 {
+      run = draw_run(edit rng, is_older: false)
+      if enter_typed("run {step}", run, stored.values()) is some(id) { stored[id] = run }
+      if rng.below(4) == 0 and rng.choice(stored.keys()) is some(id) {
+        expect manager().delete("/runs/{id}").status() == 204
+        _ = stored.swap_remove(id)
+      }
+    }
+
+    expect manager().get("/runs").int_at("items.size") == stored.size
   })
 }
