@@ -17,6 +17,7 @@ import ./extras
 import ./filling
 import ./planning
 import ./rebuilds
+import ./refusals
 import ./requests
 import ./runs
 import ./shelf
@@ -89,7 +90,7 @@ pub fn main() {
         port,
         http_config,
         request => access.sign_in(request, admin_token),
-        http.json_errors,
+        refusals.respond,
         add_routes,
       )
     }

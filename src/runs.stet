@@ -8,7 +8,9 @@ import server/http { Created }
 import server/row
 import server/verbs { Verbs }
 import ./access { Colleague, Manager }
+import ./lookalikes { Lookalike, Sieve, Spelling }
 import ./pieces { Content, Kind, Label, PerCopy, max_pieces_per_run }
+import ./refusals
 
 pub fn add_routes(edit router: http.Router<Text>) {
   router.query("GET /runs", list_runs)
@@ -123,6 +125,8 @@ fn add_run(manager: Manager, edit tx: Tx, new: NewRun) -> Created<Added> {
     }),
   )
 
+  // This comes after every other refusal, including the inserts' own. Failing undoes them.
+  check_spellings(edit tx, added.id)
   Created(added)
 }
 
@@ -139,6 +143,52 @@ fn check_contents(edit tx: Tx, new: [NewContent]) {
         code: "kind_differs",
       )
     }
+  }
+}
+
+fn check_spellings(edit tx: Tx, run_id: Int) {
+  new = spellings_of(edit tx, find(edit tx, run_id))
+  if lookalikes.find(new, similar_in_other_runs(edit tx, run_id, new)) is some(found) {
+    refusal = error.conflict("a label looks like another", code: "looks_alike")
+    fail refusals.quoting(refusal, describe(found))
+  }
+}
+
+// This loads one run at a time. Comparing all of them between two statements can take longer than a
+// transaction may be idle (slow/slowest_labels.py).
+fn similar_in_other_runs(edit tx: Tx, run_id: Int, new: [Spelling]) -> List<Spelling> {
+  sieve = Sieve(new)
+  var similar = Set<Spelling>()
+  for other in all(edit tx).filter(run => run.id != run_id) {
+    for spelling in spellings_of(edit tx, other) {
+      if not similar.has(spelling) and sieve.keeps(spelling) { similar.add(spelling) }
+    }
+  }
+
+  similar.keys()
+}
+
+data PieceDesign is Row { name: Text, design: Text }
+
+fn spellings_of(edit tx: Tx, run: Run) -> List<Spelling> {
+  var spellings: List<Spelling> = [Spelling { role: :backs, text: run.card_backs }]
+  rows = tx.all<PieceDesign>("select name, design from {access.contents()} where run_id = {run.id}")
+  for piece in rows {
+    spellings.push(Spelling { role: :piece, text: piece.name })
+    spellings.push(Spelling { role: :design(piece.name), text: piece.design })
+  }
+
+  spellings
+}
+
+// The labels aren't escaped, so that either can be copied.
+fn describe(found: Lookalike) -> Text {
+  (typed, other) = ("\"{found.typed.text}\"", "\"{found.other.text}\"")
+  run = if found.is_other_stored { "an earlier run" } else { "this run" }
+  match found.typed.role {
+    :backs => "the backs {typed} look like {other} in {run}"
+    :piece => "the piece {typed} looks like {other} in {run}"
+    :design(piece) => "the design {typed} of \"{piece}\" looks like {other} in {run}"
   }
 }
 

@@ -1,0 +1,80 @@
+// Spots a label that's another one typed a little differently. Pieces only match if their labels
+// are identical, so such a slip would have copies opened while spares lay unused.
+import unicode
+import ./pieces { Label }
+
+// A label is only compared with those in the same role. Each piece has its own designs.
+pub type Role = backs | piece | design(piece: Text)
+
+pub data Spelling { role: Role, text: Text }
+
+pub data Lookalike { typed: Spelling, other: Spelling, is_other_stored: Bool }
+
+// What's left without case, invisible characters, and how accents and spaces were typed.
+fn look_of(text: Str) -> Text {
+  // The invisible ones go first, since one can be between two spaces, or a letter and its accent.
+  var visible = ""
+  for char in text.chars {
+    if not unicode.is_default_ignorable(char) { visible.push_char(char) }
+  }
+
+  unicode.name_key(unicode.words(visible).join(" "))
+}
+
+fn Spelling.look(self) -> (Role, Text) { (@role, look_of(@text)) }
+
+// Finds one of a new run's spellings that no run has yet, and that looks like a stored one or like
+// another of its own. A stored label that can't be entered any more doesn't count.
+pub fn find(new: [Spelling], stored: [Spelling]) -> Lookalike? {
+  known = Set.of(stored)
+  var unknown = Map<(Role, Text), Spelling>()
+  for typed in new {
+    if not known.has(typed) { unknown[typed.look()] = typed }
+  }
+
+  for other in stored {
+    if Label.of(other.text) is not none and unknown.get(other.look()) is some(typed) {
+      return Lookalike { typed, other, is_other_stored: true }
+    }
+  }
+
+  for other in new {
+    if unknown.get(other.look()) is some(typed) and typed != other {
+      return Lookalike { typed, other, is_other_stored: false }
+    }
+  }
+
+  none
+}
+
+// Picks out the stored spellings that `find` needs for a new run.
+pub type Sieve { roles: Set<Role>, looks: Set<(Role, Text)> }
+
+pub fn Sieve.new(new: [Spelling]) -> Sieve {
+  Sieve { roles: Set.of(new.map(each => each.role)), looks: Set.of(new.map(each => each.look())) }
+}
+
+// The role is tested first, since a look is slow to work out.
+pub fn Sieve.keeps(self, stored: Spelling) -> Bool {
+  @roles.has(stored.role) and @looks.has(stored.look())
+}
+
+test "case, accents, invisible characters and spaces are ignored together" {
+  expect look_of("\u{2060} CAFE\u{34f}\u{301} \u{200b}\tNoir\u{fe0f}") == look_of("caf\u{e9} noir")
+  expect look_of("E\u{302}\u{323}") == look_of("\u{1ec7}")
+  expect look_of("ΔΡΆΚΟΣ") == look_of("δράκος") and look_of("WEISS") == look_of("weiß")
+}
+
+test "other differences count" {
+  labels = [
+    "cafe 2",
+    "caf\u{e9} 2",
+    "cafe2",
+    "cafe-2",
+    "cafe \u{b2}",
+    "\u{ff43}afe 2",
+    "c\u{430}fe 2",
+  ]
+  expect Set.of(labels.map(label => look_of(label))).size == labels.size
+  expect look_of("dark\u{200b}blue") != look_of("dark blue")
+}
