@@ -23,22 +23,62 @@ fn look_of(text: Str) -> Text {
 
 fn Spelling.look(self) -> (Role, Text) { (@role, look_of(@text)) }
 
+spec fn looks_like(a: Spelling, b: Spelling) -> Bool { a != b and a.look() == b.look() }
+
+// Each of `new` is stored already, or looks like nothing else that can be entered.
+pub spec fn brings_no_lookalike(new: [Spelling], stored: [Spelling]) -> Bool {
+  every typed in new {
+    if not stored.has(typed) {
+      (every other in stored { Label.of(other.text) is none or not looks_like(typed, other) })
+        and (every other in new { not looks_like(typed, other) })
+    }
+  }
+}
+
 // Finds one of a new run's spellings that no run has yet, and that looks like a stored one or like
 // another of its own. A stored label that can't be entered any more doesn't count.
 pub fn find(new: [Spelling], stored: [Spelling]) -> Lookalike? {
+  claim if result is none { brings_no_lookalike(new, stored) }
+
+  // What's refused is a new spelling, and the other one can be entered in its place.
+  claim if result is some(found) {
+    new.has(found.typed)
+      and not stored.has(found.typed)
+      and looks_like(found.typed, found.other)
+      and if found.is_other_stored {
+        stored.has(found.other) and Label.of(found.other.text) is not none
+      } else {
+        new.has(found.other)
+      }
+  }
+
   known = Set.of(stored)
   var unknown = Map<(Role, Text), Spelling>()
-  for typed in new {
+  for at, typed in new {
+    invariant every look, each in unknown {
+      each.look() == look and new.has(each) and not stored.has(each)
+    }
+
+    invariant every each in new[..at] { stored.has(each) or unknown.has(each.look()) }
+
     if not known.has(typed) { unknown[typed.look()] = typed }
   }
 
-  for other in stored {
+  for at, other in stored {
+    invariant every each in stored[..at] {
+      Label.of(each.text) is none or not unknown.has(each.look())
+    }
+
     if Label.of(other.text) is not none and unknown.get(other.look()) is some(typed) {
       return Lookalike { typed, other, is_other_stored: true }
     }
   }
 
-  for other in new {
+  for at, other in new {
+    invariant every each in new[..at] {
+      if unknown.get(each.look()) is some(typed) { typed == each }
+    }
+
     if unknown.get(other.look()) is some(typed) and typed != other {
       return Lookalike { typed, other, is_other_stored: false }
     }
@@ -57,6 +97,16 @@ pub fn Sieve.new(new: [Spelling]) -> Sieve {
 // The role is tested first, since a look is slow to work out.
 pub fn Sieve.keeps(self, stored: Spelling) -> Bool {
   @roles.has(stored.role) and @looks.has(stored.look())
+}
+
+pub proof fn a_sieve_keeps_the_same_and_the_alike(new: [Spelling], at: Size, stored: Spelling) {
+  require at < new.size
+  claim if new[at] == stored or looks_like(new[at], stored) { Sieve(new).keeps(stored) }
+
+  prove new.map(each => each.role)[at] == new[at].role
+  prove new.map(each => each.look())[at] == new[at].look()
+  prove Sieve(new).roles.has(new[at].role)
+  prove Sieve(new).looks.has(new[at].look())
 }
 
 test "case, accents, invisible characters and spaces are ignored together" {

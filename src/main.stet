@@ -40,6 +40,10 @@ claim never uses access.boxes_to_add except [boxes.open_sealed, boxes.record_ret
 // `rebuild` claims which pieces a rebuilt game takes, so nothing else may add one.
 claim never uses access.rebuilds_to_add except [rebuilds.rebuild]
 
+// `add_run` refuses labels that look alike, so nothing else may bring one in.
+claim never uses access.runs_to_define except [runs.add_run, runs.delete_run]
+claim never uses access.contents_to_define except [runs.add_run]
+
 fn add_routes(edit router: http.Router<Text>) {
   accounts.add_routes(edit router)
   runs.add_routes(edit router)

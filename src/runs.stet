@@ -102,6 +102,8 @@ data ContentRow is Row { run_id: Int, name: Text, kind: Kind, design: Text, per_
 data Added is Json, Row { id: Int }
 
 fn add_run(manager: Manager, edit tx: Tx, new: NewRun) -> Created<Added> {
+  claim if succeeds { last lookalikes.find returned none }
+
   check_contents(edit tx, new.contents)
   if row.required(tx.one<Int>("select count(*) from {access.runs()}")) >= max_runs {
     fail error.conflict("there are already {max_runs} print runs", code: "too_many_runs")
