@@ -74,11 +74,7 @@ pub fn find(new: [Spelling], stored: [Spelling]) -> Lookalike? {
     }
   }
 
-  for at, other in new {
-    invariant every each in new[..at] {
-      if unknown.get(each.look()) is some(typed) { typed == each }
-    }
-
+  for other in new {
     if unknown.get(other.look()) is some(typed) and typed != other {
       return Lookalike { typed, other, is_other_stored: false }
     }
@@ -102,11 +98,6 @@ pub fn Sieve.keeps(self, stored: Spelling) -> Bool {
 pub proof fn a_sieve_keeps_the_same_and_the_alike(new: [Spelling], at: Size, stored: Spelling) {
   require at < new.size
   claim if new[at] == stored or looks_like(new[at], stored) { Sieve(new).keeps(stored) }
-
-  prove new.map(each => each.role)[at] == new[at].role
-  prove new.map(each => each.look())[at] == new[at].look()
-  prove Sieve(new).roles.has(new[at].role)
-  prove Sieve(new).looks.has(new[at].look())
 }
 
 test "case, accents, invisible characters and spaces are ignored together" {
