@@ -160,6 +160,19 @@ test "two new pieces of one run can't look alike" {
   })
 }
 
+test "a refusal has both spellings whole and unescaped, and neither is logged" {
+  with_server(() => {
+    earlier = `"foil" \ {message} ` + "\u{1f3b2}".repeat(81)
+    typed = earlier.replace("m", "M")
+    expect enter("first", earlier, first_pieces()).status() == 201
+
+    since = scenarios.checkpoint()
+    message = enter("reprint", typed, first_pieces()).text_at("error")
+    expect message.contains(typed) and message.contains(earlier)
+    expect not since.was_logged("foil")
+  })
+}
+
 test "any other refusal comes before a lookalike's" {
   with_first_run(() => {
     elf = piece_json("elf")

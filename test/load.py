@@ -1,5 +1,5 @@
 #!/usr/bin/env python3
-"""Runs the built server: many packers at once, and then the largest game that it accepts."""
+"""Runs the built server: many people at once, and then the largest game that it accepts."""
 import os
 from concurrent.futures import ThreadPoolExecutor
 
@@ -30,6 +30,21 @@ def packers_at_once():
     assert ok("GET", "/boxes")["items"] == []
 
 
+def managers_at_once():
+    """Each types the backs differently, so one run is saved. It's deleted for the next round."""
+    contents = [{"piece": "elf", "kind": "card", "count": 1}]
+
+    def enter(backs):
+        return call("POST", "/runs", {"name": backs, "card_backs": backs, "contents": contents})
+
+    for _ in range(10):
+        with ThreadPoolExecutor(4) as managers:
+            replies = list(managers.map(enter, ["red", "Red", "RED", "red\u200b"]))
+        assert [reply.get("code") for _, reply in replies].count("looks_alike") == 3, replies
+        [saved] = ok("GET", "/runs")["items"]
+        ok("DELETE", f"/runs/{saved['id']}")
+
+
 def largest_game():
     """Only the last of the other runs has the player's last four cards, and just one of each."""
     names = [f"{number:04} ".ljust(100, "é") for number in range(MAX_PIECES)]
@@ -46,6 +61,7 @@ def largest_game():
     scarce = add_run("scarce", contents(1, "foil"), sealed=9)
     extra_run = {"name": "one more", "card_backs": "blue", "contents": contents(1, "foil")}
     assert call("POST", "/runs", extra_run)[1]["code"] == "too_many_runs"
+    assert call("POST", "/runs", {**extra_run, "card_backs": "Blue"})[1]["code"] == "too_many_runs"
     assert len(ok("GET", f"/runs/{theirs}")["contents"]) == MAX_PIECES
 
     whole_game = [{"piece": card["piece"], "count": card["count"]} for card in contents(4, "foil")]
@@ -86,5 +102,6 @@ def longest_bodies():
 
 with running_server():
     longest_bodies()
+    managers_at_once()
     packers_at_once()
     largest_game()
