@@ -1,25 +1,9 @@
 # Notes
 
 ## Open questions
-SPEC.md is a brief, so these were decided without the owner.
-
-- **Is a game that was rebuilt from leftovers sold as new?** It's taken to be. It joins its run's
-  sealed copies, and may be sold or opened like any other.
-- **Does one run have one card back?** It's taken to. If a game has several decks and only one
-  deck's backs change, give the run a new `card_backs`, and none of its cards are mixed with older
-  ones.
-- **Is there only one game?** It's taken to be so. Pieces with the same name and design are the same
-  piece in every run.
-- **Does support always know the player's print run?** A request has to name it, since a guess could
-  send the wrong backs.
-- **Can two runs turn out not to match after they've been entered?** A run's backs and contents can't
-  be edited, so they have to be right from the start. Only an unused run can be deleted.
-- **Are backs "Blue" and "blue" the same?** They're taken not to be, and nor are labels that differ
-  by an invisible character or by how an accent was typed. Such a slip keeps two runs' parts apart,
-  so a copy may be opened though spares would do. Ignoring those differences could instead mix backs
-  that were meant to differ.
-- **Does a very large request need the very fewest copies?** It's taken not to, since finding them
-  can take too long. If 1,200 each of two pieces are short, a plan can open 666 where 600 would do.
+- **Should case follow one language's rules?** It follows Unicode's, which are for all languages. So
+  "weiß" looks like "WEISS" and therefore "weiss", and the ligature "ﬁ" looks like "fi". But Turkish
+  "ışık" doesn't look like "IŞIK", since I goes with i.
 
 ## What must always hold
 1. A sealed copy is never opened if loose parts or opened copies can fill the request.
@@ -29,8 +13,15 @@ SPEC.md is a brief, so these were decided without the owner.
 5. No piece is handed out twice, and no count goes below zero. Each piece that came in is in stock,
    or was sent, put in a rebuilt game or written off.
 6. A rebuilt game is complete, and takes nothing that a waiting player needs.
+7. Entering a run never brings in a new spelling that looks like one that can already be entered in
+   the same role, even when two managers enter runs at once.
+8. Cards whose backs were stored differently are never mixed.
 
 ## Other rules
+- There is one game, so pieces with the same name and design are the same piece in every run.
+- A run has one card back. If only one deck's backs change, give the run a new `card_backs`.
+- A run's backs and contents are never edited. Only an unused run can be deleted.
+- A request names the player's run.
 - A request may ask for no more of a piece than one copy of its run holds.
 - A request is filled whole or not at all. Nothing is reserved, so packers choose the order, and a
   fill's reply may differ from an earlier plan.
@@ -43,11 +34,18 @@ SPEC.md is a brief, so these were decided without the owner.
   lack, and then the one with the most sealed copies. A packer may open another, if the plan that
   prefers it opens no more copies.
 - A returned copy becomes an opened box, and doesn't change the counts of sealed or sold copies.
+- A rebuilt game is sold as new. It joins its run's sealed copies, and may be opened like any
+  other.
 - A rebuild completes its run's fullest box. Each run's rebuildable games are counted by themselves,
   so rebuilding one may use up another's pieces.
 - The extras to order are the requests expected, plus those waiting, plus what nearly whole boxes
   lack, less the other pieces on hand. A box is nearly whole with three quarters of its pieces.
 - The rate of requests goes by a piece's name, over all runs with recorded sales, and leaves out
   canceled requests.
-- Names, designs and backs are compared exactly. A piece can't be a card in one run and a component
-  in another.
+- Pieces match only if their labels are identical, so stored runs with backs "blue" and "Blue" stay
+  apart. A piece can't be a card in one run and a component in another.
+- A label's role is the backs, a piece's name, or a design of one piece. So a dragon's design "wood"
+  doesn't allow "wood" for a piece whose design is "Wood". Runs' own names aren't compared.
+- A label that a run has exactly, in the same role, is never refused as a lookalike. A stored label
+  with a space at an end blocks nothing, and nor does a deleted run's.
+- A run gets `looks_alike` only if nothing else refuses it. With several slips, any one is named.

@@ -50,6 +50,13 @@ Pieces of two runs are interchangeable if they have the same name and `design`, 
 the runs also have the same `card_backs`. A `design` is "original" unless you give another, so give
 one whenever a piece changes. List the carton as a piece, so that a rebuilt game has one.
 
+A new run is refused, with 409 and `looks_alike`, if its backs, a piece's name or a piece's design
+is a new spelling of an existing one, or if a new piece's name looks like another of its own. Labels
+look alike if they differ only in case, in how an accent was typed, in invisible characters, or in
+the kind or number of spaces. The message has both spellings, so copy the right one. **A misspelling
+isn't caught:** "bleu" and "blue" are different labels, as are "cafe" and "café", and "darkblue" and
+"dark blue".
+
 ## Routes
 
 Each takes a bearer token. Anyone with one may read, apart from accounts, and a manager may do
@@ -102,6 +109,9 @@ and into totals of stock and of what's awaited, is only tested too.
   every call.
 - The requests expected from a printing are never more than its copies hold. Below that, they're the
   past rate, rounded up.
+- A run is added only if a search for lookalikes found none. Among the labels that it's given, that
+  search finds one exactly when a new spelling looks like another of the run's, or like a stored one
+  that can still be entered. Gathering those labels, and which differences count, are only tested.
 
 **Checked by the database at each commit,** whichever route or program made it.
 - A copy is opened only for a waiting request, and has a piece that fits it and that all the other
@@ -121,4 +131,7 @@ and into totals of stock and of what's awaited, is only tested too.
 what was saved, the amounts to order, and who may call what. All but the last are compared with a
 plain model that knows what's in each box (src/model.tests). The server is also tested with packers
 acting at once, crashes, lost replies and the largest game. That any shortage of one kind of piece
-takes the fewest copies is tested on generated ones.
+takes the fewest copies is tested on generated ones. Which runs are refused as lookalikes is
+compared with a model that knows what each label was meant to be (src/spelling_model.tests), and is
+tested with managers acting at once. The database doesn't check for lookalikes, so another program
+could add one.
