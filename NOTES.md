@@ -1,9 +1,8 @@
 # Notes
 
 ## Open questions
-- **Should case follow one language's rules?** It follows Unicode's, which are for all languages. So
-  "weiß" looks like "WEISS" and therefore "weiss", and the ligature "ﬁ" looks like "fi". But Turkish
-  "ışık" doesn't look like "IŞIK", since I goes with i.
+- **Should an order show pieces that came with it but weren't ordered?** It lists only those that
+  were ordered. The others go into stock, and the database records which order brought them.
 
 ## What must always hold
 1. A sealed copy is never opened if loose parts or opened copies can fill the request.
@@ -16,11 +15,17 @@
 7. Entering a run never brings in a new spelling that looks like one that can already be entered in
    the same role, even when two managers enter runs at once.
 8. Cards whose backs were stored differently are never mixed.
+9. No ordered piece is promised twice: if the orders came when due, every `on_order` request could
+   be filled by its `expected` day, which is never after its `send_by`.
+10. No copy is opened for a request that's `on_order`.
+11. A piece on order isn't stock. Until it's delivered it's never picked, sent or counted toward a
+    rebuilt game.
 
 ## Other rules
 - There is one game, so pieces with the same name and design are the same piece in every run.
 - A run has one card back. If only one deck's backs change, give the run a new `card_backs`.
-- A run's backs and contents are never edited. Only an unused run can be deleted.
+- A run's backs and contents are never edited. Only an unused run can be deleted, and any order
+  counts as a use, even a closed one.
 - A request names the player's run.
 - A request may ask for no more of a piece than one copy of its run holds.
 - A request is filled whole or not at all. Nothing is reserved, so packers choose the order, and a
@@ -39,13 +44,33 @@
 - A rebuild completes its run's fullest box. Each run's rebuildable games are counted by themselves,
   so rebuilding one may use up another's pieces.
 - The extras to order are the requests expected, plus those waiting, plus what nearly whole boxes
-  lack, less the other pieces on hand. A box is nearly whole with three quarters of its pieces.
+  lack, less the other pieces on hand, and less what's outstanding on orders, late or not. A box is
+  nearly whole with three quarters of its pieces.
 - The rate of requests goes by a piece's name, over all runs with recorded sales, and leaves out
   canceled requests.
 - Pieces match only if their labels are identical, so stored runs with backs "blue" and "Blue" stay
   apart. A piece can't be a card in one run and a component in another.
 - A label's role is the backs, a piece's name, or a design of one piece. So a dragon's design "wood"
   doesn't allow "wood" for a piece whose design is "Wood". Runs' own names aren't compared.
+- Case follows Unicode's rules, which are for all languages. So "weiß" looks like "weiss", and the
+  ligature "ﬁ" like "fi", but Turkish "ışık" doesn't look like "IŞIK".
 - A label that a run has exactly, in the same role, is never refused as a lookalike. A stored label
   with a space at an end blocks nothing, and nor does a deleted run's.
 - A run gets `looks_alike` only if nothing else refuses it. With several slips, any one is named.
+- Dates are in UTC, by the database's clock, and may be past. There's no year 0000.
+- A request's `send_by` is 21 days after the day it was entered, unless support gives another. That
+  includes requests from before there were deadlines, so those may be overdue already.
+- The queue is the waiting requests by earliest `send_by`, and then in the order they were entered.
+- A request that stock can fill is `fill`. The others are taken in queue order, and one is `on_order`
+  if supply is at least demand for every piece that it asks for. Any other is planned as if nothing
+  were ordered.
+- Supply is the stock that fits, plus what fits and is outstanding on orders due from today through
+  the request's `send_by`. So nobody waits for a late order, and an overdue request waits for none.
+- Demand is the request's own count, plus what all `fill` requests and all earlier `on_order` ones
+  need. `expected` is the earliest day by which supply meets it.
+- Opening a copy for an `on_order` request gets `on_order`, even if that run couldn't have helped.
+- A delivery counts toward an order only if it names it. All of it goes into stock, and `received`
+  includes any surplus, which doesn't make up for another piece or another order.
+- An order is `received` once nothing is outstanding, and a canceled one has nothing outstanding. A
+  closed order stays closed, even if its pieces are written off.
+- A delivery that names another run's order gets `wrong_run`, whether or not that order is open.
