@@ -410,5 +410,18 @@ pub Migrations is db.Schema {
         """,
     ),
     db_rules.drop("rebuild_leaves_enough"),
+    // These are three steps because a table can't be altered while its rules have rows to check.
+    db.step(
+      "add_send_by",
+      """
+        alter table request add send_by date;
+        alter table request alter send_by set default (now() at time zone 'UTC')::date + 21
+        """,
+    ),
+    db.step(
+      "fill_send_by",
+      "update request set send_by = (added_at at time zone 'UTC')::date + 21 where send_by is null",
+    ),
+    db.step("require_send_by", "alter table request alter send_by set not null"),
   ]
 }

@@ -7,8 +7,8 @@ import server/scenarios
 import server/test_db
 import ./main
 import ./studio {
-  ask, deliver, held_in, manager, pieces_json, plan_for, print_run, reassemble, send_out, take_back,
-  test_keys, try_to_ask, with_server,
+  ask, deadline_of, deliver, held_in, manager, pieces_json, plan_for, print_run, reassemble,
+  send_out, take_back, test_keys, try_to_ask, with_server,
 }
 
 with scenarios, Keys, keys.KeyChecks = test_keys()
@@ -421,5 +421,19 @@ test "a piece that was entered with a no-break space can still be asked for and 
     expect plan_for(request).json_at("short") == pieces_json(die)
     expect deliver(1, die).status() == 204 and send_out(request).status() == 200
     expect manager().get("/requests/{request}").json_at("pieces") == pieces_json(die)
+  })
+}
+
+test "a request from before there were deadlines gets one, by its day in UTC" {
+  entered: Sql = """
+    insert into print_run (name, card_backs) values ('first', 'blue');
+    insert into content values (1, 'die', 'component', 'original', 1);
+    insert into request (run_id, player, address, note, added_at, status, closed_at) values
+      (1, 'Robin', '1 Elm Row', '', '2027-01-31 23:59:59+00', 'waiting', null),
+      (1, 'Robin', '1 Elm Row', '', '2027-01-31 19:00:00-05', 'canceled', now());
+    insert into need values (1, 1, 'die', 1)
+    """
+  test_db.run(main.main, Migrations.steps[..39], inserts: [entered], () => {
+    expect deadline_of(1) == "2027-02-21" and deadline_of(2) == "2027-02-22"
   })
 }

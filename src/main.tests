@@ -364,9 +364,13 @@ fn set_up_studio(name: Str) -> Customer {
   Customer {
     people: [manager(), support, packer],
     refused: [
-      (support, "POST PUT PATCH DELETE /* except /requests /requests/:id/cancel"),
+      (
+        support,
+        "POST PUT PATCH DELETE /* except /requests /requests/:id/cancel /requests/:id/send-by",
+      ),
       (packer, "POST /requests"),
       (packer, "POST /requests/:id/cancel"),
+      (packer, "POST /requests/:id/send-by"),
       (packer, "POST /runs"),
       (packer, "DELETE /*"),
       (packer, "/accounts/*"),

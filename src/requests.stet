@@ -2,12 +2,14 @@
 import error
 import json { Json }
 import sql { Row }
+import time { Date }
 import server/db { Page, Tx }
 import server/http { Created }
 import server/owned
 import server/row
 import server/verbs { Verbs }
 import ./access { Colleague, Support }
+import ./dates { Day }
 import ./items { Item, Items }
 import ./pieces { Batch, Label }
 import ./runs
@@ -18,6 +20,7 @@ pub fn add_routes(edit router: http.Router<Text>) {
   router.query("GET /requests/:id", show_request)
   router.change("POST /requests", add_request)
   router.change("POST /requests/:id/cancel", cancel_request)
+  router.change("POST /requests/:id/send-by", change_deadline)
 }
 
 pub type Status = waiting | filled | canceled
@@ -30,6 +33,7 @@ pub data Request is Json, Row {
   address: Text,
   note: Text,
   status: Status,
+  send_by: Date,
   added_at: Moment,
   closed_at: Moment?,
 }
@@ -91,6 +95,7 @@ data NewRequest is Json {
   address: Address,
   note: Note = "",
   pieces: Items,
+  send_by: Day? = none,  // The table has the default.
 }
 
 data NeedRow is Row { request_id: Int, run_id: Int, name: Text, count: Int }
@@ -108,7 +113,20 @@ fn add_request(support: Support, edit tx: Tx, new: NewRequest) -> Created<Added>
   })
 
   _ = tx.insert_all(access.needs_to_enter(support), rows)
+  if new.send_by is some(send_by) {
+    change_deadline(support, edit tx, added.id, Deadline { send_by })
+  }
+
   Created(added)
+}
+
+data Deadline is Json { send_by: Day }
+
+fn change_deadline(support: Support, edit tx: Tx, id: Int, deadline: Deadline) {
+  _ = find_waiting(edit tx, id)
+  tx.must_change(
+    "update {access.requests_to_enter(support)} set send_by = {deadline.send_by} where id = {id}"
+  )
 }
 
 fn cancel_request(support: Support, edit tx: Tx, id: Int) {

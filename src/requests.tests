@@ -1,6 +1,9 @@
 import keys
-import server/scenarios
-import ./studio { ask, hire, manager, print_run, test_keys, try_to_ask, with_server }
+import server/scenarios { Reply, move_clock }
+import ./studio {
+  ask, day, deadline_of, hire, manager, not_dates, print_run, set_deadline, test_keys, try_to_ask,
+  with_server,
+}
 
 with scenarios, Keys, keys.KeyChecks = test_keys()
 
@@ -43,5 +46,58 @@ test "a retry enters one request, even if a reply is lost" {
     _ = simulate(only: [:lost_reply], () => try_to_ask(run, [("die", 1)], by: sam))
     expect try_to_ask(run, [("die", 1)], by: sam).status() == 201
     expect manager().get("/requests").int_at("items.size") == 1
+  })
+}
+
+// `send_by` is JSON.
+fn ask_by(send_by: Str) -> Reply {
+  manager().post(
+    "/requests",
+    """
+      \{"run_id": 1, "player": "Robin", "address": "1 Elm Row", "send_by": {send_by},
+        "pieces": [\{"piece": "die", "count": 1}]}
+      """,
+  )
+}
+
+test "a request is to be sent 21 days after the day it was entered, unless it's given a day" {
+  with_server(() => {
+    run = print_run("first")
+    move_clock(14h + 50m)  // It's ten to midnight.
+    first = ask(run, [("die", 1)])
+    move_clock(20m)
+    expect deadline_of(ask(run, [("die", 1)])) == day(22) and deadline_of(first) == day(21)
+    expect manager().get("/requests").text_at("items.0.send_by") == day(21)
+
+    for given in [day(3), day(-1), "0001-01-01", "9999-12-31"] {
+      expect deadline_of(ask_by("\"{given}\"").int_at("id")) == given
+    }
+  })
+}
+
+test "support staff change a deadline while the request waits" {
+  with_server(() => {
+    (request, sam) = (ask(print_run("first"), [("die", 1)]), hire("sam", "support"))
+    expect set_deadline(request, day(-1), by: sam).status() == 204
+    expect set_deadline(request, day(7), by: hire("pat", "packer")).status() == 403
+    expect set_deadline(request + 1, day(7)).status() == 404
+
+    _ = sam.post("/requests/{request}/cancel", "")
+    expect set_deadline(request, day(7)).text_at("code") == "not_waiting"
+    expect deadline_of(request) == day(-1)
+  })
+}
+
+test "a deadline has to be a date" {
+  with_server(() => {
+    request = ask(print_run("first"), [("die", 1)])
+    for value in not_dates {
+      expect ask_by(value).status() == 400
+      expect manager().post("/requests/{request}/send-by", "\{\"send_by\": {value}}").status()
+        == 400
+    }
+
+    expect manager().post("/requests/{request}/send-by", `{"send_by": null}`).status() == 400
+    expect manager().get("/requests").int_at("items.size") == 1 and deadline_of(request) == day(21)
   })
 }

@@ -1,6 +1,7 @@
 // Helpers for the tests that run the real server beside an empty database.
 import json
 import keys { FakeKeys }
+import time
 import server/db { Schema }
 import server/scenarios { Reply, TestClient, as_user }
 import server/test_db
@@ -131,4 +132,32 @@ pub fn discard(run: Int, box: Int?, pieces: Pieces) -> Reply {
 
 pub fn reassemble(run: Int, by: TestClient = manager()) -> Reply {
   by.post("/rebuilds", json.object().int("run_id", run).finish())
+}
+
+// A scene begins on day 0.
+pub fn day(number: Int) -> Text {
+  "{time.Date { year: 2027, month: 3, day: 1 }.plus_days(number) else panic("it's a near day")}"
+}
+
+// JSON values that no route may take for a date.
+pub const not_dates: List<Text> = [
+  `"2027-02-30"`,
+  `"2027-3-1"`,
+  `"20270301"`,
+  `"2027-03-01T00:00:00Z"`,
+  `" 2027-03-01"`,
+  `"today"`,
+  `"infinity"`,
+  `"0000-01-01"`,
+  `"10000-01-01"`,
+  `""`,
+  `20270301`,
+]
+
+pub fn set_deadline(request: Int, send_by: Str, by: TestClient = manager()) -> Reply {
+  by.post("/requests/{request}/send-by", json.object().text("send_by", send_by).finish())
+}
+
+pub fn deadline_of(request: Int) -> Text {
+  manager().get("/requests/{request}").text_at("request.send_by")
 }
