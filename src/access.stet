@@ -177,3 +177,26 @@ pub type Delivered {}
 Delivered is tables.Shared { name = "delivered" }
 
 pub fn delivered_to_add(_: Packer) -> sql.Writable<Delivered, sql.Everyone> { Delivered.rows() }
+
+pub type Orders {}
+
+Orders is tables.Shared {
+  name = "spare_order"
+  fixed = ["run_id"]
+}
+
+pub fn orders() -> sql.Rows<Orders> { Orders.rows().read_only() }
+pub fn orders_to_manage(_: Manager) -> sql.Writable<Orders, sql.Everyone> { Orders.rows() }
+
+pub type OrderedPieces {}
+
+OrderedPieces is tables.Shared {
+  name = "ordered"
+  fixed = ["order_id", "run_id", "name", "count"]
+}
+
+pub fn ordered() -> sql.Rows<OrderedPieces> { OrderedPieces.rows().read_only() }
+
+pub fn ordered_to_add(_: Manager) -> sql.Writable<OrderedPieces, sql.Everyone> {
+  OrderedPieces.rows()
+}

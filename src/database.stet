@@ -423,5 +423,27 @@ pub Migrations is db.Schema {
       "update request set send_by = (added_at at time zone 'UTC')::date + 21 where send_by is null",
     ),
     db.step("require_send_by", "alter table request alter send_by set not null"),
+    db.step(
+      "create_order",
+      """
+        create table spare_order (
+          id bigserial primary key,
+          run_id bigint not null references print_run,
+          due date not null,
+          status text not null default 'open' check (status in ('open', 'received', 'canceled')),
+          unique (run_id, id));
+        create index order_by_status on spare_order (status, id);
+        create table ordered (
+          order_id bigint not null,
+          run_id bigint not null,
+          name text not null,
+          count bigint not null check (count > 0),
+          primary key (order_id, name),
+          foreign key (run_id, order_id) references spare_order (run_id, id),
+          foreign key (run_id, name) references content)
+        """,
+    ),
+    db_rules.on_update("closed_order_is_final", "spare_order", "old.status = 'open'"),
+    db_rules.on_update("ordered_is_final", "ordered", "false"),
   ]
 }

@@ -7,8 +7,8 @@ import server/scenarios
 import server/test_db
 import ./main
 import ./studio {
-  ask, deadline_of, deliver, held_in, manager, pieces_json, plan_for, print_run, reassemble,
-  send_out, take_back, test_keys, try_to_ask, with_server,
+  ask, call_off, day, deadline_of, deliver, held_in, manager, order, pieces_json, plan_for,
+  print_run, reassemble, send_out, take_back, test_keys, try_to_ask, with_server,
 }
 
 with scenarios, Keys, keys.KeyChecks = test_keys()
@@ -64,6 +64,14 @@ test "the database refuses to reopen a request" {
     _ = manager().post("/requests/{request}/cancel", "")
     expect refusal(["update request set status = 'waiting', closed_at = null"])
       == "closed_request_stays_closed"
+  })
+}
+
+test "the database refuses to change a closed order" {
+  with_server(() => {
+    _ = call_off(order(print_run("first"), day(1), [("die", 1)]))
+    expect refusal(["update spare_order set status = 'open'"]) == "closed_order_is_final"
+    expect refusal(["update spare_order set due = due + 1"]) == "closed_order_is_final"
   })
 }
 
@@ -346,8 +354,10 @@ test "the database refuses to send more for a filled request, or to change whose
 // if the rules that read it also cover its updates.
 test "every table is either known to be editable, or refuses all updates" {
   with_server(() => {
-    editable: List<Text> = ["account", "delivered", "lot", "print_run", "request", "written_off"]
-    final: List<Literal> = ["box", "content", "need", "rebuild", "reused", "sent"]
+    editable: List<Text> = [
+      "account", "delivered", "lot", "print_run", "request", "spare_order", "written_off",
+    ]
+    final: List<Literal> = ["box", "content", "need", "ordered", "rebuild", "reused", "sent"]
 
     // This leaves out the server library's own.
     tables = stored("""
@@ -358,6 +368,7 @@ test "every table is either known to be editable, or refuses all updates" {
 
     run = print_run("first")
     _ = [take_back(run, []), take_back(run, []), send_out(ask(run, [("die", 1)])), reassemble(run)]
+    _ = order(run, day(1), [("die", 1)])
     for name in final {
       expect refusal(["update {Sql.name(name)} set run_id = run_id"]) == some("{name}_is_final")
     }

@@ -15,6 +15,7 @@ import ./boxes
 import ./database
 import ./extras
 import ./filling
+import ./orders
 import ./planning
 import ./rebuilds
 import ./refusals
@@ -49,6 +50,7 @@ fn add_routes(edit router: http.Router<Text>) {
   runs.add_routes(edit router)
   shelf.add_routes(edit router)
   stock.add_routes(edit router)
+  orders.add_routes(edit router)
   boxes.add_routes(edit router)
   requests.add_routes(edit router)
   filling.add_routes(edit router)

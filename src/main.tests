@@ -8,8 +8,9 @@ import server/scenarios { Reply, kill, start }
 import server/test_db
 import ./model { Copies, Counts, Edition, Model, Pick, Piece, Place, Request }
 import ./studio {
-  ask, deliver, discard, hire, manager, move_copies, picks_in, pieces_json, plan_for, print_run,
-  reassemble, run_of, sealed_copies, send_out, take_back, test_keys, unseal, with_server,
+  ask, call_off, day, deliver, discard, hire, manager, move_copies, move_order, order, picks_in,
+  pieces_json, plan_for, print_run, reassemble, run_of, sealed_copies, send_out, take_back,
+  test_keys, unseal, with_server,
 }
 
 with scenarios, Keys, keys.KeyChecks = test_keys()
@@ -361,6 +362,9 @@ fn set_up_studio(name: Str) -> Customer {
   _ = manager().get("/rebuilds/{reassemble(run).int_at("id")}")
   _ = manager().get("/runs/{run}/extras?copies=10")
   _ = ask(run, [("dragon", 2)])  // This one needs another copy opened.
+  _ = move_order(order(run, day(-1), [("die", 2)]), day(3))
+  _ = call_off(order(run, day(3), [("coin", 2)]))
+  _ = manager().delete("/runs/{print_run("{name} by mistake", backs: name)}")
   Customer {
     people: [manager(), support, packer],
     refused: [
@@ -372,6 +376,7 @@ fn set_up_studio(name: Str) -> Customer {
       (packer, "POST /requests/:id/cancel"),
       (packer, "POST /requests/:id/send-by"),
       (packer, "POST /runs"),
+      (packer, "POST /orders/*"),
       (packer, "DELETE /*"),
       (packer, "/accounts/*"),
       (support, "/accounts/*"),

@@ -201,5 +201,9 @@ fn delete_run(manager: Manager, edit tx: Tx, id: Int) {
     fail error.conflict("that print run has copies", code: "in_use")
   }
 
+  if tx.one<Int>("select id from {access.orders()} where run_id = {id} limit 1") is not none {
+    fail error.conflict("that print run has an order", code: "in_use")
+  }
+
   tx.must_change("delete from {access.runs_to_define(manager)} where id = {id}")
 }

@@ -161,3 +161,18 @@ pub fn set_deadline(request: Int, send_by: Str, by: TestClient = manager()) -> R
 pub fn deadline_of(request: Int) -> Text {
   manager().get("/requests/{request}").text_at("request.send_by")
 }
+
+pub fn try_to_order(run: Int, due: Str, pieces: Pieces, by: TestClient = manager()) -> Reply {
+  by.post("/orders", "\{\"run_id\":{run},\"due\":\"{due}\",\"pieces\":{pieces_json(pieces)}}")
+}
+
+// Enters an order, and returns its id.
+pub fn order(run: Int, due: Str, pieces: Pieces) -> Int {
+  try_to_order(run, due, pieces).int_at("id")
+}
+
+pub fn move_order(id: Int, due: Str, by: TestClient = manager()) -> Reply {
+  by.post("/orders/{id}/reschedule", json.object().text("due", due).finish())
+}
+
+pub fn call_off(id: Int, by: TestClient = manager()) -> Reply { by.post("/orders/{id}/cancel", "") }

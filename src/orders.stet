@@ -1,0 +1,110 @@
+// Spares that have been ordered. They aren't stock until they're delivered.
+import error
+import json { Json }
+import sql { Row }
+import time { Date }
+import server/db { Page, Tx }
+import server/http { Created }
+import server/owned
+import server/row
+import server/verbs { Verbs }
+import ./access { Colleague, Manager }
+import ./dates { Day }
+import ./items { Items }
+import ./runs
+
+pub fn add_routes(edit router: http.Router<Text>) {
+  router.query("GET /orders", list_orders)
+  router.query("GET /orders/:id", show_order)
+  router.change("POST /orders", add_order)
+  router.change("POST /orders/:id/reschedule", reschedule)
+  router.change("POST /orders/:id/cancel", cancel_order)
+}
+
+type Status = open | received | canceled
+Status is Row
+
+data Order is Json, Row { id: Int, run_id: Int, due: Date, status: Status, late: Bool }
+
+fn as_of(today: Date) -> sql.Rows<Order> {
+  "select id, run_id, due, status, status = 'open' and due < {today} as late from {access.orders()}"
+}
+
+fn find(edit tx: Tx, id: Int) -> Order {
+  today = dates.today(edit tx)
+  tx.find<Order>(as_of(today), id) else fail error.not_found("there's no order {id}")
+}
+
+fn Order.check_open(self) {
+  if @status != :open {
+    fail error.conflict("that order is already {@status}", code: "not_open")
+  }
+}
+
+data Filter is http.Query { status: Status? = none }
+
+fn list_orders(
+  _: Colleague,
+  edit tx: Tx,
+  filter: Filter,
+  paging: owned.Wanted<100>,
+) -> Page<Order> {
+  var rows = as_of(dates.today(edit tx))
+  if filter.status is some(status) { rows = rows.where("status = {status}") }
+  tx.page<Order>(rows, "id", paging.page())
+}
+
+data Progress is Json, Row { piece: Text, ordered: Int, outstanding: Int }
+data OrderView is Json { order: Order, pieces: List<Progress> }
+
+fn show_order(_: Colleague, edit tx: Tx, id: Int) -> OrderView {
+  OrderView {
+    order: find(edit tx, id),
+    pieces: tx.all<Progress>("""
+      select l.name as piece, l.count as ordered,
+        case when o.status = 'open' then l.count else 0 end as outstanding
+      from {access.ordered()} l join {access.orders()} o on o.id = l.order_id
+      where o.id = {id} order by l.name
+      """),
+  }
+}
+
+data NewOrder is Json { run_id: Int, due: Day, pieces: Items }
+data OrderedRow is Row { order_id: Int, run_id: Int, name: Text, count: Int }
+data Added is Json, Row { id: Int }
+
+fn add_order(manager: Manager, edit tx: Tx, new: NewOrder) -> Created<Added> {
+  batches = items.of_run(new.pieces, runs.contents_of(edit tx, new.run_id))
+  added = row.required(tx.execute_one<Added>("""
+    insert into {access.orders_to_manage(manager)} (run_id, due) values ({new.run_id}, {new.due})
+    returning id
+    """))
+
+  rows = batches.map(batch => {
+    OrderedRow {
+      order_id: added.id,
+      run_id: new.run_id,
+      name: batch.piece.name,
+      count: batch.count,
+    }
+  })
+
+  _ = tx.insert_all(access.ordered_to_add(manager), rows)
+  Created(added)
+}
+
+data Schedule is Json { due: Day }
+
+fn reschedule(manager: Manager, edit tx: Tx, id: Int, schedule: Schedule) {
+  find(edit tx, id).check_open()
+  tx.must_change(
+    "update {access.orders_to_manage(manager)} set due = {schedule.due} where id = {id}"
+  )
+}
+
+fn cancel_order(manager: Manager, edit tx: Tx, id: Int) {
+  find(edit tx, id).check_open()
+  tx.must_change(
+    "update {access.orders_to_manage(manager)} set status = 'canceled' where id = {id}"
+  )
+}

@@ -1,0 +1,86 @@
+import keys
+import server/scenarios { Reply, move_clock }
+import ./studio {
+  call_off, day, hire, manager, move_order, not_dates, order, print_run, test_keys, try_to_order,
+  with_server,
+}
+
+with scenarios, Keys, keys.KeyChecks = test_keys()
+
+fn shown(id: Int) -> Reply { manager().get("/orders/{id}") }
+
+fn listed(query: Str) -> List<Int> {
+  reply = manager().get("/orders{query}")
+  List.filled_by(Size(reply.int_at("items.size")), at => reply.int_at("items.{at}.id"))
+}
+
+test "managers enter, reschedule and cancel orders, and the others read them" {
+  with_server(() => {
+    (run, other) = (print_run("first"), hire("sam", each("support", "packer")))
+    id = order(run, day(10), [("dragon", 50), ("coin", 3)])
+    expect try_to_order(run, day(10), [("die", 1)], by: other).status() == 403
+    expect move_order(id, day(5), by: other).status() == 403
+      and call_off(id, by: other).status() == 403
+
+    heading = `{"id":1,"run_id":1,"due":"2027-03-11","status":"open","late":false}`
+    expect other.get("/orders").json_at("items") == "[{heading}]"
+    expect other.get("/orders/{id}").json_at("order") == heading
+    expect shown(id).json_at("pieces.1") == `{"piece":"dragon","ordered":50,"outstanding":50}`
+
+    kept = order(run, day(10), [("die", 1)])
+    expect move_order(id, day(5)).status() == 204 and call_off(id).status() == 204
+    expect shown(id).json_at("pieces.1") == `{"piece":"dragon","ordered":50,"outstanding":0}`
+    expect listed("?status=open") == [kept] and listed("?status=canceled") == [id]
+    expect listed("") == [id, kept] and listed("?status=received").is_empty()
+
+    for reply in [move_order(id, day(6)), call_off(id)] {
+      expect reply.status() == 409 and reply.text_at("code") == "not_open"
+    }
+
+    expect shown(id).text_at("order.due") == day(5) and shown(kept).text_at("order.due") == day(10)
+    for reply in [shown(9), move_order(9, day(6)), call_off(9)] { expect reply.status() == 404 }
+  })
+}
+
+test "an order is late from the day after it's due, while it's open" {
+  with_server(() => {
+    id = order(print_run("first"), day(0), [("die", 1)])
+    move_clock(14h + 50m)  // It's ten to midnight.
+    expect shown(id).json_at("order.late") == "false"
+    move_clock(20m)
+    expect shown(id).json_at("order.late") == "true"
+    _ = call_off(id)
+    expect shown(id).json_at("order.late") == "false"
+  })
+}
+
+test "an order with a mistake isn't entered" {
+  with_server(() => {
+    run = print_run("first")
+    expect try_to_order(run, day(1), [("die", 1), ("pawn", 1)]).text_at("code") == "unknown_piece"
+    expect try_to_order(run, day(1), [("die", 1), ("die", 1)]).text_at("code") == "listed_twice"
+    expect try_to_order(run, day(1), [("die", each(0, 1_000_001))]).status() == 400
+    expect try_to_order(run, day(1), []).status() == 400
+    expect try_to_order(run + 1, day(1), [("die", 1)]).status() == 404
+
+    id = order(run, day(1), [("die", 1_000_000)])
+    for value in not_dates + ["null"] {
+      body = "\{\"run_id\": 1, \"due\": {value}, \"pieces\": [\{\"piece\": \"die\", \"count\": 1}]}"
+      expect manager().post("/orders", body).status() == 400
+      expect manager().post("/orders/{id}/reschedule", "\{\"due\": {value}}").status() == 400
+    }
+
+    expect listed("") == [id] and shown(id).text_at("order.due") == day(1)
+  })
+}
+
+test "a run with an order can't be deleted, even once that's canceled" {
+  with_server(() => {
+    (run, unused) = (print_run("first"), print_run("second"))
+    id = order(run, day(10), [("die", 1)])
+    if each(true, false) { _ = call_off(id) }
+    reply = manager().delete("/runs/{run}")
+    expect reply.status() == 409 and reply.text_at("code") == "in_use"
+    expect manager().delete("/runs/{unused}").status() == 204
+  })
+}
