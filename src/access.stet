@@ -176,6 +176,7 @@ pub fn written_off_to_add(_: Packer) -> sql.Writable<WrittenOff, sql.Everyone> {
 pub type Delivered {}
 Delivered is tables.Shared { name = "delivered" }
 
+pub fn delivered() -> sql.Rows<Delivered> { Delivered.rows().read_only() }
 pub fn delivered_to_add(_: Packer) -> sql.Writable<Delivered, sql.Everyone> { Delivered.rows() }
 
 pub type Orders {}
@@ -187,6 +188,7 @@ Orders is tables.Shared {
 
 pub fn orders() -> sql.Rows<Orders> { Orders.rows().read_only() }
 pub fn orders_to_manage(_: Manager) -> sql.Writable<Orders, sql.Everyone> { Orders.rows() }
+pub fn orders_to_receive(_: Packer) -> sql.Writable<Orders, sql.Everyone> { Orders.rows() }
 
 pub type OrderedPieces {}
 

@@ -445,5 +445,26 @@ pub Migrations is db.Schema {
     ),
     db_rules.on_update("closed_order_is_final", "spare_order", "old.status = 'open'"),
     db_rules.on_update("ordered_is_final", "ordered", "false"),
+    db.step(
+      "deliver_to_order",
+      """
+        alter table delivered
+          add order_id bigint,
+          add foreign key (run_id, order_id) references spare_order (run_id, id);
+        create index delivered_by_order on delivered (order_id, name)
+        """,
+    ),
+    // Unless it's canceled, an order is open exactly as long as some piece hasn't all come.
+    db_rules.always(
+      "order_is_open_until_received",
+      "spare_order",
+      """
+        status = 'canceled' or (status = 'open') = exists (
+          select 1 from (
+            select o.name, o.count from ordered o where o.order_id = spare_order.id
+            union all select d.name, -d.count from delivered d where d.order_id = spare_order.id) entry
+          group by entry.name having sum(entry.count) > 0)
+        """,
+    ),
   ]
 }

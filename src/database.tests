@@ -75,6 +75,20 @@ test "the database refuses to change a closed order" {
   })
 }
 
+test "the database refuses an order whose status doesn't agree with its deliveries" {
+  with_server(() => {
+    _ = order(print_run("first"), day(1), [("die", 1)])
+    receive: Sql = "update spare_order set status = 'received'"
+    arrive: Sql = """
+      with stocked as (insert into lot (run_id, name, count) values (1, 'die', 1))
+      insert into delivered (name, run_id, order_id, count) values ('die', 1, 1, 1)
+      """
+    for half in [receive, arrive] { expect refusal([half]) == "order_is_open_until_received" }
+    expect refusal([arrive, receive]) is none
+    expect refusal(["update delivered set order_id = null"]) == "order_is_open_until_received"
+  })
+}
+
 // These open box 7, of the first run, for the first request.
 const tally_opened: Sql = "update print_run set opened = opened + 1 where id = 1"
 const add_box: Sql = "insert into box (id, run_id, origin, request_id) values (7, 1, 'opened', 1)"

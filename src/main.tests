@@ -8,9 +8,9 @@ import server/scenarios { Reply, kill, start }
 import server/test_db
 import ./model { Copies, Counts, Edition, Model, Pick, Piece, Place, Request }
 import ./studio {
-  ask, call_off, day, deliver, discard, hire, manager, move_copies, move_order, order, picks_in,
-  pieces_json, plan_for, print_run, reassemble, run_of, sealed_copies, send_out, take_back,
-  test_keys, unseal, with_server,
+  ask, call_off, day, deliver, deliver_to, discard, hire, manager, move_copies, move_order, order,
+  picks_in, pieces_json, plan_for, print_run, reassemble, run_of, sealed_copies, send_out,
+  take_back, test_keys, unseal, with_server,
 }
 
 with scenarios, Keys, keys.KeyChecks = test_keys()
@@ -357,12 +357,13 @@ fn set_up_studio(name: Str) -> Customer {
   _ = unseal(filled, run)
   _ = send_out(filled)
   _ = take_back(run, [("die", 1)])
-  _ = deliver(run, [("coin", 2), ("die", 2)])
+  ordered = order(run, day(-1), [("coin", 2), ("die", 3)])
+  _ = deliver_to(ordered, run, [("coin", 2), ("die", 2)])
   _ = discard(run, none, [("coin", 1)])
   _ = manager().get("/rebuilds/{reassemble(run).int_at("id")}")
   _ = manager().get("/runs/{run}/extras?copies=10")
   _ = ask(run, [("dragon", 2)])  // This one needs another copy opened.
-  _ = move_order(order(run, day(-1), [("die", 2)]), day(3))
+  _ = move_order(ordered, day(3))
   _ = call_off(order(run, day(3), [("coin", 2)]))
   _ = manager().delete("/runs/{print_run("{name} by mistake", backs: name)}")
   Customer {

@@ -8,7 +8,7 @@ import server/http { Created }
 import server/owned
 import server/row
 import server/verbs { Verbs }
-import ./access { Colleague, Manager }
+import ./access { Colleague, Manager, Packer }
 import ./dates { Day }
 import ./items { Items }
 import ./runs
@@ -54,17 +54,36 @@ fn list_orders(
   tx.page<Order>(rows, "id", paging.page())
 }
 
-data Progress is Json, Row { piece: Text, ordered: Int, outstanding: Int }
-data OrderView is Json { order: Order, pieces: List<Progress> }
+data Line is Row {
+  order_id: Int,
+  run_id: Int,
+  name: Text,
+  ordered: Int,
+  received: Int,
+  outstanding: Int,
+}
+
+// Each piece of every order. What's received is read from the deliveries, so it did go into stock.
+fn lines() -> sql.Rows<Line> {
+  """
+    select l.order_id, l.run_id, l.name, l.count as ordered, d.received,
+      case when o.status = 'open' then greatest(l.count - d.received, 0) else 0 end as outstanding
+    from {access.ordered()} l join {access.orders()} o on o.id = l.order_id
+    cross join lateral (
+      select coalesce(sum(count), 0)::bigint as received from {access.delivered()}
+      where order_id = l.order_id and name = l.name) d
+    """
+}
+
+data LineView is Json, Row { piece: Text, ordered: Int, received: Int, outstanding: Int }
+data OrderView is Json { order: Order, pieces: List<LineView> }
 
 fn show_order(_: Colleague, edit tx: Tx, id: Int) -> OrderView {
   OrderView {
     order: find(edit tx, id),
-    pieces: tx.all<Progress>("""
-      select l.name as piece, l.count as ordered,
-        case when o.status = 'open' then l.count else 0 end as outstanding
-      from {access.ordered()} l join {access.orders()} o on o.id = l.order_id
-      where o.id = {id} order by l.name
+    pieces: tx.all<LineView>("""
+      select name as piece, ordered, received, outstanding from {lines()} l
+      where order_id = {id} order by name
       """),
   }
 }
@@ -107,4 +126,22 @@ fn cancel_order(manager: Manager, edit tx: Tx, id: Int) {
   tx.must_change(
     "update {access.orders_to_manage(manager)} set status = 'canceled' where id = {id}"
   )
+}
+
+// Fails unless spares of this run may be delivered to the order.
+pub fn check_delivery(edit tx: Tx, id: Int, run_id: Int) {
+  order = find(edit tx, id)
+  if order.run_id != run_id {
+    fail error.conflict("that order is for print run {order.run_id}", code: "wrong_run")
+  }
+
+  order.check_open()
+}
+
+pub fn close_if_received(packer: Packer, edit tx: Tx, id: Int) {
+  tx.execute("""
+    update {access.orders_to_receive(packer)} set status = 'received'
+    where id = {id}
+      and not exists (select 1 from {lines()} l where l.order_id = {id} and l.outstanding > 0)
+    """)
 }

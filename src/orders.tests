@@ -1,8 +1,9 @@
 import keys
+import tasks
 import server/scenarios { Reply, move_clock }
 import ./studio {
-  call_off, day, hire, manager, move_order, not_dates, order, print_run, test_keys, try_to_order,
-  with_server,
+  call_off, day, deliver, deliver_to, hire, manager, move_order, not_dates, order, print_run,
+  test_keys, try_to_order, with_server,
 }
 
 with scenarios, Keys, keys.KeyChecks = test_keys()
@@ -25,11 +26,13 @@ test "managers enter, reschedule and cancel orders, and the others read them" {
     heading = `{"id":1,"run_id":1,"due":"2027-03-11","status":"open","late":false}`
     expect other.get("/orders").json_at("items") == "[{heading}]"
     expect other.get("/orders/{id}").json_at("order") == heading
-    expect shown(id).json_at("pieces.1") == `{"piece":"dragon","ordered":50,"outstanding":50}`
+    expect shown(id).json_at("pieces.1")
+      == `{"piece":"dragon","ordered":50,"received":0,"outstanding":50}`
 
     kept = order(run, day(10), [("die", 1)])
     expect move_order(id, day(5)).status() == 204 and call_off(id).status() == 204
-    expect shown(id).json_at("pieces.1") == `{"piece":"dragon","ordered":50,"outstanding":0}`
+    expect shown(id).json_at("pieces.1")
+      == `{"piece":"dragon","ordered":50,"received":0,"outstanding":0}`
     expect listed("?status=open") == [kept] and listed("?status=canceled") == [id]
     expect listed("") == [id, kept] and listed("?status=received").is_empty()
 
@@ -82,5 +85,89 @@ test "a run with an order can't be deleted, even once that's canceled" {
     reply = manager().delete("/runs/{run}")
     expect reply.status() == 409 and reply.text_at("code") == "in_use"
     expect manager().delete("/runs/{unused}").status() == 204
+  })
+}
+
+// Each piece's name, and how many were ordered, were received and are outstanding.
+fn progress(id: Int) -> List<Text> {
+  reply = shown(id)
+  List.filled_by(Size(reply.int_at("pieces.size")), at => {
+    counts =
+      ["ordered", "received", "outstanding"].map(field => reply.json_at("pieces.{at}.{field}"))
+    "{reply.text_at("pieces.{at}.piece")} {counts.join(" ")}"
+  })
+}
+
+fn loose() -> Text { manager().get("/spares").json_at("items") }
+
+test "case 7: all of a delivery goes into stock, and it counts toward the order that it names" {
+  with_server(() => {
+    run = print_run("first", sealed: 10)
+    id = order(run, day(10), [("dragon", 50)])
+    expect deliver_to(id, run, [("dragon", 20)], by: hire("pat", "packer")).status() == 204
+    expect progress(id) == ["dragon 50 20 30"]
+    expect deliver(run, [("dragon", 5)]).status() == 204 and progress(id) == ["dragon 50 20 30"]
+
+    expect deliver_to(id, run, [("dragon", 35), ("coin", 3)]).status() == 204
+    expect listed("?status=received") == [id] and progress(id) == ["dragon 50 55 0"]
+    spares = `[{"run_id":1,"piece":"coin","count":3},{"run_id":1,"piece":"dragon","count":60}]`
+    expect loose() == spares
+
+    for reply in [deliver_to(id, run, [("dragon", 1)]), move_order(id, day(1)), call_off(id)] {
+      expect reply.status() == 409 and reply.text_at("code") == "not_open"
+    }
+
+    expect loose() == spares
+  })
+}
+
+test "a surplus doesn't make up for another piece or another order" {
+  with_server(() => {
+    run = print_run("first")
+    (id, other) = (order(run, day(1), [("coin", 2), ("die", 2)]), order(run, day(1), [("die", 1)]))
+    _ = deliver_to(id, run, [("coin", 1), ("die", 9)])
+    expect progress(id) == ["coin 2 1 1", "die 2 9 0"] and progress(other) == ["die 1 0 1"]
+    expect listed("?status=open") == [id, other]
+    _ = call_off(id)
+    expect progress(id) == ["coin 2 1 0", "die 2 9 0"]
+  })
+}
+
+test "a delivery to the wrong order adds nothing" {
+  with_server(() => {
+    (run, twin) = (print_run("first"), print_run("second"))
+    id = order(run, day(1), [("die", 1)])
+    reply = deliver_to(id, twin, [("die", 1)])
+    expect reply.status() == 409 and reply.text_at("code") == "wrong_run"
+    expect deliver_to(id + 1, run, [("die", 1)]).status() == 404
+    _ = call_off(id)
+    expect deliver_to(id, run, [("die", 1)]).text_at("code") == "not_open"
+    expect deliver_to(id, twin, [("die", 1)]).text_at("code") == "wrong_run"
+    expect loose() == "[]"
+  })
+}
+
+test "packers who deliver at once close the order between them, and one more is refused" {
+  with_server(() => {
+    run = print_run("first")
+    id = order(run, day(1), [("die", 2)])
+    statuses = tasks.map_index(3, _ => deliver_to(id, run, [("die", 1)]).status())
+    expect statuses.sorted() == [204, 204, 409]
+    expect listed("?status=received") == [id] and progress(id) == ["die 2 2 0"]
+    expect loose() == `[{"run_id":1,"piece":"die","count":2}]`
+  })
+}
+
+test "an order that's delivered and canceled at once is one or the other" {
+  with_server(() => {
+    run = print_run("first")
+    id = order(run, day(1), [("die", 1)])
+    statuses = tasks.map_index(2, at => {
+      if at == 0 { deliver_to(id, run, [("die", 1)]).status() } else { call_off(id).status() }
+    })
+
+    expect statuses.sorted() == [204, 409] and (loose() == "[]") == (statuses[0] == 409)
+    expect shown(id).text_at("order.status")
+      == if statuses[0] == 204 { "received" } else { "canceled" }
   })
 }

@@ -9,6 +9,7 @@ import server/row_ids
 import server/verbs { Verbs }
 import ./access { Colleague, Packer }
 import ./items { Items }
+import ./orders
 import ./picking { Lot, Supply, Want }
 import ./pieces { Batch }
 import ./runs
@@ -124,13 +125,20 @@ fn list_spares(_: Colleague, paging: owned.Wanted<1_000>) -> Page<Spare> {
   db.page<Spare>(spares, "run_id, piece", paging.page())
 }
 
-data Delivery is Json { run_id: Int, pieces: Items }
-data DeliveredRow is Row { name: Text, run_id: Int, count: Int }
+data Delivery is Json { run_id: Int, order_id: Int? = none, pieces: Items }
+data DeliveredRow is Row { name: Text, run_id: Int, order_id: Int?, count: Int }
 
 fn receive_spares(packer: Packer, edit tx: Tx, delivery: Delivery) {
   batches = items.of_run(delivery.pieces, runs.contents_of(edit tx, delivery.run_id))
+  order_id = delivery.order_id
+  if order_id is some(id) { orders.check_delivery(edit tx, id, delivery.run_id) }
   rows = batches.map(batch => {
-    DeliveredRow { name: batch.piece.name, run_id: batch.piece.run_id, count: batch.count }
+    DeliveredRow {
+      name: batch.piece.name,
+      run_id: batch.piece.run_id,
+      order_id,
+      count: batch.count,
+    }
   })
 
   _ = tx.insert_all(access.delivered_to_add(packer), rows)
@@ -142,6 +150,8 @@ fn receive_spares(packer: Packer, edit tx: Tx, delivery: Delivery) {
       do update set count = lot.count + excluded.count
       """)
   }
+
+  if order_id is some(id) { orders.close_if_received(packer, edit tx, id) }
 }
 
 // Pieces that turned out to be lost or damaged. With no box, they're among the run's loose spares.

@@ -176,3 +176,7 @@ pub fn move_order(id: Int, due: Str, by: TestClient = manager()) -> Reply {
 }
 
 pub fn call_off(id: Int, by: TestClient = manager()) -> Reply { by.post("/orders/{id}/cancel", "") }
+
+pub fn deliver_to(id: Int, run: Int, pieces: Pieces, by: TestClient = manager()) -> Reply {
+  by.post("/spares", "\{\"run_id\":{run},\"order_id\":{id},\"pieces\":{pieces_json(pieces)}}")
+}
