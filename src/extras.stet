@@ -24,6 +24,7 @@ fn suggest(_: Colleague, edit tx: Tx, id: Int, printing: Printing) -> Extras {
   waiting = totals.waiting(edit tx)
   gaps = totals.lacking_in_nearly_whole_boxes(edit tx)
   on_hand = totals.outside_nearly_whole_boxes(edit tx)
+  on_order = totals.on_order(edit tx)
 
   extras = contents.map(content => {
     (name, part) = (content.piece.name, content.piece.part())
@@ -32,6 +33,7 @@ fn suggest(_: Colleague, edit tx: Tx, id: Int, printing: Printing) -> Extras {
       waiting: count_of(waiting, part),
       to_complete_boxes: count_of(gaps, part),
       on_hand: count_of(on_hand, part),
+      on_order: count_of(on_order, part),
     }
 
     Extra { piece: name, order: outlook.to_order(), because: outlook }

@@ -1,7 +1,8 @@
 import keys
 import server/scenarios
 import ./studio {
-  ask, deliver, manager, move_copies, print_run, send_out, take_back, test_keys, with_server,
+  ask, day, deliver, manager, move_copies, move_order, order, print_run, reassemble, run_of,
+  send_out, take_back, test_keys, with_server,
 }
 
 with scenarios, Keys, keys.KeyChecks = test_keys()
@@ -48,6 +49,24 @@ test "extras complete nearly whole boxes, and emptier ones count as spares" {
 
     _ = take_back(run, [("coin", 1), ("dragon", 2)])
     expect manager().get("/runs/{run}/extras?copies=250").json_at("items")
-      == `[{"piece":"die","order":1,"because":{"expected":0,"waiting":0,"to_complete_boxes":2,"on_hand":1}}]`
+      == `[{"piece":"die","order":1,"because":{"expected":0,"waiting":0,"to_complete_boxes":2,"on_hand":1,"on_order":0}}]`
+  })
+}
+
+test "case 8: what's on order is taken off the extras, late or not, and makes no game" {
+  with_server(() => {
+    run = run_of([("dragon", 2), ("coin", 20)], "first", sealed: 110)
+    _ = move_copies(run, "sold", 100)
+    for _ in 0..4 { _ = ask(run, [("dragon", 1)]) }
+    expect manager().get("/runs/{run}/extras?copies=1000").int_at("items.0.order") == 44
+
+    id = order(run, day(-1), [("dragon", 30)])
+    extras = manager().get("/runs/{run}/extras?copies=1000")
+    expect extras.int_at("items.0.order") == 14 and extras.int_at("items.0.because.on_order") == 30
+
+    expect move_order(id, day(10)).status() == 204
+      and take_back(run, [("dragon", 2)]).status() == 201
+    expect manager().get("/rebuildable").json_at("items") == "[]"
+    expect reassemble(run).text_at("code") == "short"
   })
 }

@@ -6,7 +6,7 @@ import server/access_test { Customer }
 import server/request_search
 import server/scenarios { Reply, kill, start }
 import server/test_db
-import ./model { Copies, Counts, Edition, Model, Pick, Piece, Place, Request }
+import ./model { Copies, Counts, Edition, Model, Order, Pick, Piece, Place, Request }
 import ./studio {
   ask, call_off, day, deliver, deliver_to, discard, hire, manager, move_copies, move_order, order,
   picks_in, pieces_json, plan_for, print_run, reassemble, run_of, sealed_copies, send_out,
@@ -22,10 +22,14 @@ type Few = Int where 0 <= it <= 5
 // A step takes no more of these than a copy of its edition holds.
 type Handful = [Few; 3]
 
+// A day's number.
+type Soon = Int where -1 <= it <= 6
+
 type Event = received | sold | unsold | lost
 
 // `serve` tries to open a copy for a waiting request, and then to fill it. `follow_plan` opens what
 // the request's plan says to, and fills it. `write_off` counts places back from the newest box.
+// `arrival` delivers spares to an order, counting back from the newest.
 type Step =
   | spares(Edition, Handful)
   | returned(Edition, Handful)
@@ -36,6 +40,10 @@ type Step =
   | follow_plan(Few)
   | rebuild(Edition)
   | extras(Edition)
+  | order(Edition, Handful, Soon)
+  | arrival(Few, Handful)
+  | reschedule(Few, Soon)
+  | cancel_order(Few)
   | cancel
   | crash
 
@@ -105,6 +113,23 @@ fn Model.take_step(edit self, step: Step) {
       reply = manager().get("/runs/{edition.id}/extras?copies=7")
       expect reply.json_at("items") == json.encode(@extras(edition, 7))
     }
+    :order(edition, handful, due) => {
+      left = within_copy(handful, edition)
+      if left.sum() == 0 { return }
+      @orders.push(Order { id: order(edition.id, day(due), listed(left)), edition, due, left })
+    }
+    :arrival(back, handful) => if @order_at(back) is some(at) { @receive(at, handful) }
+    :reschedule(back, due) => if @order_at(back) is some(at) {
+      edit moved = @orders[at]
+      if moved.accepts(move_order(moved.id, day(due))) { moved.due = due }
+    }
+    :cancel_order(back) => if @order_at(back) is some(at) {
+      edit canceled = @orders[at]
+      if canceled.accepts(call_off(canceled.id)) {
+        canceled.status = :canceled
+        canceled.left = [0; 3]
+      }
+    }
     :cancel => if @waiting.pop() is some(request) {
       expect manager().post("/requests/{request.id}/cancel", "").status() == 204
     }
@@ -115,6 +140,34 @@ fn Model.take_step(edit self, step: Step) {
   }
 
   @compare_stock()
+}
+
+fn Model.order_at(self, back: Few) -> Size? {
+  if @orders.is_empty() { none } else { @orders.size - 1 - back % @orders.size }
+}
+
+// Checks the reply to a change that only an open order takes.
+fn Order.accepts(self, reply: Reply) -> Bool {
+  if @status == :open {
+    expect reply.status() == 204
+  } else {
+    expect reply.status() == 409 and reply.text_at("code") == "not_open"
+  }
+
+  @status == :open
+}
+
+fn Model.receive(edit self, at: Size, handful: Handful) {
+  edit placed = @orders[at]
+  counts = within_copy(handful, placed.edition)
+  if counts.sum() == 0 { return }
+  if not placed.accepts(deliver_to(placed.id, placed.edition.id, listed(counts))) { return }
+  for piece, count in counts {
+    @places[Int(placed.edition)].counts[piece] += count
+    placed.left[piece] = max(placed.left[piece] - count, 0)
+  }
+
+  if placed.left.sum() == 0 { placed.status = :received }
 }
 
 fn Model.add_box(edit self, edition: Edition, reply: Reply) {
@@ -289,6 +342,15 @@ fn Model.compare_listings(self) {
     }
   }
 
+  for placed in @orders {
+    shown = manager().get("/orders/{placed.id}")
+    expect shown.text_at("order.status") == placed.status.name
+    for row in 0..shown.int_at("pieces.size") {
+      piece = Piece.from_name(shown.text_at("pieces.{row}.piece")) else panic("it's a piece's name")
+      expect shown.int_at("pieces.{row}.outstanding") == placed.left[Int(piece)]
+    }
+  }
+
   for edition in Edition.all { expect sealed_copies(edition.id) == @sealed[Int(edition)] }
 }
 
@@ -322,6 +384,30 @@ fn draw_step(edit rng: random.Rng) -> Step {
     20..=21 => :extras(edition)
     else => :cancel
   }
+}
+
+// Mostly orders, and the requests that may wait for them.
+fn draw_ordering_step(edit rng: random.Rng) -> Step {
+  (edition, which, soon) = (Edition.all[rng.below(4)], Few(rng.below(6)), Soon(rng.below(8) - 1))
+  handful = [Few(rng.below(4)), Few(rng.below(2)), Few(rng.below(3))]
+  match rng.below(20) {
+    0..=4 => :order(edition, handful, soon)
+    5..=9 => :request(edition, handful)
+    10 => :arrival(which, handful)
+    11 => :reschedule(which, soon)
+    12 => :cancel_order(which)
+    13 => :extras(edition)
+    else => draw_step(edit rng)
+  }
+}
+
+test "the server agrees with a plain model over a history of orders" (seed: u64) {
+  set_time_limit(5m)
+  with_server(() => {
+    var rng = random.new(seed), model = set_up_editions([1, 1, 0, 2])
+    for _ in 0..50 { model.take_step(draw_ordering_step(edit rng)) }
+    model.compare_listings()
+  })
 }
 
 // Short histories seldom have several boxes to choose from, or sell a run out.

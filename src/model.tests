@@ -31,6 +31,11 @@ pub data Place { edition: Edition, box_id: Int?, counts: Counts }
 
 pub data Request { id: Int, edition: Edition, counts: Counts }
 
+pub type Status = open | received | canceled
+
+// `due` is a day's number, and `left` is what's outstanding.
+pub data Order { id: Int, edition: Edition, due: Int, left: Counts, status: Status = :open }
+
 // `place` is a position in the model's places.
 pub data Pick { piece: Piece, count: Int, place: Size }
 
@@ -41,6 +46,7 @@ pub data Model {
   places: List<Place> = Edition.all.map(edition => Place { edition, box_id: none, counts: [0; 3] }),
   waiting: List<Request> = [],
   filled: List<Request> = [],
+  orders: List<Order> = [],
 }
 
 fn Model.in_stock(self, piece: Piece, edition: Edition) -> Int {
@@ -160,7 +166,14 @@ pub fn Model.fullest_box(self, edition: Edition) -> Size? {
 
 // ## Extras
 
-pub data Reasons { expected: Int, waiting: Int, to_complete_boxes: Int, on_hand: Int }
+pub data Reasons {
+  expected: Int,
+  waiting: Int,
+  to_complete_boxes: Int,
+  on_hand: Int,
+  on_order: Int,
+}
+
 pub data Extra is Json { piece: Piece, order: Int, because: Reasons }
 
 fn Place.is_nearly_whole(self) -> Bool {
@@ -188,9 +201,13 @@ pub fn Model.extras(self, edition: Edition, copies: Int) -> List<Extra> {
         .filter(place => place.is_nearly_whole())
         .sum(place => place.edition.holds[at] - place.counts[at]),
       on_hand: places.filter(place => not place.is_nearly_whole()).sum(place => place.counts[at]),
+      on_order: @orders
+        .filter(each => fits(piece, each.edition, edition))
+        .sum(each => each.left[at]),
     }
 
-    order = because.expected + because.waiting + because.to_complete_boxes - because.on_hand
+    wanted = because.expected + because.waiting + because.to_complete_boxes
+    order = wanted - because.on_hand - because.on_order
     if order > 0 { extras.push(Extra { piece, order, because }) }
   }
 

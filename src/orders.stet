@@ -58,6 +58,8 @@ data Line is Row {
   order_id: Int,
   run_id: Int,
   name: Text,
+  due: Date,
+  status: Status,
   ordered: Int,
   received: Int,
   outstanding: Int,
@@ -66,12 +68,22 @@ data Line is Row {
 // Each piece of every order. What's received is read from the deliveries, so it did go into stock.
 fn lines() -> sql.Rows<Line> {
   """
-    select l.order_id, l.run_id, l.name, l.count as ordered, d.received,
+    select l.order_id, l.run_id, l.name, o.due, o.status, l.count as ordered, d.received,
       case when o.status = 'open' then greatest(l.count - d.received, 0) else 0 end as outstanding
     from {access.ordered()} l join {access.orders()} o on o.id = l.order_id
     cross join lateral (
       select coalesce(sum(count), 0)::bigint as received from {access.delivered()}
       where order_id = l.order_id and name = l.name) d
+    """
+}
+
+pub data Outstanding is Row { run_id: Int, name: Text, due: Date, count: Int }
+
+// What's still to come of each piece of each order, late or not.
+pub fn outstanding() -> sql.Rows<Outstanding> {
+  """
+    select run_id, name, due, outstanding as count from {lines()} l
+    where status = 'open' and outstanding > 0
     """
 }
 

@@ -3,6 +3,7 @@ import sql { Row }
 import server/db { Tx }
 import ./access
 import ./leftovers { Totals, count_of }
+import ./orders
 import ./pieces { Piece }
 import ./runs
 
@@ -34,6 +35,14 @@ pub fn waiting(edit tx: Tx) -> Totals {
     select n.run_id, n.name, sum(n.count)::bigint as count
     from {access.needs()} n join {access.requests()} r on r.id = n.request_id
     where r.status = 'waiting' group by n.run_id, n.name
+    """)
+}
+
+// What's outstanding on orders, late or not.
+pub fn on_order(edit tx: Tx) -> Totals {
+  by_part(edit tx, """
+    select run_id, name, sum(count)::bigint as count from {orders.outstanding()} o
+    group by run_id, name
     """)
 }
 
