@@ -2,6 +2,7 @@
 import error
 import json { Json }
 import sql { Row }
+import time { Date }
 import server/db { Tx }
 import server/http { Created }
 import server/verbs { Verbs }
@@ -10,6 +11,7 @@ import ./boxes
 import ./items { Item }
 import ./picking { Want }
 import ./planning { Action, Opening, SealedRun }
+import ./queue
 import ./requests
 import ./runs
 import ./stock { PickList, Source }
@@ -44,6 +46,7 @@ fn sealed_runs(edit tx: Tx, wants: [Want]) -> List<SealedRun> {
 // `short` is what loose parts and opened copies can't supply.
 data PlanView is Json {
   action: Action,
+  expected: Date?,
   picks: List<Source>,
   short: List<Item>,
   open: List<Opening>,
@@ -51,9 +54,11 @@ data PlanView is Json {
 
 fn show_plan(_: Colleague, edit tx: Tx, id: Int) -> PlanView {
   wants = wants_of(edit tx, id)
-  plan = planning.plan(wants, sealed_runs(edit tx, wants))
+  expected = queue.expected(edit tx, id)
+  plan = planning.plan(wants, sealed_runs(edit tx, wants), is_on_order: expected is not none)
   PlanView {
     action: plan.action,
+    expected,
     picks: stock.sources(plan.supplies),
     short: plan.supplies
       .filter(supply => supply.short > 0)
@@ -70,10 +75,13 @@ fn open_copy(packer: Packer, edit tx: Tx, id: Int, chosen: CopyToOpen) -> Create
 
   wants = wants_of(edit tx, id)
   run = runs.find(edit tx, chosen.run_id)
-  match planning.refusal_to_open(wants, sealed_runs(edit tx, wants), run.id) {
+  is_on_order = queue.expected(edit tx, id) is not none
+  match planning.refusal_to_open(wants, sealed_runs(edit tx, wants), is_on_order, run.id) {
     none => Created(boxes.open_sealed(packer, edit tx, run.id, id))
     some(:not_needed) =>
       fail error.conflict("loose parts and opened copies can fill that request", code: "not_needed")
+    some(:on_order) =>
+      fail error.conflict("spares on order will fill that request in time", code: "on_order")
     some(:short) => fail error.conflict("even sealed copies can't fill that request", code: "short")
     some(:wrong_run) => fail error.conflict("see the plan for which run to open", code: "wrong_run")
   }
@@ -83,7 +91,7 @@ data SentRow is Row { request_id: Int, name: Text, box_id: Int?, run_id: Int, co
 
 // Stock may have changed since the plan was shown, so it's this reply that a packer goes by.
 fn fill(packer: Packer, edit tx: Tx, id: Int) -> PickList {
-  plan = planning.plan(wants_of(edit tx, id), [])
+  plan = planning.plan(wants_of(edit tx, id), [], is_on_order: false)
   if plan.action != :fill {
     fail error.conflict("loose parts and opened copies can't fill that request", code: "short")
   }

@@ -17,6 +17,7 @@ import ./extras
 import ./filling
 import ./orders
 import ./planning
+import ./queue
 import ./rebuilds
 import ./refusals
 import ./requests
@@ -34,6 +35,11 @@ claim before boxes.open_sealed(_, _, run_id, request_id) inside db.change {
     and asked == needs
     and last filling.sealed_runs returned sealed
     and planning.is_worth_opening(wants, sealed, run_id)
+}
+
+// Nor is one opened for a request that's on order, as the queue stands in the same transaction.
+claim before boxes.open_sealed(_, _, _, request_id) inside db.change {
+  last queue.expected(_, id) returned expected and id == request_id and expected is none
 }
 
 claim never uses access.boxes_to_add except [boxes.open_sealed, boxes.record_return]

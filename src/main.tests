@@ -4,13 +4,13 @@ import random
 import sql
 import server/access_test { Customer }
 import server/request_search
-import server/scenarios { Reply, kill, start }
+import server/scenarios { Reply, kill, move_clock, start }
 import server/test_db
 import ./model { Copies, Counts, Edition, Model, Order, Pick, Piece, Place, Request }
 import ./studio {
   ask, call_off, day, deliver, deliver_to, discard, hire, manager, move_copies, move_order, order,
   picks_in, pieces_json, plan_for, print_run, reassemble, run_of, sealed_copies, send_out,
-  take_back, test_keys, unseal, with_server,
+  set_deadline, take_back, test_keys, unseal, with_server,
 }
 
 with scenarios, Keys, keys.KeyChecks = test_keys()
@@ -22,7 +22,7 @@ type Few = Int where 0 <= it <= 5
 // A step takes no more of these than a copy of its edition holds.
 type Handful = [Few; 3]
 
-// A day's number.
+// So many days from today.
 type Soon = Int where -1 <= it <= 6
 
 type Event = received | sold | unsold | lost
@@ -44,6 +44,8 @@ type Step =
   | arrival(Few, Handful)
   | reschedule(Few, Soon)
   | cancel_order(Few)
+  | deadline(Few, Soon)
+  | next_day
   | cancel
   | crash
 
@@ -91,7 +93,12 @@ fn Model.take_step(edit self, step: Step) {
     :request(edition, handful) => {
       counts = within_copy(handful, edition)
       if counts.sum() == 0 { return }
-      @waiting.push(Request { id: ask(edition.id, listed(counts)), edition, counts })
+      @waiting.push(Request {
+        id: ask(edition.id, listed(counts)),
+        edition,
+        counts,
+        send_by: @today + 21,
+      })
     }
     :serve(which, edition) => if not @waiting.is_empty() {
       request = @waiting[which % @waiting.size]
@@ -113,13 +120,14 @@ fn Model.take_step(edit self, step: Step) {
       reply = manager().get("/runs/{edition.id}/extras?copies=7")
       expect reply.json_at("items") == json.encode(@extras(edition, 7))
     }
-    :order(edition, handful, due) => {
-      left = within_copy(handful, edition)
+    :order(edition, handful, soon) => {
+      (due, left) = (@today + soon, within_copy(handful, edition))
       if left.sum() == 0 { return }
       @orders.push(Order { id: order(edition.id, day(due), listed(left)), edition, due, left })
     }
     :arrival(back, handful) => if @order_at(back) is some(at) { @receive(at, handful) }
-    :reschedule(back, due) => if @order_at(back) is some(at) {
+    :reschedule(back, soon) => if @order_at(back) is some(at) {
+      due = @today + soon
       edit moved = @orders[at]
       if moved.accepts(move_order(moved.id, day(due))) { moved.due = due }
     }
@@ -129,6 +137,15 @@ fn Model.take_step(edit self, step: Step) {
         canceled.status = :canceled
         canceled.left = [0; 3]
       }
+    }
+    :deadline(which, soon) => if not @waiting.is_empty() {
+      at = which % @waiting.size
+      @waiting[at].send_by = @today + soon
+      expect set_deadline(@waiting[at].id, day(@today + soon)).status() == 204
+    }
+    :next_day => {
+      move_clock(24h)
+      @today += 1
     }
     :cancel => if @waiting.pop() is some(request) {
       expect manager().post("/requests/{request.id}/cancel", "").status() == 204
@@ -228,6 +245,13 @@ fn Model.plan(self, request: Request) -> Copies {
     planned[reply.int_at("open.{at}.run_id") - 1] += reply.int_at("open.{at}.copies")
   }
 
+  if @on_order().get(request.id) is some(expected) {
+    expect reply.text_at("action") == "on_order" and reply.text_at("expected") == day(expected)
+    expect planned.sum() == 0
+    return planned
+  }
+
+  expect not reply.body.contains("expected")
   ways = @ways_to_fill(request)
   best = @best_of(ways) else {
     expect reply.text_at("action") == "wait" and planned.sum() == 0
@@ -247,7 +271,9 @@ fn Model.open(edit self, request: Request, edition: Edition, planned: Copies) {
     @add_box(edition, reply)
     @sealed[Int(edition)] -= 1
   } else {
-    why = if ways.is_empty() {
+    why = if @on_order().has(request.id) {
+      "on_order"
+    } else if ways.is_empty() {
       "short"
     } else if planned.sum() == 0 {
       "not_needed"
@@ -390,15 +416,43 @@ fn draw_step(edit rng: random.Rng) -> Step {
 fn draw_ordering_step(edit rng: random.Rng) -> Step {
   (edition, which, soon) = (Edition.all[rng.below(4)], Few(rng.below(6)), Soon(rng.below(8) - 1))
   handful = [Few(rng.below(4)), Few(rng.below(2)), Few(rng.below(3))]
-  match rng.below(20) {
+  match rng.below(24) {
     0..=4 => :order(edition, handful, soon)
     5..=9 => :request(edition, handful)
     10 => :arrival(which, handful)
     11 => :reschedule(which, soon)
     12 => :cancel_order(which)
     13 => :extras(edition)
+    14..=16 => :deadline(which, soon)
+    17 => :next_day
+    18..=19 => :serve(which, edition)
     else => draw_step(edit rng)
   }
+}
+
+// Goes by the server's plans, and not by the rule. Those who can be are served at once, the orders
+// come when due, and everyone who was told to wait has to get their pieces on the day.
+fn Model.keep_promises(self) {
+  plans = @waiting.map(request => (request, plan_for(request.id)))
+  promised = plans.filter(((_, plan)) => plan.text_at("action") == "on_order")
+  for (request, plan) in plans {
+    if plan.text_at("action") == "fill" { _ = send_out(request.id) }
+  }
+
+  var served = 0
+  for date in @today..=@today + 6 {
+    for placed in @orders.filter(each => each.status == :open and each.due == date) {
+      expect deliver_to(placed.id, placed.edition.id, listed(placed.left)).status() == 204
+    }
+
+    for (request, plan) in promised {
+      if plan.text_at("expected") != day(date) { continue }
+      expect date <= request.send_by and send_out(request.id).status() == 200
+      served += 1
+    }
+  }
+
+  expect served == promised.size
 }
 
 test "the server agrees with a plain model over a history of orders" (seed: u64) {
@@ -407,6 +461,7 @@ test "the server agrees with a plain model over a history of orders" (seed: u64)
     var rng = random.new(seed), model = set_up_editions([1, 1, 0, 2])
     for _ in 0..50 { model.take_step(draw_ordering_step(edit rng)) }
     model.compare_listings()
+    model.keep_promises()
   })
 }
 

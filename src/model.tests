@@ -29,7 +29,8 @@ fn fits(piece: Piece, a: Edition, b: Edition) -> Bool {
 // An opened box, or an edition's loose spares.
 pub data Place { edition: Edition, box_id: Int?, counts: Counts }
 
-pub data Request { id: Int, edition: Edition, counts: Counts }
+// `send_by` is a day's number.
+pub data Request { id: Int, edition: Edition, counts: Counts, send_by: Int }
 
 pub type Status = open | received | canceled
 
@@ -47,6 +48,7 @@ pub data Model {
   waiting: List<Request> = [],
   filled: List<Request> = [],
   orders: List<Order> = [],
+  today: Int = 0,
 }
 
 fn Model.in_stock(self, piece: Piece, edition: Edition) -> Int {
@@ -140,6 +142,37 @@ pub fn Model.best_of(self, ways: [Copies]) -> Copies? {
   })
 
   ways.min_by(copies => (copies.sum(), order.map(edition => -copies[Int(edition)])))
+}
+
+// ## Waiting for orders
+
+pub fn Model.queue(self) -> List<Request> { @waiting.sorted_by(it => (it.send_by, it.id)) }
+
+// The day that each request is expected, by id, if it's on order.
+pub fn Model.on_order(self) -> Map<Int, Int> {
+  var expected = Map<Int, Int>()
+  var ahead = @waiting.filter(request => @short(request).sum() == 0)
+  for request in @queue().filter(request => @short(request).sum() > 0) {
+    if not @is_supplied(request, ahead, request.send_by) { continue }
+    var day = @today
+    while not @is_supplied(request, ahead, day) { day += 1 }
+    expected[request.id] = day
+    ahead.push(request)
+  }
+
+  expected
+}
+
+fn Model.is_supplied(self, request: Request, ahead: [Request], day: Int) -> Bool {
+  Piece.all.filter(piece => request.counts[Int(piece)] > 0).all(piece => {
+    due = @orders
+      .filter(order => fits(piece, order.edition, request.edition) and @today <= order.due <= day)
+      .sum(order => order.left[Int(piece)])
+    others = ahead
+      .filter(other => fits(piece, other.edition, request.edition))
+      .sum(other => other.counts[Int(piece)])
+    @in_stock(piece, request.edition) + due >= request.counts[Int(piece)] + others
+  })
 }
 
 // ## Rebuilding

@@ -1,4 +1,5 @@
-// Decides what to do about a request: fill it, open sealed copies first, or wait for more stock.
+// Decides what to do about a request: fill it, wait for an order, open sealed copies first, or wait
+// for more stock.
 part proofs/planning
 
 import json { Json }
@@ -12,7 +13,7 @@ pub data SealedRun { run_id: Int, sealed: Size, contents: Map<Text, Content> }
 
 pub data Opening is Json { run_id: Int, copies: Size }
 
-pub type Action = fill | open | wait
+pub type Action = fill | on_order | open | wait
 
 pub data Plan { action: Action, supplies: List<Supply>, to_open: List<Opening> }
 
@@ -51,10 +52,12 @@ pub spec fn in_copies(shelf: [SealedRun], copies: [Size], piece: Piece) -> Int {
 }
 
 // Nothing is opened for a request that still couldn't be filled, since the spares that it waits
-// for may make that needless. Runs that are earlier in `shelf` are preferred.
-pub fn plan(wants: [Want], shelf: [SealedRun]) -> Plan {
+// for may make that needless. Runs that are earlier in `shelf` are preferred. `is_on_order`
+// says whether the orders will cover the request in time.
+pub fn plan(wants: [Want], shelf: [SealedRun], is_on_order: Bool) -> Plan {
   claim (result.action == :fill) == stock_can_fill(wants)
-  claim if stock_can_fill(wants) { result.to_open.is_empty() }
+  claim (result.action == :on_order) == (is_on_order and not stock_can_fill(wants))
+  claim if stock_can_fill(wants) or is_on_order { result.to_open.is_empty() }
 
   // A request that's filled gets all of every piece.
   claim result.supplies.size == wants.size
@@ -85,6 +88,8 @@ pub fn plan(wants: [Want], shelf: [SealedRun]) -> Plan {
   if supplies.all(supply => supply.short == 0) {
     return Plan { action: :fill, supplies, to_open: [] }
   }
+
+  if is_on_order { return Plan { action: :on_order, supplies, to_open: [] } }
 
   lacking = scarcest_first(supplies.filter(supply => supply.short > 0), shelf)
   short = lacking.map(supply => Size(supply.short))
@@ -125,25 +130,34 @@ pub spec fn is_worth_opening(wants: [Want], shelf: [SealedRun], run_id: Int) -> 
     and any run in shelf { run.run_id == run_id and run.sealed > 0 and run.helps(wants) }
 }
 
-pub type Refusal = not_needed | short | wrong_run
+pub type Refusal = not_needed | on_order | short | wrong_run
 
 // Why a copy of this run may not be opened for the wants, or none if it may. The packer may name
 // another run than the plan's, if the plan that prefers it opens no more copies.
-pub fn refusal_to_open(wants: [Want], shelf: [SealedRun], run_id: Int) -> Refusal? {
-  claim if result is none { is_worth_opening(wants, shelf, run_id) }
+pub fn refusal_to_open(
+  wants: [Want],
+  shelf: [SealedRun],
+  is_on_order: Bool,
+  run_id: Int,
+) -> Refusal? {
+  claim if result is none { not is_on_order and is_worth_opening(wants, shelf, run_id) }
   claim (result == some(:not_needed)) == stock_can_fill(wants)
+  claim (result == some(:on_order)) == (is_on_order and not stock_can_fill(wants))
 
   // What the plan says to open is never refused.
-  claim every opening in plan(wants, shelf).to_open { opening.run_id != run_id or result is none }
+  claim every opening in plan(wants, shelf, is_on_order).to_open {
+    opening.run_id != run_id or result is none
+  }
 
-  best = plan(wants, shelf)
+  best = plan(wants, shelf, is_on_order)
   match best.action {
     :fill => return :not_needed
+    :on_order => return :on_order
     :wait => return :short
     :open => if best.opens(run_id) { return none }
   }
 
-  other = plan(wants, shelf.sorted_by(run => run.run_id != run_id))
+  other = plan(wants, shelf.sorted_by(run => run.run_id != run_id), is_on_order)
   if other.opens(run_id) and other.copies() <= best.copies() { none } else { :wrong_run }
 }
 

@@ -23,9 +23,10 @@ fn one_sealed(piece: Piece) -> SealedRun {
 test "a copy is opened for what stock lacks, if its backs match and it's enough" {
   (teal, blue) = (dragon(2, "teal"), dragon(3, "blue"))
   shelf = [one_sealed(teal), one_sealed(blue)]
-  expect plan(two_blue_dragons([blue, blue]), shelf).action == :fill
-  expect plan(two_blue_dragons([blue, teal]), shelf).to_open == [Opening { run_id: 3, copies: 1 }]
+  expect plan(two_blue_dragons([blue, blue]), shelf, is_on_order: false).action == :fill
+  expect plan(two_blue_dragons([blue, teal]), shelf, is_on_order: false).to_open
+    == [Opening { run_id: 3, copies: 1 }]
 
-  hopeless = plan(two_blue_dragons([teal]), shelf)
+  hopeless = plan(two_blue_dragons([teal]), shelf, is_on_order: false)
   expect hopeless.action == :wait and hopeless.to_open.is_empty()
 }

@@ -1,0 +1,92 @@
+// The waiting requests, by earliest deadline and then oldest, and which of them are on order.
+import sql { Row }
+import time { Date }
+import server/db { Tx }
+import ./access
+import ./dates
+import ./orders
+import ./pieces { Part, Piece }
+import ./promises { Arrival, Situation, Waiting }
+import ./runs
+import ./totals
+
+data Deadline is Row { id: Int, send_by: Date }
+
+// These have a row for each piece of a run, so that its labels are loaded just once.
+data Asked is Row { piece: Piece, request_ids: List<Int>, counts: List<Size> }
+data Ordered is Row { piece: Piece, dues: List<Date>, counts: List<Size> }
+
+// The day that a request is expected, if it's on order.
+pub fn expected(edit tx: Tx, id: Int) -> Date? { expected_days(edit tx).get(id) }
+
+// The same for every request that's on order, by id.
+fn expected_days(edit tx: Tx) -> Map<Int, Date> {
+  var numbers = Map<Part, Int>()
+  arrivals = arrivals_of(edit tx, edit numbers)
+  if arrivals.is_empty() { return Map() }
+
+  queue = waiting(edit tx, edit numbers)
+  var stock = Map<Int, Size>()
+  for part, count in totals.in_stock(edit tx) {
+    if numbers.get(part) is some(number) { stock[number] = count }
+  }
+
+  ids = queue.keys()
+  today = dates.today(edit tx).day_number()
+  var days = Map<Int, Date>()
+  for at, day in Situation { today, queue: queue.values(), stock, arrivals }.expected_days() {
+    if day is some(number) { days[ids[at]] = Date.from_day_number(number) }
+  }
+
+  days
+}
+
+// Numbers the parts in the order that they're met.
+fn number_of(piece: Piece, edit numbers: Map<Part, Int>) -> Int {
+  numbers.get_or_insert(piece.part(), numbers.size)
+}
+
+fn arrivals_of(edit tx: Tx, edit numbers: Map<Part, Int>) -> List<Arrival> {
+  rows = tx.all<Ordered>("""
+    select o.dues, o.counts, c.run_id, c.name, c.kind, c.design, c.card_backs
+    from (select run_id, name, array_agg(due) as dues, array_agg(count) as counts
+      from {orders.outstanding()} o group by run_id, name) o
+    join {runs.contents()} c on c.run_id = o.run_id and c.name = o.name
+    """)
+
+  var arrivals = List<Arrival>()
+  for row in rows {
+    part = number_of(row.piece, edit numbers)
+    for at, due in row.dues {
+      arrivals.push(Arrival { part, day: due.day_number(), count: row.counts[at] })
+    }
+  }
+
+  arrivals
+}
+
+// The queue, by id and in its order.
+fn waiting(edit tx: Tx, edit numbers: Map<Part, Int>) -> Map<Int, Waiting> {
+  deadlines = tx.all<Deadline>(
+    "select id, send_by from {access.requests()} where status = 'waiting' order by send_by, id"
+  )
+
+  var queue = Map.of(deadlines, request => {
+    (request.id, Waiting { send_by: request.send_by.day_number(), needs: Map() })
+  })
+
+  rows = tx.all<Asked>("""
+    select n.request_ids, n.counts, c.run_id, c.name, c.kind, c.design, c.card_backs
+    from (select n.run_id, n.name, array_agg(r.id) as request_ids, array_agg(n.count) as counts
+      from {access.needs()} n join {access.requests()} r on r.id = n.request_id
+      where r.status = 'waiting' group by n.run_id, n.name) n
+    join {runs.contents()} c on c.run_id = n.run_id and c.name = n.name
+    """)
+
+  for row in rows {
+    part = number_of(row.piece, edit numbers)
+    for at, id in row.request_ids { queue[id].needs[part] = row.counts[at] }
+  }
+
+  queue
+}

@@ -1,0 +1,160 @@
+import keys
+import tasks
+import server/scenarios { move_clock }
+import ./studio {
+  ask, call_off, day, deadline_of, deliver, deliver_to, hire, manager, move_order, order, picks_in,
+  plan_for, run_of, sealed_copies, send_out, set_deadline, test_keys, try_to_order, unseal,
+  with_server,
+}
+
+with scenarios, Keys, keys.KeyChecks = test_keys()
+
+fn first_run() -> Int { run_of([("dragon", 2), ("coin", 20)], "first", sealed: 10) }
+
+// What a request's plan says, as in "fill" or "on_order 2027-03-11".
+fn outlook(request: Int) -> Text {
+  plan = plan_for(request)
+  action = plan.text_at("action")
+  if plan.body.contains("expected") { "{action} {plan.text_at("expected")}" } else { action }
+}
+
+fn on_order(expected: Int) -> Text { "on_order {day(expected)}" }
+
+test "case 1: a request waits for an order, and no copy is opened" {
+  with_server(() => {
+    run = first_run()
+    id = order(run, day(10), [("dragon", 50)])
+    request = ask(run, [("dragon", 1)])
+    expect deadline_of(request) == day(21) and outlook(request) == on_order(10)
+
+    plan = plan_for(request)
+    expect plan.json_at("short") == `[{"piece":"dragon","count":1}]`
+    expect plan.json_at("open") == "[]" and plan.json_at("picks") == "[]"
+
+    (opened, filled) = (unseal(request, run), send_out(request))
+    expect opened.status() == 409 and opened.text_at("code") == "on_order"
+    expect filled.status() == 409 and filled.text_at("code") == "short"
+
+    expect deliver_to(id, run, [("dragon", 50)]).status() == 204
+    expect manager().get("/orders/{id}").text_at("order.status") == "received"
+    expect outlook(request) == "fill" and sealed_copies(run) == 10
+  })
+}
+
+test "case 2: a request waits only for an order that's due from today through its deadline" {
+  with_server(() => {
+    run = first_run()
+    id = order(run, day(10), [("dragon", 50)])
+    request = ask(run, [("dragon", 1)])
+    for due in [0, 21] {
+      expect move_order(id, day(due)).status() == 204 and outlook(request) == on_order(due)
+    }
+
+    for due in [22, -1] {
+      expect move_order(id, day(due)).status() == 204 and outlook(request) == "open"
+    }
+
+    expect manager().get("/orders/{id}").json_at("order.late") == "true"
+    expect move_order(id, "2027-02-30").status() == 400
+    expect move_order(id, day(5), by: hire("pat", "packer")).status() == 403
+    expect move_order(id, day(5)).status() == 204 and outlook(request) == on_order(5)
+    expect call_off(id).status() == 204 and outlook(request) == "open"
+  })
+}
+
+test "case 4: a request that stock can fill takes its pieces from one that would wait" {
+  with_server(() => {
+    run = first_run()
+    _ = deliver(run, [("dragon", 1)])
+    _ = order(run, day(10), [("dragon", 1)])
+    a = ask(run, [("dragon", 2)])
+    expect outlook(a) == on_order(10) and picks_in(plan_for(a)) == ["1 dragon of run 1, loose"]
+
+    b = ask(run, [("dragon", 1)])
+    expect outlook(b) == "fill" and outlook(a) == "open"
+    expect manager().post("/requests/{b}/cancel", "").status() == 204
+    expect outlook(a) == on_order(10)
+  })
+}
+
+test "case 5: a request that an order doesn't cover is planned as if nothing were ordered" {
+  with_server(() => {
+    run = first_run()
+    _ = order(run, day(10), [("dragon", 1)])
+    (a, b) = (ask(run, [("dragon", 1), ("coin", 1)]), ask(run, [("dragon", 1)]))
+    expect outlook(a) == "open" and outlook(b) == on_order(10)
+    expect plan_for(a).json_at("short")
+      == `[{"piece":"coin","count":1},{"piece":"dragon","count":1}]`
+
+    expect unseal(a, run).status() == 201
+    expect outlook(a) == "fill" and outlook(b) == "fill"
+  })
+}
+
+test "case 6: ordered pieces fit as their run's spares would" {
+  with_server(() => {
+    run = first_run()
+    teal = run_of([("dragon", 2), ("coin", 20)], "second", backs: "teal")
+    id = order(teal, day(10), [("dragon", 5), ("coin", 5)])
+    refused = manager().delete("/runs/{teal}")
+    expect refused.status() == 409 and refused.text_at("code") == "in_use"
+
+    expect outlook(ask(run, [("dragon", 1)])) == "open"
+    (coin, teal_dragon) = (ask(run, [("coin", 1)]), ask(teal, [("dragon", 1)]))
+    expect outlook(coin) == on_order(10) and outlook(teal_dragon) == on_order(10)
+    expect unseal(teal_dragon, run).text_at("code") == "on_order"
+
+    expect call_off(id).status() == 204
+    expect outlook(coin) == "open" and outlook(teal_dragon) == "wait"
+  })
+}
+
+test "a request stops waiting when its order turns late, at midnight in UTC" {
+  with_server(() => {
+    run = first_run()
+    _ = order(run, day(0), [("dragon", 1)])
+    request = ask(run, [("dragon", 1)])
+    move_clock(14h)
+    expect outlook(request) == on_order(0)
+    move_clock(2h)
+    expect outlook(request) == "open" and unseal(request, run).status() == 201
+  })
+}
+
+test "the first and last dates that there are can be waited for like any others" {
+  with_server(() => {
+    run = first_run()
+    for due in ["0001-01-01", "9999-12-31"] { _ = order(run, due, [("dragon", 1)]) }
+    (a, b) = (ask(run, [("dragon", 1)]), ask(run, [("dragon", 1)]))
+    _ = set_deadline(a, "0001-01-01")
+    _ = set_deadline(b, "9999-12-31")
+    expect outlook(a) == "open" and outlook(b) == "on_order 9999-12-31"
+  })
+}
+
+// The first is promised the order's dragon. Any box has two, so one copy serves everyone.
+test "packers who act at once open one copy, and not for the request that's on order" {
+  with_server(() => {
+    run = first_run()
+    _ = order(run, day(10), [("dragon", 1)])
+    waiting = List.filled_by(3, _ => ask(run, [("dragon", 1)]))
+    statuses = tasks.map_index(3, at => unseal(waiting[at], run).status())
+    expect statuses[0] == 409 and statuses.sorted() == [201, 409, 409]
+    expect sealed_copies(run) == 9
+  })
+}
+
+// A request is on order until the dragon comes, and can be filled from then on.
+test "no copy is opened in the moment that an order is delivered" {
+  with_server(() => {
+    run = first_run()
+    id = order(run, day(10), [("dragon", 1)])
+    request = ask(run, [("dragon", 1)])
+    statuses = tasks.map_index(3, at => {
+      reply = if at == 1 { deliver_to(id, run, [("dragon", 1)]) } else { unseal(request, run) }
+      reply.status()
+    })
+
+    expect statuses == [409, 204, 409] and sealed_copies(run) == 10
+  })
+}
