@@ -59,6 +59,7 @@ fn add_routes(edit router: http.Router<Text>) {
   orders.add_routes(edit router)
   boxes.add_routes(edit router)
   requests.add_routes(edit router)
+  queue.add_routes(edit router)
   filling.add_routes(edit router)
   rebuilds.add_routes(edit router)
   extras.add_routes(edit router)

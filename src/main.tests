@@ -336,6 +336,30 @@ fn Model.compare_stock(self) {
   expect stored("select sealed from print_run order by id") == @sealed.map(count => "{count}")
 }
 
+fn Model.compare_queue(self) {
+  (list, on_order) = (manager().get("/queue"), @on_order())
+  expect list.int_at("items.size") == @waiting.size
+  for at, request in @queue() {
+    var entry = json.object()
+      .int("id", request.id)
+      .int("run_id", request.edition.id)
+      .text("player", "Robin")
+      .raw("pieces", pieces_json(listed(request.counts)))
+      .text("send_by", day(request.send_by))
+      .bool("overdue", request.send_by < @today)
+
+    entry = if on_order.get(request.id) is some(expected) {
+      entry.text("action", "on_order").text("expected", day(expected))
+    } else if @short(request).sum() == 0 {
+      entry.text("action", "fill")
+    } else {
+      entry.text("action", if @ways_to_fill(request).is_empty() { "wait" } else { "open" })
+    }
+
+    expect list.json_at("items.{at}") == entry.finish()
+  }
+}
+
 // What packers are shown of the stock.
 fn Model.compare_listings(self) {
   spares = @places.filter(place => place.box_id is none).flat_map(place => {
@@ -368,6 +392,7 @@ fn Model.compare_listings(self) {
     }
   }
 
+  @compare_queue()
   for placed in @orders {
     shown = manager().get("/orders/{placed.id}")
     expect shown.text_at("order.status") == placed.status.name
@@ -459,7 +484,11 @@ test "the server agrees with a plain model over a history of orders" (seed: u64)
   set_time_limit(5m)
   with_server(() => {
     var rng = random.new(seed), model = set_up_editions([1, 1, 0, 2])
-    for _ in 0..50 { model.take_step(draw_ordering_step(edit rng)) }
+    for _ in 0..50 {
+      model.take_step(draw_ordering_step(edit rng))
+      model.compare_queue()
+    }
+
     model.compare_listings()
     model.keep_promises()
   })

@@ -4,9 +4,9 @@ part proofs/planning
 
 import json { Json }
 import ./cover
-import ./leftovers { Totals }
+import ./leftovers { Totals, count_of }
 import ./picking { Supply, Want, fitting }
-import ./pieces { Content, Piece }
+import ./pieces { Batch, Content, Piece }
 
 // A run that could be opened. `contents` has at least the pieces that are wanted, by name.
 pub data SealedRun { run_id: Int, sealed: Size, contents: Map<Text, Content> }
@@ -102,6 +102,18 @@ pub fn plan(wants: [Want], shelf: [SealedRun], is_on_order: Bool) -> Plan {
   proof needed_copies_help(wants, shelf, lacking, short, offers, copies)
   prove is_best(wants, shelf, copies)
   Plan { action: :open, supplies, to_open: openings(shelf, copies) }
+}
+
+// The plan's action, from the totals in stock and in sealed copies. It doesn't choose any copies,
+// so it's quick enough for a list of requests.
+pub fn action_for(needs: [Batch], stock: Totals, sealed: Totals, is_on_order: Bool) -> Action {
+  if needs.all(need => need.count <= count_of(stock, need.piece.part())) { return :fill }
+  if is_on_order { return :on_order }
+  is_possible = needs.all(need => {
+    need.count <= count_of(stock, need.piece.part()) + count_of(sealed, need.piece.part())
+  })
+
+  if is_possible { :open } else { :wait }
 }
 
 // The copies would fill the wants, but not with one less. They're the fewest if three will do, or a

@@ -1,14 +1,67 @@
 // The waiting requests, by earliest deadline and then oldest, and which of them are on order.
+import json { Json }
 import sql { Row }
 import time { Date }
-import server/db { Tx }
-import ./access
+import server/db { Page, Tx }
+import server/http
+import server/owned
+import server/verbs { Verbs }
+import ./access { Colleague }
 import ./dates
+import ./items { Item }
 import ./orders
-import ./pieces { Part, Piece }
+import ./pieces { Batch, Part, Piece }
+import ./planning { Action }
 import ./promises { Arrival, Situation, Waiting }
+import ./requests { Request }
 import ./runs
 import ./totals
+
+pub fn add_routes(edit router: http.Router<Text>) { router.query("GET /queue", list_queue) }
+
+data Entry is Json {
+  id: Int,
+  run_id: Int,
+  player: Text,
+  pieces: List<Item>,
+  send_by: Date,
+  overdue: Bool,
+  action: Action,
+  expected: Date?,
+}
+
+data Need is Row { request_id: Int, batch: Batch }
+
+fn list_queue(_: Colleague, edit tx: Tx, paging: owned.Wanted<100>) -> Page<Entry> {
+  page =
+    tx.page<Request>(access.requests().where("status = 'waiting'"), "send_by, id", paging.page())
+  ids = page.items.map(request => request.id)
+  needs = tx.all<Need>("""
+    select n.request_id, n.count, c.run_id, c.name, c.kind, c.design, c.card_backs
+    from {access.needs()} n join {runs.contents()} c on c.run_id = n.run_id and c.name = n.name
+    where n.request_id = any({ids}) order by n.name
+    """)
+    .group_by(need => need.request_id)
+
+  (today, days) = (dates.today(edit tx), expected_days(edit tx))
+  (stock, sealed) = (totals.in_stock(edit tx), totals.in_sealed_copies(edit tx))
+  entries = page.items.map(request => {
+    batches = needs[request.id].map(need => need.batch)
+    expected = days.get(request.id)
+    Entry {
+      id: request.id,
+      run_id: request.run_id,
+      player: request.player,
+      pieces: batches.map(batch => Item { piece: batch.piece.name, count: batch.count }),
+      send_by: request.send_by,
+      overdue: request.send_by < today,
+      action: planning.action_for(batches, stock, sealed, is_on_order: expected is not none),
+      expected,
+    }
+  })
+
+  Page { items: entries, next: page.next }
+}
 
 data Deadline is Row { id: Int, send_by: Date }
 

@@ -1,6 +1,6 @@
 import keys
 import tasks
-import server/scenarios { move_clock }
+import server/scenarios { Reply, move_clock }
 import ./studio {
   ask, call_off, day, deadline_of, deliver, deliver_to, hire, manager, move_order, order, picks_in,
   plan_for, run_of, sealed_copies, send_out, set_deadline, test_keys, try_to_order, unseal,
@@ -19,6 +19,17 @@ fn outlook(request: Int) -> Text {
 }
 
 fn on_order(expected: Int) -> Text { "on_order {day(expected)}" }
+
+// A page of the queue, with each entry as in "3 open overdue" or "1 on_order 2027-03-11".
+fn entries(page: Reply) -> List<Text> {
+  List.filled_by(Size(page.int_at("items.size")), at => {
+    entry = "items.{at}"
+    var words: List<Text> = ["{page.int_at("{entry}.id")}", page.text_at("{entry}.action")]
+    if page.json_at(entry).contains("expected") { words.push(page.text_at("{entry}.expected")) }
+    if page.json_at("{entry}.overdue") == "true" { words.push("overdue") }
+    words.join(" ")
+  })
+}
 
 test "case 1: a request waits for an order, and no copy is opened" {
   with_server(() => {
@@ -59,6 +70,22 @@ test "case 2: a request waits only for an order that's due from today through it
     expect move_order(id, day(5), by: hire("pat", "packer")).status() == 403
     expect move_order(id, day(5)).status() == 204 and outlook(request) == on_order(5)
     expect call_off(id).status() == 204 and outlook(request) == "open"
+  })
+}
+
+test "case 3: the earliest deadline gets the earliest order, unless it's past" {
+  with_server(() => {
+    run = first_run()
+    for due in [5, 15] { _ = order(run, day(due), [("dragon", 1)]) }
+    (a, b, c) = (ask(run, [("dragon", 1)]), ask(run, [("dragon", 1)]), ask(run, [("dragon", 1)]))
+    expect entries(manager().get("/queue"))
+      == ["{a} {on_order(5)}", "{b} {on_order(15)}", "{c} open"]
+    _ = set_deadline(c, day(7))
+    expect entries(manager().get("/queue"))
+      == ["{c} {on_order(5)}", "{a} {on_order(15)}", "{b} open"]
+    _ = set_deadline(c, day(-1))
+    expect entries(manager().get("/queue"))
+      == ["{c} open overdue", "{a} {on_order(5)}", "{b} {on_order(15)}"]
   })
 }
 
@@ -106,6 +133,35 @@ test "case 6: ordered pieces fit as their run's spares would" {
 
     expect call_off(id).status() == 204
     expect outlook(coin) == "open" and outlook(teal_dragon) == "wait"
+  })
+}
+
+test "anyone may read the queue, which has the waiting requests and what each asks for" {
+  with_server(() => {
+    run = first_run()
+    expect manager().get("/queue").json_at("items") == "[]"
+
+    _ = deliver(run, [("coin", 4)])
+    _ = order(run, day(0), [("dragon", 2)])
+    _ = send_out(ask(run, [("coin", 1)]))
+    _ = manager().post("/requests/{ask(run, [("dragon", 2)])}/cancel", "")
+    _ = set_deadline(ask(run, [("dragon", 2), ("coin", 3)]), day(0))
+    expect hire("sam", "support").get("/queue").json_at("items")
+      == `[{"id":3,"run_id":1,"player":"Robin","pieces":[{"piece":"coin","count":3},{"piece":"dragon","count":2}],"send_by":"2027-03-01","overdue":false,"action":"on_order","expected":"2027-03-01"}]`
+  })
+}
+
+test "a later page of the queue allows for the requests on earlier ones" {
+  with_server(() => {
+    run = first_run()
+    _ = order(run, day(2), [("dragon", 3)])
+    for send_by in [9, 3, 9, 3, 9] { _ = set_deadline(ask(run, [("dragon", 1)]), day(send_by)) }
+
+    first = manager().get("/queue?limit=2")
+    second = manager().get("/queue?limit=2&after={first.text_at("next")}")
+    expect entries(first) == ["2 {on_order(2)}", "4 {on_order(2)}"]
+    expect entries(second) == ["1 {on_order(2)}", "3 open"]
+    expect entries(manager().get("/queue?limit=2&after={second.text_at("next")}")) == ["5 open"]
   })
 }
 

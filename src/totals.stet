@@ -29,6 +29,14 @@ pub fn in_stock(edit tx: Tx) -> Totals {
   )
 }
 
+// What opening every sealed copy would add.
+pub fn in_sealed_copies(edit tx: Tx) -> Totals {
+  by_part(edit tx, """
+    select c.run_id, c.name, c.per_copy * r.sealed as count
+    from {access.contents()} c join {access.runs()} r on r.id = c.run_id where r.sealed > 0
+    """)
+}
+
 // What the waiting requests ask for.
 pub fn waiting(edit tx: Tx) -> Totals {
   by_part(edit tx, """
