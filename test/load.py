@@ -4,7 +4,7 @@ import os
 from concurrent.futures import ThreadPoolExecutor
 
 from studio import MAX_PER_COPY, MAX_PIECES, MAX_RUNS
-from studio import add_run, ask, call, longest_label, ok, running_server
+from studio import add_run, ask, call, day, longest_label, ok, order, running_server
 
 RETURNS = int(os.environ.get("RETURNS", 50))
 
@@ -67,6 +67,13 @@ def largest_game():
     whole_game = [{"piece": card["piece"], "count": card["count"]} for card in contents(4, "foil")]
     request = ask(theirs, whole_game)
     assert ok("GET", f"/requests/{request}/plan")["open"] == [{"run_id": scarce, "copies": 4}]
+    due = day(5)
+    ordered = order(theirs, due, whole_game)
+    assert ok("GET", f"/requests/{request}/plan")["expected"] == due
+    assert ok("GET", "/queue")["items"][0]["pieces"] == whole_game
+    ok("POST", f"/orders/{ordered}/reschedule", {"due": day(30)})
+    assert ok("GET", "/queue")["items"][0]["action"] == "open"
+
     # This refusal takes two plans, since the run is tried as the preferred one too.
     _, refusal = call("POST", f"/requests/{request}/open", {"run_id": scarce - 1})
     assert refusal["code"] == "wrong_run", refusal
@@ -77,7 +84,8 @@ def largest_game():
     all_but_one = [{"piece": names[0], "count": MAX_PER_COPY - 1}]
     for _ in range(RETURNS):
         ok("POST", "/returns", {"run_id": theirs, "unusable": all_but_one})
-    ok("POST", "/spares", {"run_id": theirs, "pieces": whole_game})
+    ok("POST", "/spares", {"run_id": theirs, "order_id": ordered, "pieces": whole_game})
+    assert ok("GET", f"/orders/{ordered}")["order"]["status"] == "received"
     ok("POST", "/write-offs", {"run_id": theirs, "pieces": whole_game})
     picks = ok("POST", f"/requests/{request}/fill")["picks"]
     assert sum(pick["count"] for pick in picks) == sum(piece["count"] for piece in whole_game)

@@ -5,9 +5,10 @@ run's pieces, and its request runs out of time."""
 import os
 import subprocess
 
-from studio import add_run, ask, ok, running_server
+from studio import add_run, ask, day, ok, order, running_server
 
-TABLES = "box content delivered lot need print_run rebuild request reused sent written_off".split()
+TABLES = """box content delivered lot need ordered print_run rebuild request reused sent spare_order
+    written_off""".split()
 NAMES = [f"piece {number}" for number in range(300)]
 ONE_EACH, TWO_EACH = ([{"piece": name, "count": count} for name in NAMES] for count in (1, 2))
 
@@ -32,12 +33,25 @@ def serve_and_rebuild(run, request):
     ok("POST", "/write-offs", {"run_id": run, "pieces": ONE_EACH})
     assert {"run_id": run, "games": 1} in ok("GET", "/rebuildable")["items"]
     ok("POST", "/rebuilds", {"run_id": run})
+    wait_for_order(run)
+
+
+def wait_for_order(run):
+    due = day(5)
+    ordered, request = order(run, due, TWO_EACH), ask(run, TWO_EACH)
+    ok("POST", "/spares", {"run_id": run, "order_id": ordered, "pieces": ONE_EACH})
+    assert ok("GET", f"/requests/{request}/plan")["expected"] == due
+    assert ok("GET", "/queue")["items"][-1]["expected"] == due
+    assert ok("GET", f"/runs/{run}/extras?copies=1")["items"] == []
+    ok("POST", "/spares", {"run_id": run, "order_id": ordered, "pieces": ONE_EACH})
+    assert ok("GET", f"/orders/{ordered}")["order"]["status"] == "received"
 
 
 with running_server():
     sql(";".join(f"alter table {table} set (autovacuum_enabled = false)" for table in TABLES))
     for number in range(11):
         older, _ = add_printing(f"older {number}")
+        order(older, day(5), TWO_EACH)
         for _ in range(40):
             ok("POST", "/returns", {"run_id": older, "unusable": ONE_EACH[:1]})
 

@@ -1,5 +1,6 @@
 """Helpers for the scripts that run the built server."""
 import contextlib
+import datetime
 import json
 import os
 import subprocess
@@ -47,9 +48,18 @@ def add_run(name, contents, sealed, backs="blue"):
     return run
 
 
-def ask(run, pieces):
-    body = {"run_id": run, "player": "Robin", "address": "1 Elm Row", "pieces": pieces}
+def ask(run, pieces, **more):
+    body = {"run_id": run, "player": "Robin", "address": "1 Elm Row", "pieces": pieces, **more}
     return ok("POST", "/requests", body)["id"]
+
+
+def day(from_today):
+    today = datetime.datetime.now(datetime.timezone.utc).date()
+    return str(today + datetime.timedelta(from_today))
+
+
+def order(run, due, pieces):
+    return ok("POST", "/orders", {"run_id": run, "due": due, "pieces": pieces})["id"]
 
 
 def wait_until_up():
