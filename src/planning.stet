@@ -116,6 +116,35 @@ pub fn action_for(needs: [Batch], stock: Totals, sealed: Totals, is_on_order: Bo
   if is_possible { :open } else { :wait }
 }
 
+// The queue shows the action that the plan does, if the totals are of the same stock and shelf. A
+// want may lack lots once it has enough.
+pub proof fn is_the_plans_action(
+  wants: [Want],
+  shelf: [SealedRun],
+  stock: Totals,
+  sealed: Totals,
+  is_on_order: Bool,
+) {
+  spec all_copies = shelf.map(run => run.sealed)
+
+  require every want in wants {
+    min(stock.get(want.need.piece.part()) else 0, want.need.count)
+        == min(fitting(want.lots, want.need.piece), want.need.count)
+      and (sealed.get(want.need.piece.part()) else 0)
+        == in_copies(shelf, all_copies, want.need.piece)
+  }
+
+  claim if plan(wants, shelf, is_on_order) returns planned {
+    action_for(wants.map(want => want.need), stock, sealed, is_on_order) == planned.action
+  }
+
+  prove every copies: [Size] {
+    if would_fill(wants, shelf, copies) { would_fill(wants, shelf, all_copies) }
+  } by {
+    all_copies_give_most(shelf, copies)
+  }
+}
+
 // The copies would fill the wants, but not with one less. They're the fewest if three will do, or a
 // dozen when there are no more than five runs to choose from.
 pub spec fn is_best(wants: [Want], shelf: [SealedRun], copies: [Size]) -> Bool {

@@ -1,5 +1,6 @@
 // Decides which requests wait for spares that are on order, and until when. Days and parts are
 // plain numbers here, and pieces that are interchangeable have the same part.
+part proofs/promises
 
 // A request. `needs` has how many it asks for of each part.
 pub data Waiting { send_by: Int, needs: Map<Int, Size> }
@@ -15,23 +16,106 @@ pub data Situation {
   arrivals: List<Arrival>,
 }
 
+// ## The rule
+
+pub spec fn Waiting.need(self, part: Int) -> Int { @needs.get(part) else 0 }
+
+pub spec fn Situation.can_fill(self, request: Waiting) -> Bool {
+  every part, count in request.needs { count <= (@stock.get(part) else 0) }
+}
+
+// Stock, and what's due from today through `day`.
+pub spec fn Situation.supply(self, part: Int, day: Int) -> Int {
+  (@stock.get(part) else 0) + @arrivals.sum(arrival => {
+    if arrival.part == part and @today <= arrival.day <= day { arrival.count } else { 0 }
+  })
+}
+
+// What the requests that stock can fill need of a part.
+pub spec fn Situation.for_fills(self, part: Int) -> Int {
+  @queue.sum(request => if @can_fill(request) { request.need(part) } else { 0 })
+}
+
+// What those that are on order need of it. `days` has the answers for the head of the queue.
+pub spec fn Situation.promised(self, days: [Int?], part: Int) -> Int {
+  range_list(0, days.size).sum(at => {
+    if days[at] is not none and @queue.get(at) is some(request) { request.need(part) } else { 0 }
+  })
+}
+
+// By `day`, supply is at least demand for every part that the request asks for.
+pub spec fn Situation.covers(self, request: Waiting, earlier: [Int?], day: Int) -> Bool {
+  every part, count in request.needs {
+    @supply(part, day) >= count + @for_fills(part) + @promised(earlier, part)
+  }
+}
+
+// A request is on order just if stock can't fill it and it's covered in time. It's expected on the
+// first day that it's covered.
+pub spec fn Situation.is_right(self, request: Waiting, earlier: [Int?], expected: Int?) -> Bool {
+  match expected {
+    some(day) => not @can_fill(request)
+      and @today <= day <= request.send_by
+      and @covers(request, earlier, day)
+      and not @covers(request, earlier, day - 1)
+    none => @can_fill(request) or not @covers(request, earlier, request.send_by)
+  }
+}
+
+// What has to be sent of a part by `day`, to the requests that were told to expect it by then.
+pub spec fn Situation.owed(self, days: [Int?], part: Int, day: Int) -> Int {
+  range_list(0, days.size).sum(at => {
+    if days[at] is some(expected) and expected <= day and @queue.get(at) is some(request) {
+      request.need(part)
+    } else {
+      0
+    }
+  })
+}
+
+// If the orders come when due, there's enough on every day for all who were told to expect their
+// pieces by then, even once those who needn't wait have had theirs. Nobody is told a day that's
+// past, or after their deadline.
+pub proof fn no_piece_is_promised_twice(situation: Situation, part: Int, day: Int) {
+  spec days = situation.expected_days()
+  spec owed = situation.owed(days, part, day)
+  claim owed == 0 or owed + situation.for_fills(part) <= situation.supply(part, day)
+  claim every at, request in situation.queue {
+    if days[at] is some(expected) { situation.today <= expected <= request.send_by }
+  }
+
+  can_pay_what_is_owed(situation, days, part, day)
+}
+
+// ## Working it out
+
 // For each request in the queue, the day that it's expected if it's on order, and otherwise none.
 pub fn Situation.expected_days(self) -> List<Int?> {
-  coming = @arrivals
-    .filter(arrival => arrival.day >= @today)
-    .sorted_by(arrival => arrival.day)
-    .group_by(arrival => arrival.part)
+  claim result.size == @queue.size
+  claim every at, request in @queue { @is_right(request, result[..at], result[at]) }
+
+  coming = @coming()
 
   // What's needed by the requests that stock can fill, and then by each that's found to be on
   // order.
   var taken = Map<Int, Int>()
-  for request in @queue {
+  for at, request in @queue {
+    invariant every part: Int {
+      (taken.get(part) else 0)
+        == @queue[..at].sum(each => if @can_fill(each) { each.need(part) } else { 0 })
+    }
+
     if @has_stock_for(request) { request.add_to(edit taken) }
   }
 
   var days = List<Int?>()
-  for request in @queue {
+  for at, request in @queue {
+    invariant days.size == at
+    invariant every done in 0..at { @is_right(@queue[done], days[..done], days[done]) }
+    invariant @is_demand(taken, days)
+
     day = if @has_stock_for(request) { none } else { @day_for(request, taken, coming) }
+    proof follows_the_rule(self, request, taken, days, day)
     if day is not none { request.add_to(edit taken) }
     days.push(day)
   }
@@ -39,7 +123,23 @@ pub fn Situation.expected_days(self) -> List<Int?> {
   days
 }
 
+// Each part's arrivals from today on, in order of their days.
+fn Situation.coming(self) -> Map<Int, List<Arrival>> {
+  claim @is_schedule(result)
+
+  in_order = @arrivals.filter(arrival => arrival.day >= @today).sorted_by(arrival => arrival.day)
+  prove every part: Int {
+    is_in_order(in_order.filter(arrival => arrival.part == part))
+  } by {
+    stays_in_order(in_order, part)
+  }
+
+  in_order.group_by(arrival => arrival.part)
+}
+
 fn Situation.has_stock_for(self, request: Waiting) -> Bool {
+  claim result == @can_fill(request)
+
   for part, count in request.needs {
     if count > (@stock.get(part) else 0) { return false }
   }
@@ -48,6 +148,10 @@ fn Situation.has_stock_for(self, request: Waiting) -> Bool {
 }
 
 fn Waiting.add_to(self, edit taken: Map<Int, Int>) {
+  claim every part: Int {
+    (taken.get(part) else 0) == ((old taken).get(part) else 0) + @need(part)
+  }
+
   for part, count in @needs { taken.get_or_insert(part, 0) += count }
 }
 
@@ -58,8 +162,20 @@ fn Situation.day_for(
   taken: Map<Int, Int>,
   coming: Map<Int, List<Arrival>>,
 ) -> Int? {
+  proved require @is_schedule(coming)
+  claim @is_first_day(request, taken, result)
+
   var latest = @today
   for part, count in request.needs {
+    invariant latest >= @today
+    invariant every day: Int {
+      if day >= @today {
+        (latest <= day) == every done, needed in request.needs {
+          _rest.has(done) or @supply(done, day) >= needed + (taken.get(done) else 0)
+        }
+      }
+    }
+
     lacking = count + (taken.get(part) else 0) - (@stock.get(part) else 0)
     if lacking > 0 {
       day = first_day_with(lacking, coming.get(part) else []) else return none
@@ -70,12 +186,25 @@ fn Situation.day_for(
   if latest <= request.send_by { latest } else { none }
 }
 
-// The day by which so many will have come. `arrivals` is in order of their days.
+// The day by which so many will have come.
 fn first_day_with(count: Int, arrivals: [Arrival]) -> Int? {
+  proved require count > 0 and is_in_order(arrivals)
+  claim every day: Int {
+    (due_by(arrivals, day) >= count) == (result is some(first) and first <= day)
+  }
+
   var come = 0
-  for arrival in arrivals {
+  for at, arrival in arrivals {
+    invariant come == arrivals[..at].sum(each => each.count) and come < count
+
     come += arrival.count
-    if come >= count { return arrival.day }
+    if come >= count {
+      prove every day: Int { (due_by(arrivals, day) >= count) == (arrival.day <= day) } by {
+        due_around(arrivals, at, day)
+      }
+
+      return arrival.day
+    }
   }
 
   none

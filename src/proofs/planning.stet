@@ -89,3 +89,11 @@ proof fn needed_copies_help(
 
   gives_the_same(lacking, shelf, short, offers, copies)
 }
+
+proof fn all_copies_give_most(shelf: [SealedRun], copies: [Size]) {
+  claim if copies.size == shelf.size and every at, run in shelf { copies[at] <= run.sealed } {
+    every piece: Piece {
+      in_copies(shelf, copies, piece) <= in_copies(shelf, shelf.map(run => run.sealed), piece)
+    }
+  }
+}

@@ -1,0 +1,92 @@
+// Lemmas that tie promises.stet's running totals to its rule.
+part of promises
+
+spec fn is_in_order(arrivals: [Arrival]) -> Bool {
+  every later in 0..arrivals.size {
+    every earlier in 0..later { arrivals[earlier].day <= arrivals[later].day }
+  }
+}
+
+spec fn due_by(arrivals: [Arrival], day: Int) -> Int {
+  arrivals.sum(arrival => if arrival.day <= day { arrival.count } else { 0 })
+}
+
+spec fn Situation.is_schedule(self, coming: Map<Int, List<Arrival>>) -> Bool {
+  every part: Int { is_in_order(coming.get(part) else []) } and every part: Int {
+    every day: Int {
+      @supply(part, day) == (@stock.get(part) else 0) + due_by(coming.get(part) else [], day)
+    }
+  }
+}
+
+spec fn Situation.is_demand(self, taken: Map<Int, Int>, days: [Int?]) -> Bool {
+  every part: Int {
+    (taken.get(part) else 0) == @for_fills(part) + @promised(days, part)
+  }
+}
+
+spec fn Situation.has_enough(self, request: Waiting, taken: Map<Int, Int>, day: Int) -> Bool {
+  every part, count in request.needs { @supply(part, day) >= count + (taken.get(part) else 0) }
+}
+
+spec fn Situation.is_first_day(self, request: Waiting, taken: Map<Int, Int>, first: Int?) -> Bool {
+  match first {
+    some(day) => @today <= day <= request.send_by
+      and @has_enough(request, taken, day)
+      and (day == @today or not @has_enough(request, taken, day - 1))
+    none => request.send_by < @today or not @has_enough(request, taken, request.send_by)
+  }
+}
+
+proof fn due_around(arrivals: [Arrival], at: Size, day: Int) {
+  require is_in_order(arrivals) and at < arrivals.size
+  claim if arrivals[at].day <= day {
+    due_by(arrivals, day) >= arrivals[..at + 1].sum(each => each.count)
+  } else {
+    due_by(arrivals, day) <= arrivals[..at].sum(each => each.count)
+  }
+}
+
+proof fn follows_the_rule(
+  situation: Situation,
+  request: Waiting,
+  taken: Map<Int, Int>,
+  earlier: [Int?],
+  expected: Int?,
+) {
+  require situation.is_demand(taken, earlier)
+  require if situation.can_fill(request) {
+    expected is none
+  } else {
+    situation.is_first_day(request, taken, expected)
+  }
+
+  claim situation.is_right(request, earlier, expected)
+}
+
+proof fn stays_in_order(arrivals: [Arrival], part: Int) {
+  require is_in_order(arrivals)
+  claim is_in_order(arrivals.filter(arrival => arrival.part == part))
+
+  if not arrivals.is_empty() { stays_in_order(arrivals[..arrivals.size - 1], part) }
+}
+
+// The last request that's owed the part allowed for all of the earlier ones.
+proof fn can_pay_what_is_owed(situation: Situation, days: [Int?], part: Int, day: Int) {
+  require days.size <= situation.queue.size
+  require every at, expected in days {
+    situation.is_right(situation.queue[at], days[..at], expected)
+  }
+
+  spec owed = situation.owed(days, part, day)
+  claim owed <= situation.promised(days, part)
+  claim owed == 0 or owed + situation.for_fills(part) <= situation.supply(part, day)
+
+  if days.last() is some(last) {
+    earlier = days[..days.size - 1]
+    can_pay_what_is_owed(situation, earlier, part, day)
+    if last is some(expected) and expected <= day {
+      prove situation.supply(part, expected) <= situation.supply(part, day)
+    }
+  }
+}
