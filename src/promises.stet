@@ -198,13 +198,7 @@ fn first_day_with(count: Int, arrivals: [Arrival]) -> Int? {
     invariant come == arrivals[..at].sum(each => each.count) and come < count
 
     come += arrival.count
-    if come >= count {
-      prove every day: Int { (due_by(arrivals, day) >= count) == (arrival.day <= day) } by {
-        due_around(arrivals, at, day)
-      }
-
-      return arrival.day
-    }
+    if come >= count { return arrival.day }
   }
 
   none

@@ -38,15 +38,6 @@ spec fn Situation.is_first_day(self, request: Waiting, taken: Map<Int, Int>, fir
   }
 }
 
-proof fn due_around(arrivals: [Arrival], at: Size, day: Int) {
-  require is_in_order(arrivals) and at < arrivals.size
-  claim if arrivals[at].day <= day {
-    due_by(arrivals, day) >= arrivals[..at + 1].sum(each => each.count)
-  } else {
-    due_by(arrivals, day) <= arrivals[..at].sum(each => each.count)
-  }
-}
-
 proof fn follows_the_rule(
   situation: Situation,
   request: Waiting,
