@@ -2,8 +2,9 @@
 
 An HTTP service, on Postgres, that fills a board game studio's missing-piece requests from spares
 and opened copies, while sacrificing few sellable games. It knows what's left in every opened box,
-chooses where each replacement comes from, spots when leftovers make a complete game, and suggests
-extras for the next printing. NOTES.md has the rules, and the open questions.
+chooses where each replacement comes from, waits for ordered spares that will come in time, spots
+when leftovers make a complete game, and suggests extras for the next printing. NOTES.md has the
+rules, and the open questions.
 
 ## Running it
 
@@ -18,6 +19,9 @@ Build it with `stet build`, and run tmp/main with these settings. It creates its
 To upgrade from a build that didn't record deliveries and write-offs, stop it first. The new one
 works those out from the stock as it starts, and the older one won't start again. Any token that an
 older build issued to account 1 stops working.
+
+Stop any build from before there were orders, too. It would still run, but it ignores them, so it
+would open copies for requests that are on order.
 
 To try it on a development database:
 
@@ -46,6 +50,12 @@ When it's listening:
     api /rebuilds '{"run_id": 1}'
     api '/runs/1/extras?copies=2000'
 
+    api /orders '{"run_id": 1, "due": "2099-01-10", "pieces": [{"piece": "dragon", "count": 50}]}'
+    api /requests '{"run_id": 1, "player": "Sam", "address": "2 Elm Row", "send_by": "2099-01-21",
+      "pieces": [{"piece": "dragon", "count": 2}]}'
+    api /queue                             # Sam's request is on order, so no copy is opened.
+    api /spares '{"run_id": 1, "order_id": 1, "pieces": [{"piece": "dragon", "count": 50}]}'
+
 Pieces of two runs are interchangeable if they have the same name and `design`, and for cards, if
 the runs also have the same `card_backs`. A `design` is "original" unless you give another, so give
 one whenever a piece changes. List the carton as a piece, so that a rebuilt game has one.
@@ -60,7 +70,7 @@ isn't caught:** "bleu" and "blue" are different labels, as are "cafe" and "café
 ## Routes
 
 Each takes a bearer token. Anyone with one may read, apart from accounts, and a manager may do
-everything. `pieces` and `unusable` are lists of `{"piece", "count"}`.
+everything. `pieces` and `unusable` are lists of `{"piece", "count"}`. Dates are YYYY-MM-DD in UTC.
 
 | Route | Who | What it does |
 |-|-|-|
@@ -69,14 +79,19 @@ everything. `pieces` and `unusable` are lists of `{"piece", "count"}`.
 | `POST /runs`, `DELETE /runs/:id` | manager | Adds a print run, or deletes one that's unused |
 | `GET /runs`, `GET /runs/:id` | | Sealed copies, contents, and which runs each piece is interchangeable with |
 | `POST /runs/:id/copies` | packer | A `count` of sealed copies, and an `event` of `received`, `sold`, `unsold` or `lost` |
-| `POST /spares` | packer | Spares received: `run_id`, `pieces` |
+| `POST /orders` | manager | Spares ordered: `run_id`, `due`, `pieces` |
+| `POST /orders/:id/reschedule`, `POST /orders/:id/cancel` | manager | Gives an open order a new `due`, or cancels it |
+| `GET /orders?status=`, `GET /orders/:id` | | Orders that are `open`, `received` or `canceled`, which are `late`, and what's `outstanding` |
+| `POST /spares` | packer | Spares received: `run_id`, `pieces`, and the `order_id` if they were ordered |
 | `POST /returns` | packer | A damaged copy: `run_id`, `unusable`. Replies with its box's id |
 | `POST /write-offs` | packer | Pieces lost or damaged: `run_id`, `pieces`, and `box_id` unless they're loose |
 | `GET /spares`, `GET /boxes`, `GET /boxes/:id` | | What's loose, and what each box has and lacks |
-| `POST /requests` | support | `run_id` of the player's copy, `player`, `address`, `pieces`, and perhaps a `note` |
+| `POST /requests` | support | `run_id` of the player's copy, `player`, `address`, `pieces`, and perhaps a `note` and a `send_by` |
+| `POST /requests/:id/send-by` | support | Gives a waiting request a new `send_by`. The default is 21 days after entry |
 | `POST /requests/:id/cancel` | support | Cancels a waiting request |
 | `GET /requests?status=`, `GET /requests/:id` | | Requests that are `waiting`, `filled` or `canceled`, and what was sent |
-| `GET /requests/:id/plan` | | An `action` of `fill`, `open` or `wait`, with the `picks`, what's `short` and what to `open` |
+| `GET /queue` | | The waiting requests by `send_by`, which are `overdue`, and each plan's `action` and `expected` |
+| `GET /requests/:id/plan` | | An `action` of `fill`, `on_order`, `open` or `wait`, with the `picks`, what's `short`, and what to `open` or the day it's `expected` |
 | `POST /requests/:id/open` | packer | Opens one copy of `run_id`. It may be refused, so call it before breaking the seal |
 | `POST /requests/:id/fill` | packer | Takes the pieces out of stock, and replies with where to find them |
 | `GET /rebuildable` | | How many games of each run the leftovers make |
@@ -86,20 +101,31 @@ everything. `pieces` and `unusable` are lists of `{"piece", "count"}`.
 A refusal is `{"error"}`, usually with a `code`. A write that's repeated with the same
 `Idempotency-Key` header within a day is done once, unless it issues a token. A long list has a
 `next`, to pass as `?after=`. There may be 100 runs, each with 1,000 kinds of piece, and 10,000 of
-each in a copy. At all of those limits, with the longest names, one request can take 650 MB and
-several seconds.
+each in a copy. At all of those limits, with the longest names, one request can take 700 MB and
+several seconds. With 2,000 waiting requests and 100 open orders, a plan or a page of the queue
+takes about 10 ms if each is for one kind of piece, and 1.5 s if each is for 1,000.
 
 ## What's proved, and what isn't
 
 **Proved,** for the rows that a transaction loads. A proof can't see what SQL does, so it doesn't
 cover loading the right rows or saving the answer. Gathering those rows into each run's contents,
-and into totals of stock and of what's awaited, is only tested too.
+into totals of stock and of what's awaited, and into the queue in its order, with what fits each
+request, is only tested too.
 - A copy is opened only if the lots that were loaded for that very request, in the same transaction,
   fall short. The run that's opened has a piece that's short, and the sealed copies have them all.
   A run that the plan names isn't refused.
-- The plan is to fill exactly when stock is enough, and to wait only if no sealed copies would do.
-  Otherwise the copies that it lists are enough, and none is needless. They're the fewest possible
-  if three will do, or a dozen when no more than five runs have sealed copies.
+- A request is found to be on order exactly when stock can't fill it, and supply meets demand by its
+  `send_by`, as NOTES.md has them. It's expected on the first day that supply does.
+- No piece is promised twice. If the orders come when due, there's enough on each day for every
+  request that's expected by then, even once those that stock can fill now have had their share. No
+  expected day is past, or after the request's `send_by`.
+- A copy is opened only if that request was looked up in the queue, in the same transaction, and
+  wasn't found to be on order.
+- The plan is to fill exactly when stock is enough. If it isn't, a request that was found to be on
+  order has nothing to open, and any other waits only if no sealed copies would do. Otherwise the
+  copies that the plan lists are enough, and none is needless. They're the fewest possible if three
+  will do, or a dozen when no more than five runs have sealed copies.
+- The queue works out the same action as the plan, given totals of the same stock and sealed copies.
 - A piece that's picked has the name and design that were asked for, and a card has the same backs.
 - A plan to fill has exactly the number asked for of each piece, and takes no more of one from a
   place than is there.
@@ -123,15 +149,22 @@ and into totals of stock and of what's awaited, is only tested too.
   stays closed, and what was sent or reused can't be changed.
 - A rebuilt game has all of its pieces and no others, they fit, and it adds one sealed copy. What's
   left of each is no less than waiting players need.
+- An order that isn't canceled is open exactly until all of its pieces have been delivered. A closed
+  order can't be changed, and a delivery can only name an order of its own run.
 - No count of pieces or sealed copies is below zero.
 - A run's backs and pieces can't be changed, and it gains none once it has copies. A box's origin, a
   rebuilt game's run and what a filled request asked for can't be changed either.
 
 **Only tested.** Which box or run is preferred, which other runs a packer may open, that replies say
-what was saved, the amounts to order, and who may call what. All but the last are compared with a
-plain model that knows what's in each box (src/model.tests). The server is also tested with packers
-acting at once, crashes, lost replies and the largest game. That any shortage of one kind of piece
-takes the fewest copies is tested on generated ones. Which runs are refused as lookalikes is
-compared with a model that knows what each label was meant to be (src/spelling_model.tests), and is
-tested with managers acting at once. The database doesn't check for lookalikes, so another program
-could add one.
+what was saved, the amounts to order, what's outstanding or overdue, that ordered pieces aren't
+counted as stock, and who may call what. All but the last are compared with a plain model that knows
+what's in each box (src/model.tests). Its histories of orders end by delivering them when due, and
+filling each request on its expected day. Which orders are late, and the default `send_by`, have
+tests of their own. The server is also tested with packers acting at once, crashes, lost replies,
+the largest game and a queue of 2,000. The database doesn't check whether a request is on order, so
+another program could open a copy for one.
+
+That any shortage of one kind of piece takes the fewest copies is tested on generated ones. Which
+runs are refused as lookalikes is compared with a model that knows what each label was meant to be
+(src/spelling_model.tests), and is tested with managers acting at once. The database doesn't check
+for lookalikes, so another program could add one.

@@ -77,7 +77,7 @@ pub fn main() {
   }
 
   // These fit the largest run that's allowed, which is 2.5 MB with every character escaped, and a
-  // plan that looks at a hundred of them, which takes 650 MB (slow/longest_names.py).
+  // plan that looks at a hundred of them, which takes 700 MB (slow/longest_names.py).
   http_config = http.Config {
     max_body: 3 << 20,
     memory: 1 << 30,
