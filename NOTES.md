@@ -1,8 +1,10 @@
 # Notes
 
 ## Open questions
-- **Should an order show pieces that came with it but weren't ordered?** It lists only those that
-  were ordered. The others go into stock, and the database records which order brought them.
+- **Should a run ever be assumed when the runs that the player could own differ in a piece that's
+  asked for?** Taking the best seller could then send a card with the wrong back, or a piece of the
+  wrong design, against rules 3 and 4. So those requests get `run_needed`, however few copies the
+  other run has sold.
 
 ## What must always hold
 1. A sealed copy is never opened if loose parts or opened copies can fill the request.
@@ -20,13 +22,22 @@
 10. No copy is opened for a request that's `on_order`.
 11. A piece on order isn't stock. Until it's delivered it's never picked, sent or counted toward a
     rebuilt game.
+12. A request that names its run is entered for that run, or refused.
+13. A run is never assumed unless it has sold copies, and one copy holds all that's asked for.
+14. A request that's refused saves nothing.
 
 ## Other rules
 - There is one game, so pieces with the same name and design are the same piece in every run.
 - A run has one card back. If only one deck's backs change, give the run a new `card_backs`.
 - A run's backs and contents are never edited. Only an unused run can be deleted, and any order
   counts as a use, even a closed one.
-- A request names the player's run.
+- If a request names no run, the player could own any that has `sold` above zero and holds all
+  that's asked for in one copy. It's entered for the one of those that has sold the most, or on a
+  tie the one added last, and stays there whatever is sold later.
+- It gets `run_needed` if there's no such run, or if a piece that's asked for isn't interchangeable
+  among all of them. Other pieces don't matter, and nor do the backs if no card is asked for.
+- Every 400 comes before `run_needed`. Without a run, `unknown_piece` means that no run lists the
+  piece, sold or not, and more than any copy holds gets `run_needed` and not `more_than_a_copy`.
 - A request may ask for no more of a piece than one copy of its run holds.
 - A request is filled whole or not at all. Nothing is reserved, so packers choose the order, and a
   fill's reply may differ from an earlier plan.
@@ -71,6 +82,7 @@
 - Opening a copy for an `on_order` request gets `on_order`, even if that run couldn't have helped.
 - A delivery counts toward an order only if it names it. All of it goes into stock, and `received`
   includes any surplus, which doesn't make up for another piece or another order.
+- An order lists only the pieces that were ordered. Any others that come with it just go into stock.
 - An order is `received` once nothing is outstanding, and a canceled one has nothing outstanding. A
   closed order stays closed, even if its pieces are written off.
 - A delivery that names another run's order gets `wrong_run`, whether or not that order is open.
