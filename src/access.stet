@@ -129,7 +129,7 @@ pub type Requests {}
 
 Requests is tables.Shared {
   name = "request"
-  fixed = ["run_id"]
+  fixed = ["run_id", "run_assumed"]
 }
 
 pub fn requests() -> sql.Rows<Requests> { Requests.rows().read_only() }

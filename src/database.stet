@@ -466,5 +466,9 @@ pub Migrations is db.Schema {
           group by entry.name having sum(entry.count) > 0)
         """,
     ),
+    db.step(
+      "add_run_assumed",
+      "alter table request add run_assumed boolean not null default false",
+    ),
   ]
 }

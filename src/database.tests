@@ -462,3 +462,15 @@ test "a request from before there were deadlines gets one, by its day in UTC" {
     expect deadline_of(1) == "2027-02-21" and deadline_of(2) == "2027-02-22"
   })
 }
+
+test "a request from before a run could be assumed shows that its run was named" {
+  entered: Sql = """
+    insert into print_run (name, card_backs) values ('first', 'blue');
+    insert into content values (1, 'die', 'component', 'original', 1);
+    insert into request (run_id, player, address, note) values (1, 'Robin', '1 Elm Row', '');
+    insert into need values (1, 1, 'die', 1)
+    """
+  test_db.run(main.main, Migrations.steps[..47], inserts: [entered], () => {
+    expect manager().get("/requests/1").json_at("request.run_assumed") == "false"
+  })
+}

@@ -28,7 +28,8 @@ pub Status is Row
 
 pub data Request is Json, Row {
   id: Int,
-  run_id: Int,  // The run of the player's copy.
+  run_id: Int,        // The run of the player's copy.
+  run_assumed: Bool,  // Whether the service chose that run, because support named none.
   player: Text,
   address: Text,
   note: Text,
@@ -99,13 +100,13 @@ data NewRequest is Json {
 }
 
 data NeedRow is Row { request_id: Int, run_id: Int, name: Text, count: Int }
-data Added is Json, Row { id: Int }
+data Added is Json, Row { id: Int, run_id: Int }
 
 fn add_request(support: Support, edit tx: Tx, new: NewRequest) -> Created<Added> {
   needs = items.of_one_copy(new.pieces, runs.contents_of(edit tx, new.run_id))
   added = row.required(tx.execute_one<Added>("""
     insert into {access.requests_to_enter(support)} (run_id, player, address, note)
-    values ({new.run_id}, {new.player}, {new.address}, {new.note}) returning id
+    values ({new.run_id}, {new.player}, {new.address}, {new.note}) returning id, run_id
     """))
 
   rows = needs.map(need => {

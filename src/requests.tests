@@ -40,6 +40,15 @@ test "a request is for pieces that the player's copy should have had" {
   })
 }
 
+test "a request that names its run is for that run, and shows that it wasn't assumed" {
+  with_server(() => {
+    (_, run) = (print_run("first"), print_run("second"))
+    expect try_to_ask(run, [("die", 1)]).body == `{"id":1,"run_id":2}`
+    expect manager().get("/requests/1").json_at("request.run_assumed") == "false"
+    expect manager().get("/requests").json_at("items.0.run_assumed") == "false"
+  })
+}
+
 test "a retry enters one request, even if a reply is lost" {
   with_server(() => {
     (run, sam) = (print_run("first"), manager().with_header("idempotency-key", "k"))
