@@ -10,7 +10,8 @@ pub data Item is Json, Row { piece: Text, count: Count }
 pub type Items = List<Item> where 1 <= it.size <= max_pieces_per_run, "must list 1 to 1000 pieces"
 
 // Finds each item in a run's contents. Fails with 400 if one isn't there, or is listed twice.
-pub fn of_run(items: [Item], contents: [Content]) -> List<Batch> {
+// `run` is what the refusal calls it.
+pub fn of_run(items: [Item], contents: [Content], run: Literal = "that print run") -> List<Batch> {
   var unlisted = Map.of(contents, content => (content.piece.name, content.piece))
   var batches = List<Batch>()
   for at, item in items {
@@ -19,13 +20,18 @@ pub fn of_run(items: [Item], contents: [Content]) -> List<Batch> {
         fail error.bad_request("item {at} is listed twice", code: "listed_twice")
       }
 
-      fail error.bad_request("item {at} isn't a piece of that print run", code: "unknown_piece")
+      fail error.bad_request("item {at} isn't a piece of {run}", code: "unknown_piece")
     }
 
     batches.push(Batch { piece, count: item.count })
   }
 
   batches
+}
+
+// Refuses what `of_run` would for a run that had every piece in `namesakes`.
+pub fn check_in_any_run(items: [Item], namesakes: Map<Text, List<Content>>) {
+  _ = of_run(items, namesakes.map((_, contents) => contents[0]), "any print run")
 }
 
 // Like `of_run`, for pieces of one copy, so it also refuses more of a piece than a copy holds.

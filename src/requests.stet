@@ -9,9 +9,11 @@ import server/owned
 import server/row
 import server/verbs { Verbs }
 import ./access { Colleague, Support }
+import ./assuming { Printing }
 import ./dates { Day }
 import ./items { Item, Items }
-import ./pieces { Batch, Label }
+import ./pieces { Batch, Content, Label, Piece }
+import ./refusals
 import ./runs
 import ./stock { Source }
 
@@ -91,7 +93,7 @@ type Address = Text
 type Note = Text where it.char_count() <= 5_000, "must have at most 5000 characters"
 
 data NewRequest is Json {
-  run_id: Int,
+  run_id: Int? = none,
   player: Label,
   address: Address,
   note: Note = "",
@@ -103,14 +105,16 @@ data NeedRow is Row { request_id: Int, run_id: Int, name: Text, count: Int }
 data Added is Json, Row { id: Int, run_id: Int }
 
 fn add_request(support: Support, edit tx: Tx, new: NewRequest) -> Created<Added> {
-  needs = items.of_one_copy(new.pieces, runs.contents_of(edit tx, new.run_id))
+  run_id = new.run_id else assume_run(edit tx, new)
+  needs = items.of_one_copy(new.pieces, runs.contents_of(edit tx, run_id))
   added = row.required(tx.execute_one<Added>("""
-    insert into {access.requests_to_enter(support)} (run_id, player, address, note)
-    values ({new.run_id}, {new.player}, {new.address}, {new.note}) returning id, run_id
+    insert into {access.requests_to_enter(support)} (run_id, run_assumed, player, address, note)
+    values ({run_id}, {new.run_id is none}, {new.player}, {new.address}, {new.note})
+    returning id, run_id
     """))
 
   rows = needs.map(need => {
-    NeedRow { request_id: added.id, run_id: new.run_id, name: need.piece.name, count: need.count }
+    NeedRow { request_id: added.id, run_id, name: need.piece.name, count: need.count }
   })
 
   _ = tx.insert_all(access.needs_to_enter(support), rows)
@@ -119,6 +123,49 @@ fn add_request(support: Support, edit tx: Tx, new: NewRequest) -> Created<Added>
   }
 
   Created(added)
+}
+
+// The run for a request that names none. Fails with 409 if support has to ask the player.
+fn assume_run(edit tx: Tx, new: NewRequest) -> Int {
+  // Postgres refuses a text with a NUL, so no run has such a piece. The insert would refuse the
+  // other fields for one, but every 400 has to come before `run_needed`.
+  names = new.pieces.map(item => item.piece).filter(name => not name.has('\0'))
+  namesakes = runs.contents_named(edit tx, names)
+  items.check_in_any_run(new.pieces, namesakes)
+  error.check(not "{new.player}{new.address}{new.note}".has('\0'), "a value is invalid")
+
+  match assuming.choose(new.pieces, printings(runs.all(edit tx), namesakes)) {
+    :assume(run_id) => run_id
+    :no_run => fail run_needed("no run that has sold copies holds all of that in one copy")
+    :ambiguous(one, other) => fail run_needed(difference(one, other))
+  }
+}
+
+fn printings(all: [runs.Run], namesakes: Map<Text, List<Content>>) -> List<Printing> {
+  var by_id =
+    Map.of(all, run => (run.id, Printing { run_id: run.id, sold: run.sold, contents: Map() }))
+  for name, contents in namesakes {
+    for content in contents { by_id[content.piece.run_id].contents[name] = content }
+  }
+
+  by_id.values()
+}
+
+fn run_needed(why: Str) -> error.Error {
+  refusal = error.conflict("the player's run can't be assumed", code: "run_needed")
+  refusals.quoting(refusal, "ask the player which print run they have, since {why}")
+}
+
+// Says what to look for, since the player may know that and not their run.
+fn difference(one: Piece, other: Piece) -> Text {
+  (what, first, second) = if one.design != other.design {
+    ("design", one.design, other.design)
+  } else {
+    ("backs", one.card_backs, other.card_backs)
+  }
+
+  "\"{one.name}\" has the {what} \"{first}\" in run {one.run_id}, "
+    + "but \"{second}\" in run {other.run_id}"
 }
 
 data Deadline is Json { send_by: Day }

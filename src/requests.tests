@@ -1,7 +1,10 @@
+import json
 import keys
-import server/scenarios { Reply, move_clock }
+import tasks
+import server/scenarios { Reply, TestClient, checkpoint, move_clock }
 import ./studio {
-  ask, day, deadline_of, hire, manager, not_dates, print_run, set_deadline, test_keys, try_to_ask,
+  ask, ask_without_run, day, deadline_of, deliver, hire, manager, move_copies, not_dates, order,
+  picks_in, pieces_json, plan_for, print_run, run_of, send_out, set_deadline, test_keys, try_to_ask,
   with_server,
 }
 
@@ -108,5 +111,181 @@ test "a deadline has to be a date" {
 
     expect manager().post("/requests/{request}/send-by", `{"send_by": null}`).status() == 400
     expect manager().get("/requests").int_at("items.size") == 1 and deadline_of(request) == day(21)
+  })
+}
+
+// ## Requests that name no run
+
+fn with_three_runs(scene: fn()) {
+  with_server(() => {
+    _ = run_of([("dragon", 2), ("coin", 20)], "first", sealed: 100)
+    _ = run_of([("dragon", 2), ("coin", 24), ("die", 1)], "second", sealed: 100)
+    _ = run_of([("dragon", 2), ("coin", 24), ("die", 1), ("crown", 1)], "third", sealed: 100)
+    sell(1, 60)
+    sell(2, 30)
+    scene()
+  })
+}
+
+fn sell(run: Int, copies: Int) { expect move_copies(run, "sold", copies).status() == 200 }
+
+// Asks for one piece and names no run. `field` is set to `value`, which is JSON.
+fn ask_with(piece: Str, field: Str, value: Str, by: TestClient = manager()) -> Reply {
+  var body = json.object().raw("pieces", pieces_json([(piece, 1)])).raw(field, value)
+  for (name, usual) in [("player", "Robin"), ("address", "1 Elm Row")] {
+    if name != field { body = body.text(name, usual) }
+  }
+
+  by.post("/requests", body.finish())
+}
+
+fn is_assumed(request: Int, run: Int) -> Bool {
+  shown = manager().get("/requests/{request}")
+  shown.int_at("request.run_id") == run and shown.json_at("request.run_assumed") == "true"
+}
+
+fn is_entered_for(reply: Reply, run: Int) -> Bool {
+  reply.status() == 201 and reply.int_at("run_id") == run and is_assumed(reply.int_at("id"), run)
+}
+
+fn is_refused(reply: Reply, status: Int, code: Str) -> Bool {
+  reply.status() == status and reply.text_at("code") == code
+}
+
+fn request_count() -> Int { manager().get("/requests").int_at("items.size") }
+
+test "a request that names no run is for the best seller, and is filled like any other" {
+  with_three_runs(() => {
+    expect is_entered_for(ask_without_run([("dragon", 1)], by: hire("sam", "support")), 1)
+    expect manager().get("/requests").json_at("items.0.run_assumed") == "true"
+    expect plan_for(1).text_at("action") == "open"
+
+    _ = deliver(2, [("dragon", 1)])
+    expect plan_for(1).text_at("action") == "fill"
+    expect picks_in(send_out(1)) == ["1 dragon of run 2, loose"] and is_assumed(1, run: 1)
+    expect is_entered_for(ask_with("dragon", "run_id", "null"), 1)
+  })
+}
+
+test "no other run is assumed in place of the one that's named" {
+  with_three_runs(() => {
+    expect try_to_ask(3, [("dragon", 1)]).int_at("run_id") == 3
+    expect manager().get("/requests/1").json_at("request.run_assumed") == "false"
+    expect try_to_ask(99, [("dragon", 1)]).status() == 404
+    expect is_refused(try_to_ask(1, [("die", 1)]), 400, "unknown_piece")
+    expect is_refused(try_to_ask(1, [("coin", 21)]), 400, "more_than_a_copy")
+  })
+}
+
+test "one copy of the run that's assumed holds all that's asked for" {
+  with_three_runs(() => {
+    expect is_entered_for(ask_without_run([("coin", 20)]), 1)
+    expect is_entered_for(ask_without_run([("coin", 21)]), 2)
+    expect is_entered_for(ask_without_run([("dragon", 1), ("die", 1)]), 2)
+  })
+}
+
+test "a tie goes to the newer run, and later sales move no request" {
+  with_three_runs(() => {
+    expect is_entered_for(ask_without_run([("coin", 1)]), 1)
+    sell(2, 30)
+    expect is_entered_for(ask_without_run([("coin", 1)]), 2) and is_assumed(1, run: 1)
+    _ = move_copies(2, "unsold", 1)
+    expect is_entered_for(ask_without_run([("coin", 1)]), 1) and is_assumed(2, run: 2)
+  })
+}
+
+test "support has to ask if no run that has sold holds it all" {
+  with_three_runs(() => {
+    expect is_refused(ask_without_run([("crown", 1)]), 409, "run_needed")
+    expect is_refused(ask_without_run([("coin", 25)]), 409, "run_needed")
+    expect ask_without_run([("coin", 25)]).text_at("error").contains("no run that has sold copies")
+    expect is_refused(ask_without_run([("crown", 1), ("wizard", 1)]), 400, "unknown_piece")
+    expect is_refused(ask_without_run([("crown", 1), ("crown", 1)]), 400, "listed_twice")
+    expect request_count() == 0
+
+    sell(3, 1)
+    expect is_entered_for(ask_without_run([("crown", 1)]), 3)
+  })
+}
+
+test "a request whose run is assumed takes a deadline, and waits for an order" {
+  with_three_runs(() => {
+    _ = order(2, day(10), [("coin", 5)])
+    send_by = json.quote(day(12))
+    expect is_entered_for(ask_with("coin", "send_by", send_by), 1)
+
+    queue = manager().get("/queue")
+    expect queue.int_at("items.0.run_id") == 1 and queue.text_at("items.0.send_by") == day(12)
+    expect queue.text_at("items.0.action") == "on_order"
+    expect queue.text_at("items.0.expected") == day(10)
+    expect ask_with("coin", "send_by", send_by, by: hire("pat", "packer")).status() == 403
+  })
+}
+
+test "every 400 comes before run_needed" {
+  with_three_runs(() => {
+    nul = json.quote("a\u{0}b")
+    for field in ["player", "address", "note"] {
+      expect ask_with("crown", field, nul).status() == 400
+    }
+
+    expect ask_with("crown", "player", `""`).status() == 400
+    expect ask_with("crown", "send_by", `"today"`).status() == 400
+    expect ask_with("crown", "run_id", `"1"`).status() == 400
+    expect ask_without_run([]).status() == 400 and ask_without_run([("crown", 0)]).status() == 400
+    expect is_refused(ask_without_run([("crown", 1), ("coin\u{0}", 1)]), 400, "unknown_piece")
+    expect is_refused(ask_without_run([("coin", 25), ("coin", 1)]), 400, "listed_twice")
+    expect request_count() == 0
+  })
+}
+
+test "support has to ask if the player's card could have other backs, or their piece another design" {
+  with_three_runs(() => {
+    (teal, metal) = (print_run("teal", 1, backs: "teal"), print_run("metal", 1, coins: "metal"))
+    expect is_entered_for(ask_without_run([("dragon", 1), ("coin", 1)]), 1)
+
+    sell(teal, 1)
+    since = checkpoint()
+    card = ask_without_run([("coin", 1), ("dragon", 1)])
+    expect is_refused(card, 409, "run_needed") and not since.was_logged("teal")
+    expect card.text_at("error")
+      .ends_with(`"dragon" has the backs "blue" in run 1, but "teal" in run 4`)
+    expect is_entered_for(ask_without_run([("coin", 1)]), 1)
+
+    sell(metal, 1)
+    coin = ask_without_run([("coin", 5)])
+    expect is_refused(coin, 409, "run_needed")
+    expect coin.text_at("error")
+      .ends_with(`"coin" has the design "original" in run 1, but "metal" in run 5`)
+
+    // Neither of those runs has six coins.
+    expect is_entered_for(ask_without_run([("dragon", 1), ("coin", 6)]), 1)
+    expect try_to_ask(teal, [("dragon", 1)]).status() == 201 and request_count() == 4
+  })
+}
+
+test "a run is assumed by the sales before or after one that's recorded at the same time" {
+  with_three_runs(() => {
+    teal = print_run("teal", sealed: 99, backs: "teal")
+    replies = tasks.map_index(3, at => match at {
+      0 => move_copies(teal, "sold", 99)
+      1 => ask_without_run([("dragon", 1)])
+      else => ask_without_run([("coin", 1)])
+    })
+
+    expect replies[0].status() == 200
+    expect is_entered_for(replies[1], 1) or is_refused(replies[1], 409, "run_needed")
+    expect is_entered_for(replies[2], 1) or is_entered_for(replies[2], teal)
+    expect request_count() == replies.count(reply => reply.status() == 201)
+  })
+}
+
+test "a repeat gets the run that was first assumed, whatever has been sold since" {
+  with_three_runs(() => {
+    sam = manager().with_header("idempotency-key", "k")
+    first = ask_without_run([("coin", 1)], by: sam)
+    sell(2, 70)
+    expect ask_without_run([("coin", 1)], by: sam).body == first.body and request_count() == 1
   })
 }

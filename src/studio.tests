@@ -97,6 +97,14 @@ pub fn try_to_ask(run: Int, pieces: Pieces, by: TestClient = manager()) -> Reply
   )
 }
 
+// Like `try_to_ask`, for a player who doesn't know their run.
+pub fn ask_without_run(pieces: Pieces, by: TestClient = manager()) -> Reply {
+  by.post(
+    "/requests",
+    "\{\"player\":\"Robin\",\"address\":\"1 Elm Row\",\"pieces\":{pieces_json(pieces)}}",
+  )
+}
+
 // Enters a request, and returns its id.
 pub fn ask(run: Int, pieces: Pieces) -> Int { try_to_ask(run, pieces).int_at("id") }
 
