@@ -8,9 +8,9 @@ import server/scenarios { Reply, kill, move_clock, start }
 import server/test_db
 import ./model { Copies, Counts, Edition, Model, Order, Pick, Piece, Place, Request }
 import ./studio {
-  ask, call_off, day, deliver, deliver_to, discard, hire, manager, move_copies, move_order, order,
-  picks_in, pieces_json, plan_for, print_run, reassemble, run_of, sealed_copies, send_out,
-  set_deadline, take_back, test_keys, unseal, with_server,
+  ask, ask_without_run, call_off, day, deliver, deliver_to, discard, hire, manager, move_copies,
+  move_order, order, picks_in, pieces_json, plan_for, print_run, reassemble, run_of, sealed_copies,
+  send_out, set_deadline, take_back, test_keys, unseal, with_server,
 }
 
 with scenarios, Keys, keys.KeyChecks = test_keys()
@@ -36,6 +36,7 @@ type Step =
   | write_off(Few, Piece, Few)
   | copies(Edition, Event, Few)
   | request(Edition, Handful)
+  | request_without_run(Handful)
   | serve(Few, Edition)
   | follow_plan(Few)
   | rebuild(Edition)
@@ -100,6 +101,7 @@ fn Model.take_step(edit self, step: Step) {
         send_by: @today + 21,
       })
     }
+    :request_without_run(handful) => @enter_without_run([handful[0], handful[1], handful[2]])
     :serve(which, edition) => if not @waiting.is_empty() {
       request = @waiting[which % @waiting.size]
       @open(request, edition, @plan(request))
@@ -157,6 +159,18 @@ fn Model.take_step(edit self, step: Step) {
   }
 
   @compare_stock()
+}
+
+fn Model.enter_without_run(edit self, counts: Counts) {
+  if counts.sum() == 0 { return }
+  reply = ask_without_run(listed(counts))
+  edition = @assumed(counts) else {
+    expect reply.status() == 409 and reply.text_at("code") == "run_needed"
+    return
+  }
+
+  expect reply.status() == 201 and reply.int_at("run_id") == edition.id
+  @waiting.push(Request { id: reply.int_at("id"), edition, counts, send_by: @today + 21 })
 }
 
 fn Model.order_at(self, back: Few) -> Size? {
@@ -491,6 +505,31 @@ test "the server agrees with a plain model over a history of orders" (seed: u64)
 
     model.compare_listings()
     model.keep_promises()
+  })
+}
+
+// Mostly sales, and requests that name no run. Sales are small, so that editions often tie.
+fn draw_selling_step(edit rng: random.Rng) -> Step {
+  edition = Edition.all[rng.below(4)]
+  handful = [Few(rng.below(3) * rng.below(3)), Few(rng.below(2)), Few(rng.below(2) * rng.below(4))]
+  match rng.below(12) {
+    0..=1 => :copies(edition, :sold, 1)
+    2..=3 => :copies(edition, :unsold, 1)
+    4..=8 => :request_without_run(handful)
+    else => draw_ordering_step(edit rng)
+  }
+}
+
+test "the server agrees with a plain model when players don't know their runs" (seed: u64) {
+  set_time_limit(5m)
+  with_server(() => {
+    var rng = random.new(seed), model = set_up_editions([5, 5, 5, 5])
+    for _ in 0..50 { model.take_step(draw_selling_step(edit rng)) }
+    model.compare_listings()
+    for edition in Edition.all {
+      model.take_step(:extras(edition))
+      model.take_step(:follow_plan(0))
+    }
   })
 }
 

@@ -59,6 +59,21 @@ fn Model.awaited(self, piece: Piece, edition: Edition) -> Int {
   @waiting.filter(request => fits(piece, request.edition, edition)).sum(it => it.counts[Int(piece)])
 }
 
+// ## Assuming a run
+
+// The edition for a player who doesn't know theirs, or none if support has to ask.
+pub fn Model.assumed(self, counts: Counts) -> Edition? {
+  could_own = Edition.all.filter(edition => {
+    @sold[Int(edition)] > 0 and Piece.all.all(it => counts[Int(it)] <= edition.holds[Int(it)])
+  })
+
+  for piece in Piece.all.filter(piece => counts[Int(piece)] > 0) {
+    if could_own.any(a => could_own.any(b => not fits(piece, a, b))) { return none }
+  }
+
+  could_own.sorted_by(edition => @sold[Int(edition)]).last()
+}
+
 // ## Picking
 
 // As much as stock has: from `first`, then from the spares, and then from the emptiest box.
