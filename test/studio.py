@@ -53,6 +53,10 @@ def ask(run, pieces, **more):
     return ok("POST", "/requests", body)["id"]
 
 
+def ask_without_run(pieces):
+    return call("POST", "/requests", {"player": "Robin", "address": "1 Elm Row", "pieces": pieces})
+
+
 def day(from_today):
     today = datetime.datetime.now(datetime.timezone.utc).date()
     return str(today + datetime.timedelta(from_today))
