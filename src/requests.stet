@@ -127,6 +127,12 @@ fn add_request(support: Support, edit tx: Tx, new: NewRequest) -> Created<Added>
 
 // The run for a request that names none. Fails with 409 if support has to ask the player.
 fn assume_run(edit tx: Tx, new: NewRequest) -> Int {
+  claim if succeeds {
+    last assuming.choose(asked, _) returned :assume(run_id)
+      and asked == new.pieces
+      and result == run_id
+  }
+
   // Postgres refuses a text with a NUL, so no run has such a piece. The insert would refuse the
   // other fields for one, but every 400 has to come before `run_needed`.
   names = new.pieces.map(item => item.piece).filter(name => not name.has('\0'))
