@@ -59,9 +59,7 @@ pub fn choose(asked: [Item], printings: [Printing]) -> Choice {
   for at, other in possible {
     invariant every run in possible[..at] { are_alike(best, run, asked) }
 
-    for done, item in asked {
-      invariant are_alike(best, other, asked[..done])
-
+    for item in asked {
       (assumed, theirs) = (best.contents[item.piece].piece, other.contents[item.piece].piece)
       prove assumed.replaces(theirs) or not are_alike(best, other, asked)
       if not assumed.replaces(theirs) { return :ambiguous(assumed, theirs) }
