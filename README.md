@@ -56,6 +56,9 @@ When it's listening:
     api /queue                             # Sam's request is on order, so no copy is opened.
     api /spares '{"run_id": 1, "order_id": 1, "pieces": [{"piece": "dragon", "count": 50}]}'
 
+    # Kim doesn't know their printing, and the reply says that run 1 was assumed.
+    api /requests '{"player": "Kim", "address": "3 Elm Row", "pieces": [{"piece": "coin", "count": 1}]}'
+
 Pieces of two runs are interchangeable if they have the same name and `design`, and for cards, if
 the runs also have the same `card_backs`. A `design` is "original" unless you give another, so give
 one whenever a piece changes. List the carton as a piece, so that a rebuilt game has one.
@@ -66,6 +69,21 @@ look alike if they differ only in case, in how an accent was typed, in invisible
 the kind or number of spaces. The message has both spellings, so copy the right one. **A misspelling
 isn't caught:** "bleu" and "blue" are different labels, as are "cafe" and "café", and "darkblue" and
 "dark blue".
+
+## If a player doesn't know their printing
+
+Leave `run_id` out of the request, or make it null. The player could own any run that has sold
+copies, and that holds all that's asked for in one copy. The request is entered for the one of those
+that has sold the most, or on a tie the one added last. The reply has that `run_id`, and the request
+shows `run_assumed`. From then on it's like any other request of that run, whatever is sold later.
+
+Support gets 409 and `run_needed`, and has to ask the player, in two cases. The message says which.
+- No run that has sold copies holds all that's asked for.
+- The runs that the player could own differ in a piece that's asked for: in its design, or for a
+  card, in their backs. A guess could then send something that doesn't fit.
+
+A piece that no run lists gets 400 and `unknown_piece`, and every 400 comes before `run_needed`.
+**Record a run's sales promptly,** since nobody is taken to own a run until it has some.
 
 ## Routes
 
@@ -86,10 +104,10 @@ everything. `pieces` and `unusable` are lists of `{"piece", "count"}`. Dates are
 | `POST /returns` | packer | A damaged copy: `run_id`, `unusable`. Replies with its box's id |
 | `POST /write-offs` | packer | Pieces lost or damaged: `run_id`, `pieces`, and `box_id` unless they're loose |
 | `GET /spares`, `GET /boxes`, `GET /boxes/:id` | | What's loose, and what each box has and lacks |
-| `POST /requests` | support | `run_id` of the player's copy, `player`, `address`, `pieces`, and perhaps a `note` and a `send_by` |
+| `POST /requests` | support | `player`, `address`, `pieces`, and perhaps the `run_id` of their copy, a `note` and a `send_by`. Replies with `id` and `run_id` |
 | `POST /requests/:id/send-by` | support | Gives a waiting request a new `send_by`. The default is 21 days after entry |
 | `POST /requests/:id/cancel` | support | Cancels a waiting request |
-| `GET /requests?status=`, `GET /requests/:id` | | Requests that are `waiting`, `filled` or `canceled`, and what was sent |
+| `GET /requests?status=`, `GET /requests/:id` | | Requests that are `waiting`, `filled` or `canceled`, which have `run_assumed`, and what was sent |
 | `GET /queue` | | The waiting requests by `send_by`, which are `overdue`, and each plan's `action` and `expected` |
 | `GET /requests/:id/plan` | | An `action` of `fill`, `on_order`, `open` or `wait`, with the `picks`, what's `short`, and what to `open` or the day it's `expected` |
 | `POST /requests/:id/open` | packer | Opens one copy of `run_id`. It may be refused, so call it before breaking the seal |
@@ -127,6 +145,10 @@ request, is only tested too.
   will do, or a dozen when no more than five runs have sealed copies.
 - The queue works out the same action as the plan, given totals of the same stock and sealed copies.
 - A piece that's picked has the name and design that were asked for, and a card has the same backs.
+- The run that's chosen for a request that names none has sold copies, holds all that's asked for in
+  one, and is the best seller of such runs, or on a tie the newest. A piece that fits it is right
+  for each of the others too. None is chosen only if there's no such run, or two of them differ in a
+  piece that's asked for.
 - A plan to fill has exactly the number asked for of each piece, and takes no more of one from a
   place than is there.
 - The count of rebuildable games is the most that stock allows, after what waiting players need.
@@ -159,10 +181,11 @@ request, is only tested too.
 what was saved, the amounts to order, what's outstanding or overdue, that ordered pieces aren't
 counted as stock, and who may call what. All but the last are compared with a plain model that knows
 what's in each box (src/model.tests). Its histories of orders end by delivering them when due, and
-filling each request on its expected day. Which orders are late, and the default `send_by`, have
+filling each request on its expected day. Which orders are late, the default `send_by`, that a
+request is saved under the run that was named or chosen, and that a refused one saves nothing, have
 tests of their own. The server is also tested with packers acting at once, crashes, lost replies,
 the largest game and a queue of 2,000. The database doesn't check whether a request is on order, so
-another program could open a copy for one.
+another program could open a copy for one. Nor does it check which run was assumed.
 
 That any shortage of one kind of piece takes the fewest copies is tested on generated ones. Which
 runs are refused as lookalikes is compared with a model that knows what each label was meant to be
