@@ -125,41 +125,53 @@ takes about 10 ms if each is for one kind of piece, and 1.5 s if each is for 1,0
 
 ## What's proved, and what isn't
 
-**Proved,** for the rows that a transaction loads. A proof can't see what SQL does, so it doesn't
-cover loading the right rows or saving the answer. Gathering those rows into each run's contents,
-into totals of stock and of what's awaited, and into the queue in its order, with what fits each
-request, is only tested too.
-- A copy is opened only if the lots that were loaded for that very request, in the same transaction,
-  fall short. The run that's opened has a piece that's short, and the sealed copies have them all.
-  A run that the plan names isn't refused.
-- A request is found to be on order exactly when stock can't fill it, and supply meets demand by its
-  `send_by`, as NOTES.md has them. It's expected on the first day that supply does.
-- No piece is promised twice. If the orders come when due, there's enough on each day for every
-  request that's expected by then, even once those that stock can fill now have had their share. No
-  expected day is past, or after the request's `send_by`.
-- A copy is opened only if that request was looked up in the queue, in the same transaction, and
-  wasn't found to be on order.
-- The plan is to fill exactly when stock is enough. If it isn't, a request that was found to be on
-  order has nothing to open, and any other waits only if no sealed copies would do. Otherwise the
-  copies that the plan lists are enough, and none is needless. They're the fewest possible if three
-  will do, or a dozen when no more than five runs have sealed copies.
-- The queue works out the same action as the plan, given totals of the same stock and sealed copies.
+**Proved.** These are the service's decisions, given the facts that it has just read from the
+database. Reading the right facts, adding them up, putting the queue in order, and then saving each
+decision and replying with it, are only tested.
+
+Opening copies:
+- A copy is opened for a request only if loose parts and opened copies can't fill it, it isn't on
+  order, and sealed copies can make up all that's short. The copy has a piece that's short.
+- The copies that a plan lists are enough, and none is needless. They're the fewest possible if three
+  will do, or a dozen when no more than five runs have sealed copies. That's for the one request:
+  opening few copies for all of the waiting requests together isn't proved.
+- A packer may always open a run that the plan names.
+
+Plans and picks:
+- The plan is `fill` exactly when stock is enough. Otherwise it's `on_order` for a request that's on
+  order, with nothing to open, and `wait` only if no sealed copies would do. The queue shows the same
+  action as the plan.
 - A piece that's picked has the name and design that were asked for, and a card has the same backs.
-- The run that's chosen for a request that names none has sold copies, holds all that's asked for in
-  one, and is the best seller of such runs, or on a tie the newest. A piece that fits it is right
-  for each of the others too. None is chosen only if there's no such run, or two of them differ in a
-  piece that's asked for.
-- A plan to fill has exactly the number asked for of each piece, and takes no more of one from a
+- A plan to fill has exactly the number asked for of each piece, and takes no more of a piece from a
   place than is there.
-- The count of rebuildable games is the most that stock allows, after what waiting players need.
+
+Orders:
+- A request is on order exactly when stock can't fill it, and supply meets demand by its `send_by`
+  (NOTES.md defines both). It's expected on the first day that supply does, which is never in the
+  past or after its `send_by`.
+- No piece is promised twice. If the orders come when due, there's enough on each day for every
+  request that's expected by then, and for those that stock can fill now. That's as the queue stands
+  at the time. Nothing is reserved, so an expected day can later move or be lost, even if every order
+  is on time.
+
+Players who don't know their printing, going by the sales that have been recorded:
+- The run that's assumed has sold copies, and one copy holds all that's asked for. It's the best
+  seller of such runs, or on a tie the newest. A piece that fits it fits each of the others too.
+- Support has to ask only if there's no such run, or two of them differ in a piece that's asked for.
+
+Rebuilds and extras:
+- Each run's count of rebuildable games is the most that stock allows, after what waiting players
+  need. Two runs may be counting the same pieces.
 - A rebuild takes no more than one game's pieces, and leaves as many of each as waiting players
-  need. That its lots have the whole game, and that the run lists no piece twice, are checked on
-  every call.
-- The requests expected from a printing are never more than its copies hold. Below that, they're the
-  past rate, rounded up.
-- A run is added only if a search for lookalikes found none. Among the labels that it's given, that
-  search finds one exactly when a new spelling looks like another of the run's, or like a stored one
-  that can still be entered. Gathering those labels, and which differences count, are only tested.
+  need. That the whole game was found, and that its run lists no piece twice, are checked on every
+  call.
+- The number of a piece that a printing's buyers are expected to ask for is the past rate, rounded
+  up, and never more than its copies hold. The amount to order is only tested.
+
+Labels:
+- A run is added only if the search for lookalikes finds none. It finds one exactly when a new
+  spelling looks like another of the run's, or like a stored one that can still be entered. Which
+  differences make two labels look alike is only tested.
 
 **Checked by the database at each commit,** whichever route or program made it.
 - A copy is opened only for a waiting request, and has a piece that fits it and that all the other
@@ -172,7 +184,7 @@ request, is only tested too.
 - A rebuilt game has all of its pieces and no others, they fit, and it adds one sealed copy. What's
   left of each is no less than waiting players need.
 - An order that isn't canceled is open exactly until all of its pieces have been delivered. A closed
-  order can't be changed, and a delivery can only name an order of its own run.
+  order's status and due date can't be changed, and a delivery can only name an order of its own run.
 - No count of pieces or sealed copies is below zero.
 - A run's backs and pieces can't be changed, and it gains none once it has copies. A box's origin, a
   rebuilt game's run and what a filled request asked for can't be changed either.
