@@ -55,3 +55,56 @@ Each of these follows the written rules, and was seen to happen.
   an order and a request: a plan took 9 s. No call got a 5xx. These times are of `stet run`'s build.
 - Plain SQL could add a piece to a canceled order, and remove one from a received order. No route
   can, but README.md said that the database refuses any change to a closed order.
+
+## 2027-01-08, at f553596
+A second look at the same code, where the review above didn't go.
+
+### Bugs
+No new one was found. The code hasn't changed, so bug 1 above is still open.
+
+### For the owner to decide
+Each of these was seen to happen. All but the first follow NOTES.md as it's written.
+- **A control character in a label isn't caught as a lookalike.** Run 1 has the backs "blue". Run 2,
+  with `"blue\u007f"`, gets 201, and its 50 loose dragons then lie unused while a copy of run 1 is
+  opened for one. 58 control characters pass like that, as does the blank U+2800. The ticket on
+  lookalikes only asked for Unicode's default ignorable characters, but README.md says "invisible
+  characters" with no such limit. Should these be refused too, or should README.md say so?
+- **A request that's partly on order can cost a needless copy.** Run 1 (an elf and a coin) is sold
+  out, run 2 has only the elf, and run 3 only the coin. Five elves are due in three days. For an elf
+  and a coin, the plan lists a copy of run 2 and then one of run 3, and both may be opened. If run 3
+  is opened first, the request turns `on_order`, and run 2 stays sealed. Should the plan leave out
+  what will come in time?
+- **A run that hasn't been printed can be rebuilt.** README.md says to add the next run before asking
+  for its extras. Do that, with no meeple in the new run, and return a copy of the old one that lacks
+  its meeple. `/rebuildable` offers one game of the new run, which has received no copies. Rebuilding
+  it empties the old run's box and adds a sellable copy, and the new run can no longer be deleted to
+  correct it. Should a run need copies before it can be rebuilt?
+- **A delivery that doesn't name its order is counted twice, with no warning.** One orb is due in ten
+  days. It comes early, is entered without `order_id`, and is sent to a player. The next request for
+  an orb is `on_order` for that same piece, opening a copy is refused, and the extras are one short.
+  That lasts until a manager cancels the order, though the request stops waiting once it's late.
+  Should such a delivery be flagged?
+- **Many small pieces make a stripped box count as nearly whole.** A copy has 160 cubes, and one each
+  of a board, a carton and 38 other pieces. A box that has only 159 cubes left is nearly whole, so the
+  extras ask for all 40 other pieces. They also ask for 11 cubes where 10 requests are expected, and
+  show none on hand. Should kinds of piece count too?
+
+### What was tried, with nothing else found
+- Which run is opened, in 1,650 drawn cases against a search of every combination. All 697 plans of
+  one copy preferred the right run. In 660 tries at opening a run drawn at random, it was allowed
+  exactly when some way of opening the fewest copies included it.
+- 840 requests too large for the exact search, each opened by its first plan without reading it
+  again. In 18, a later copy on that list got `wrong_run`. Going on by the new plan never took more
+  copies, and in 15 it took one fewer.
+- Upgrades from builds of 5e5ef58, f6ce637 and 82a393e, each with 500 random steps of data. Runs,
+  stock and requests read the same afterward, and 300 more steps got no 5xx. A write repeated across
+  the upgrade was done once, and the old token of account 1 stopped working.
+- Cutting the server's database connections 45 times while eight callers retried under idempotency
+  keys. 400 requests for one of a copy's ten gems were each entered and filled once, from 40 copies.
+- A database whose time zone is UTC+14 or UTC-12, and whose dates are written day first.
+- Lookalikes in several scripts, one key used by two accounts, a repeat with a revoked token, ids at
+  the limits of 64 bits, pages that end on the longest names, and deleting a run after each kind of
+  use. A run whose copies were all `lost` can be deleted.
+- Times, with `stet run --release`. A fill or a rebuild from 20,000 lots took under 4 s. After 100
+  deliveries, fills and rebuilds of 1,000 pieces each, any of those took about 0.5 s or less. Plans
+  that choose among 99 runs for 1,000 short pieces took 0.3 s.
