@@ -2,8 +2,8 @@ import keys
 import tasks
 import server/scenarios
 import ./studio {
-  ask, deliver, discard, held_in, hire, manager, picks_in, print_run, reassemble, sealed_copies,
-  send_out, take_back, test_keys, unseal, with_server,
+  ask, deliver, discard, held_in, hire, manager, move_copies, picks_in, print_run, reassemble,
+  run_of, sealed_copies, send_out, take_back, test_keys, unseal, with_server,
 }
 
 with scenarios, Keys, keys.KeyChecks = test_keys()
@@ -106,5 +106,43 @@ test "a retry delivers, rebuilds and sends once, even if replies are lost" {
     left = manager().get("/spares")
     expect [0, 1, 2].map(at => left.int_at("items.{at}.count")) == [10, 2, 4]
     expect sealed_copies(run) == 1
+  })
+}
+
+// ## Runs that aren't printed
+
+// The second run drops the first one's meeple, and has no copies.
+fn current_and_next_run() -> (Int, Int) {
+  current = run_of([("carton", 1), ("coin", 20), ("meeple", 1)], "current", sealed: 10)
+  (current, run_of([("carton", 1), ("coin", 20)], "next"))
+}
+
+fn is_refused_as_unprinted(run: Int) -> Bool {
+  reply = reassemble(run)
+  reply.status() == 409 and reply.text_at("code") == "not_printed"
+}
+
+test "an incomplete copy isn't rebuilt as the next run until that's printed" {
+  with_server(() => {
+    (current, next) = current_and_next_run()
+    box = take_back(current, [("meeple", 1)]).int_at("id")
+    expect spotted() == "[]" and is_refused_as_unprinted(next)
+    expect held_in(box) == [1, 20, 0]
+
+    for event in ["received", "sold"] { expect move_copies(next, event, 1).status() == 200 }
+    expect spotted() == `[{"run_id":2,"games":1}]`
+    expect reassemble(next).status() == 201 and sealed_copies(next) == 1
+  })
+}
+
+test "a returned copy shows that its run is printed, but spares don't" {
+  with_server(() => {
+    (_, next) = current_and_next_run()
+    expect is_refused_as_unprinted(next) and reassemble(next + 1).status() == 404
+    _ = deliver(next, [("carton", 1), ("coin", 20)])
+    expect spotted() == "[]" and is_refused_as_unprinted(next)
+
+    _ = take_back(next, [("carton", 1)])
+    expect spotted() == `[{"run_id":2,"games":1}]` and reassemble(next).status() == 201
   })
 }
