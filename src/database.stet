@@ -470,5 +470,14 @@ pub Migrations is db.Schema {
       "add_run_assumed",
       "alter table request add run_assumed boolean not null default false",
     ),
+    // Games that were rebuilt before this rule stay, and don't make their run printed.
+    db_rules.on_insert(
+      "rebuilt_run_is_printed",
+      "rebuild",
+      """
+        exists (select 1 from print_run r where r.id = new.run_id and r.received > 0)
+        or exists (select 1 from box b where b.run_id = new.run_id and b.origin = 'returned')
+        """,
+    ),
   ]
 }

@@ -7,8 +7,9 @@ import server/scenarios
 import server/test_db
 import ./main
 import ./studio {
-  ask, call_off, day, deadline_of, deliver, held_in, manager, order, pieces_json, plan_for,
-  print_run, reassemble, send_out, take_back, test_keys, try_to_ask, with_server,
+  ask, call_off, day, deadline_of, deliver, held_in, manager, move_copies, order, pieces_json,
+  plan_for, print_run, reassemble, sealed_copies, send_out, sold_out_run, take_back, test_keys,
+  try_to_ask, unseal, with_server,
 }
 
 with scenarios, Keys, keys.KeyChecks = test_keys()
@@ -198,7 +199,7 @@ const reuse_spares: Sql = """
 
 test "the database refuses spares that come from nowhere, vanish or are handed out twice" {
   with_server(() => {
-    (run, twin) = (print_run("first"), print_run("second"))
+    (run, twin) = (sold_out_run("first"), print_run("second"))
     for each_run in [run, twin] {
       _ = deliver(each_run, [("coin", 5), ("die", 1), ("dragon", 2)])
     }
@@ -230,15 +231,27 @@ fn rebuild_from_spares() -> Text? {
 
 test "the database refuses a rebuilt game that doesn't add one copy" {
   with_server(() => {
-    _ = deliver(print_run("first"), [("coin", 5), ("die", 1), ("dragon", 2)])
+    _ = deliver(sold_out_run("first"), [("coin", 5), ("die", 1), ("dragon", 2)])
     expect refusal([tally_rebuilt]) == "rebuild_adds_one_copy"
     expect refusal([add_game, reuse_spares, "delete from lot"]) == "rebuild_adds_one_copy"
   })
 }
 
+test "the database refuses a rebuilt game of a run that isn't printed" {
+  with_server(() => {
+    (next, current) = (print_run("next"), print_run("current", sealed: 1))
+    whole: List<(Str, Int)> = [("coin", 5), ("die", 1), ("dragon", 2)]
+    _ = [deliver(next, whole), take_back(current, whole)]
+    expect rebuild_from_spares() == "rebuilt_run_is_printed"
+
+    _ = if each(true, false) { move_copies(next, "received", 1) } else { take_back(next, whole) }
+    expect rebuild_from_spares() is none
+  })
+}
+
 test "the database refuses a rebuilt game that isn't whole, or has other backs" {
   with_server(() => {
-    (blue, teal) = (print_run("first"), print_run("teal backs", backs: "teal"))
+    (blue, teal) = (sold_out_run("first"), print_run("teal backs", backs: "teal"))
     _ = deliver(blue, [("coin", 5), ("dragon", 1)])
     (has_die, backs) = (each(true, false), each(blue, teal))
     if has_die { _ = deliver(teal, [("die", 1)]) }
@@ -250,7 +263,7 @@ test "the database refuses a rebuilt game that isn't whole, or has other backs" 
 
 test "the database refuses a rebuilt game with a piece too many, then or later" {
   with_server(() => {
-    (blue, teal) = (print_run("first"), print_run("teal backs", backs: "teal"))
+    (blue, teal) = (sold_out_run("first"), print_run("teal backs", backs: "teal"))
     _ = deliver(blue, [("coin", 5), ("die", 1), ("dragon", 2)])
     _ = deliver(teal, [("dragon", 1)])
     expect rebuild_from_spares() == "rebuilt_game_has_nothing_else"
@@ -263,7 +276,7 @@ test "the database refuses a rebuilt game with a piece too many, then or later" 
 
 test "the database refuses a rebuilt game that takes what a waiting player needs" {
   with_server(() => {
-    (first, twin) = (print_run("first"), print_run("twin"))
+    (first, twin) = (sold_out_run("first"), print_run("twin"))
     other = print_run("teal backs, metal coins", backs: "teal", coins: "metal")
     _ = deliver(first, [("coin", 5), ("die", 1), ("dragon", 2)])
     rebuild: List<Sql> = [tally_rebuilt, add_game, reuse_spares, "delete from lot where run_id = 1"]
@@ -284,7 +297,7 @@ test "the database refuses a rebuilt game that takes what a waiting player needs
 
 test "the database refuses to take back a piece that has left, even if the counts add up" {
   with_server(() => {
-    run = print_run("first")
+    run = sold_out_run("first")
     _ = deliver(run, [("coin", 6), ("die", 1), ("dragon", 2)])
     expect send_out(ask(run, [("coin", 1)])).status() == 200 and reassemble(run).status() == 201
     _ = take_back(run, [])
@@ -472,5 +485,22 @@ test "a request from before a run could be assumed shows that its run was named"
     """
   test_db.run(main.main, Migrations.steps[..47], inserts: [entered], () => {
     expect manager().get("/requests/1").json_at("request.run_assumed") == "false"
+  })
+}
+
+test "a game that an older build rebuilt for an unprinted run stays, and doesn't make it printed" {
+  rebuilt: Sql = """
+    insert into print_run (name, card_backs) values ('next', 'blue');
+    insert into content values (1, 'die', 'component', 'original', 1);
+    with tallied as (update print_run set rebuilt = 1),
+      arrived as (insert into delivered (name, run_id, count) values ('die', 1, 1)),
+      added as (insert into rebuild (run_id) values (1))
+      insert into reused (rebuild_id, name, run_id, count) values (1, 'die', 1, 1)
+    """
+  test_db.run(main.main, Migrations.steps[..48], inserts: [rebuilt], () => {
+    expect manager().get("/rebuilds/1").status() == 200 and sealed_copies(1) == 1
+    expect unseal(ask(1, [("die", 1)]), 1).status() == 201
+    _ = deliver(1, [("die", 1)])
+    expect reassemble(1).text_at("code") == "not_printed"
   })
 }

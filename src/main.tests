@@ -71,7 +71,7 @@ fn set_up_editions(sealed: Copies) -> Model {
     )
   }
 
-  Model { sealed }
+  Model { sealed, printed: Set.of(Edition.all.filter(edition => sealed[Int(edition)] > 0)) }
 }
 
 // Takes the step in both the server and the model, and compares them.
@@ -85,6 +85,7 @@ fn Model.take_step(edit self, step: Step) {
     :returned(edition, handful) => {
       unusable = within_copy(handful, edition)
       @add_box(edition, take_back(edition.id, listed(unusable)))
+      @printed.add(edition)
       for at, count in unusable { @places[@places.size - 1].counts[at] -= count }
     }
     :write_off(back, piece, count) => if count > 0 {
@@ -237,6 +238,7 @@ fn Model.move(edit self, edition: Edition, event: Event, count: Int) {
   expect reply.body == json.object().int("sealed", sealed).int("sold", sold).finish()
   @sealed[Int(edition)] = sealed
   @sold[Int(edition)] = sold
+  if event == :received { @printed.add(edition) }
 }
 
 // These are worded as `picks_in` words a reply's.
@@ -322,7 +324,8 @@ fn Model.rebuild(edit self, edition: Edition) {
 
   reply = reassemble(edition.id)
   if @games(edition) == 0 {
-    expect reply.status() == 409 and reply.text_at("code") == "short"
+    why = if @printed.has(edition) { "short" } else { "not_printed" }
+    expect reply.status() == 409 and reply.text_at("code") == why
     return
   }
 

@@ -43,6 +43,8 @@ pub data Pick { piece: Piece, count: Int, place: Size }
 pub data Model {
   sealed: Copies,
   sold: Copies = [0; 4],
+  // The editions that copies have been received of, or a damaged one returned.
+  printed: Set<Edition>,
   // The editions' spares, and then the boxes from the oldest on.
   places: List<Place> = Edition.all.map(edition => Place { edition, box_id: none, counts: [0; 3] }),
   waiting: List<Request> = [],
@@ -193,6 +195,7 @@ fn Model.is_supplied(self, request: Request, ahead: [Request], day: Int) -> Bool
 // ## Rebuilding
 
 pub fn Model.games(self, edition: Edition) -> Int {
+  if not @printed.has(edition) { return 0 }
   var games = 0
   while Piece.all.all(piece => {
     held = edition.holds[Int(piece)]

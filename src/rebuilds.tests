@@ -3,7 +3,7 @@ import tasks
 import server/scenarios
 import ./studio {
   ask, deliver, discard, held_in, hire, manager, move_copies, picks_in, print_run, reassemble,
-  run_of, sealed_copies, send_out, take_back, test_keys, unseal, with_server,
+  run_of, sealed_copies, send_out, sold_out_run, take_back, test_keys, unseal, with_server,
 }
 
 with scenarios, Keys, keys.KeyChecks = test_keys()
@@ -31,7 +31,7 @@ test "two damaged copies make one game, in the fuller box" {
 
 test "a rebuilt game doesn't mix card backs" {
   with_server(() => {
-    (blue, teal) = (print_run("blue backs"), print_run("teal backs", backs: "teal"))
+    (blue, teal) = (print_run("blue backs"), sold_out_run("teal backs", backs: "teal"))
     _ = take_back(blue, [("dragon", 1)])
     _ = deliver(teal, [("dragon", 1)])
     expect spotted() == "[]"
@@ -61,7 +61,7 @@ test "a box that was opened for a player is rebuilt only once their piece is mad
 
 test "two runs can't both be rebuilt from the same pieces at once" {
   with_server(() => {
-    twins = [print_run("first"), print_run("second")]
+    twins = [print_run("first"), sold_out_run("second")]
     _ = take_back(twins[0], [])
     expect tasks.map_index(2, at => reassemble(twins[at]).status()).sorted() == [201, 409]
   })
@@ -70,7 +70,7 @@ test "two runs can't both be rebuilt from the same pieces at once" {
 test "a fill, a rebuild and a write-off at once share two dice between two of them" {
   set_time_limit(5m)
   with_server(() => {
-    run = print_run("first")
+    run = sold_out_run("first")
     _ = deliver(run, [("coin", 5), ("die", 2), ("dragon", 2)])
     request = ask(run, [("die", 1)])
     statuses = simulate(only: [], () => tasks.map_index(3, at => match at {
@@ -90,7 +90,7 @@ test "a fill, a rebuild and a write-off at once share two dice between two of th
 test "a retry delivers, rebuilds and sends once, even if replies are lost" {
   set_time_limit(5m)
   with_server(() => {
-    run = print_run("first")
+    run = sold_out_run("first")
     request = ask(run, [("die", 1)])
     keyed = ["deliver", "rebuild", "fill"].map(key => manager().with_header("idempotency-key", key))
     spares: List<(Str, Int)> = [("coin", 15), ("die", 4), ("dragon", 6)]

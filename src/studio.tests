@@ -59,6 +59,13 @@ pub fn run_of(
   id
 }
 
+// Like `print_run`, for a run that was printed but has no copies left.
+pub fn sold_out_run(name: Str, backs: Str = "blue") -> Int {
+  id = print_run(name, sealed: 1, backs: backs)
+  expect move_copies(id, "sold", 1).status() == 200
+  id
+}
+
 pub fn move_copies(run: Int, event: Str, count: Int, by: TestClient = manager()) -> Reply {
   by.post("/runs/{run}/copies", json.object().text("event", event).int("count", count).finish())
 }
