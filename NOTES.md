@@ -25,6 +25,7 @@
 12. A request that names its run is entered for that run, or refused.
 13. A run is never assumed unless it has sold copies, and one copy holds all that's asked for.
 14. A request that's refused saves nothing.
+15. A game is never rebuilt for a run that isn't printed.
 
 ## Other rules
 - There is one game, so pieces with the same name and design are the same piece in every run.
@@ -50,6 +51,9 @@
   lack, and then the one with the most sealed copies. A packer may open another, if the plan that
   prefers it opens no more copies.
 - A returned copy becomes an opened box, and doesn't change the counts of sealed or sold copies.
+- A run is printed once copies of it have been `received`, or a damaged one returned. Until then
+  `/rebuildable` leaves it out, and rebuilding it gets `not_printed`, whatever is in stock. A game
+  that an older build rebuilt stays, but doesn't make its run printed, even if it's sold or opened.
 - A rebuilt game is sold as new. It joins its run's sealed copies, and may be opened like any
   other.
 - A rebuild completes its run's fullest box. Each run's rebuildable games are counted by themselves,

@@ -112,8 +112,8 @@ everything. `pieces` and `unusable` are lists of `{"piece", "count"}`. Dates are
 | `GET /requests/:id/plan` | | An `action` of `fill`, `on_order`, `open` or `wait`, with the `picks`, what's `short`, and what to `open` or the day it's `expected` |
 | `POST /requests/:id/open` | packer | Opens one copy of `run_id`. It may be refused, so call it before breaking the seal |
 | `POST /requests/:id/fill` | packer | Takes the pieces out of stock, and replies with where to find them |
-| `GET /rebuildable` | | How many games of each run the leftovers make |
-| `POST /rebuilds`, `GET /rebuilds/:id` | packer | Rebuilds a game of `run_id`: which box to complete, and what to add |
+| `GET /rebuildable` | | How many games of each printed run the leftovers make |
+| `POST /rebuilds`, `GET /rebuilds/:id` | packer | Rebuilds a game of `run_id`: which box to complete, and what to add. A run gets `not_printed` until copies are `received` or one is returned |
 | `GET /runs/:id/extras?copies=` | | What to order with that many copies, and why. If anything will change, add the next run first |
 
 A refusal is `{"error"}`, usually with a `code`. A write that's repeated with the same
@@ -182,7 +182,7 @@ Labels:
 - What's sent fits the player's copy, backs included, and adds up to the request. A closed request
   stays closed, and what was sent or reused can't be changed.
 - A rebuilt game has all of its pieces and no others, they fit, and it adds one sealed copy. What's
-  left of each is no less than waiting players need.
+  left of each is no less than waiting players need, and its run is printed.
 - An order that isn't canceled is open exactly until all of its pieces have been delivered. A closed
   order's status and due date can't be changed, and a delivery can only name an order of its own run.
 - No count of pieces or sealed copies is below zero.

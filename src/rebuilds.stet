@@ -21,13 +21,26 @@ pub fn add_routes(edit router: http.Router<Text>) {
   router.change("POST /rebuilds", rebuild)
 }
 
+// The runs that copies have been received of, or a damaged one returned. Spares don't count, since
+// they can come ahead of a printing.
+fn printed_runs(edit tx: Tx) -> List<Int> {
+  tx.all<Int>("""
+    select r.id from {access.runs()} r
+    where r.received > 0
+      or exists (select 1 from {access.boxes()} b where b.run_id = r.id and b.origin = 'returned')
+    """)
+}
+
 data Rebuildable { run_id: Int, games: Int }
 data RebuildableList is Json { items: List<Rebuildable> }
 
 // Each run is counted by itself, so two runs' games may need the same pieces.
 fn list_rebuildable(_: Colleague, edit tx: Tx) -> RebuildableList {
   (in_stock, waiting) = (totals.in_stock(edit tx), totals.waiting(edit tx))
-  by_run = tx.all<Content>("select * from {runs.contents()} c order by c.run_id")
+  printed = printed_runs(edit tx)
+  by_run = tx.all<Content>("""
+    select * from {runs.contents()} c where c.run_id = any({printed}) order by c.run_id
+    """)
     .group_by(content => content.piece.run_id)
   counted = by_run.map((run_id, contents) => {
     Rebuildable { run_id, games: leftovers.complete_games(contents, in_stock, waiting) }
@@ -80,6 +93,10 @@ fn rebuild(packer: Packer, edit tx: Tx, new: NewRebuild) -> Created<Rebuild> {
 
   run_id = new.run_id
   contents = runs.contents_of(edit tx, run_id)
+  if not printed_runs(edit tx).has(run_id) {
+    fail error.conflict("that print run hasn't been printed yet", code: "not_printed")
+  }
+
   (in_stock, waiting) = (totals.in_stock(edit tx), totals.waiting(edit tx))
   box_id = boxes.fullest(edit tx, run_id)
   whole_game = contents.map(content => Batch { piece: content.piece, count: content.per_copy })
