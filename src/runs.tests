@@ -113,6 +113,23 @@ test "backs that look like an earlier run's are refused, and nothing is saved" {
   })
 }
 
+test "a control character or a blank Braille cell doesn't hide a lookalike" {
+  with_first_run(() => {
+    for backs in [
+      "dark blue\u{7f}",
+      "dark blue\u{2800}",
+      "d\u{1}ark blue",
+      "dark\u{2800}blue",
+      "dark\tblue",
+    ] {
+      expect is_lookalike(enter("reprint", backs, first_pieces()))
+    }
+
+    expect is_lookalike(enter("reprint", "dark blue", [piece_json("dragon\u{9f}")]))
+    expect enter("other", "dark\u{7f}blue", first_pieces()).status() == 201
+  })
+}
+
 test "backs that lack a space are other backs" {
   with_first_run(() => {
     other = enter("other", "darkblue", first_pieces()).int_at("id")
@@ -207,6 +224,22 @@ test "lookalikes that are already stored stay apart, and each can still be enter
     elves = [piece_json("elf"), piece_json("Elf")]
     for backs in ["blue", "Blue"] { expect enter("more {backs}", backs, elves).status() == 201 }
     expect is_lookalike(enter("more", "BLUE", elves))
+  })
+}
+
+test "stored backs that differ by a control character stay apart, and each can still be entered" {
+  older: Sql = """
+    insert into print_run (name, card_backs) values ('first', 'blue'), ('next', 'blue' || chr(127));
+    insert into content values (1, 'dragon', 'card', 'original', 1),
+      (2, 'dragon', 'card', 'original', 1)
+    """
+  test_db.run(main.main, Migrations.steps[..48], inserts: [older], () => {
+    expect deliver(2, [("dragon", 50)]).status() == 204
+    expect plan_for(ask(1, [("dragon", 1)])).text_at("action") == "wait"
+    expect plan_for(ask(2, [("dragon", 1)])).text_at("action") == "fill"
+    for backs in ["blue", "blue\u{7f}"] {
+      expect enter("more {backs}", backs, [piece_json("dragon")]).status() == 201
+    }
   })
 }
 
