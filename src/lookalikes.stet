@@ -119,3 +119,18 @@ test "other differences count" {
   expect Set.of(labels.map(label => look_of(label))).size == labels.size
   expect look_of("dark\u{200b}blue") != look_of("dark blue")
 }
+
+test "each character there is counts as a space, as nothing, or as a difference" {
+  set_time_limit(5m)
+  for code in 0..=0x10ffff {
+    char = Char.of(u32(code)) else continue
+    look = look_of("1{char}2")
+    if char.is_space() or code == 0x2800 {
+      expect (code, look) == (code, "1 2")
+    } else if code is 0..=0x1f | 0x7f..=0x9f or unicode.is_default_ignorable(char) {
+      expect (code, look) == (code, "12")
+    } else {
+      expect look != "1 2" and look != "12"
+    }
+  }
+}

@@ -15,9 +15,12 @@ pub type Slip =
   | two_spaces
   | no_break_space
   | wide_space
+  | braille_blank
+  | next_line
   | invisible_inside
   | invisible_first
   | invisible_last
+  | control_inside
 
 // Only an older build could store a label that `ends_in_space`.
 pub data Typed { meant: Meant, slips: List<Slip>, ends_in_space: Bool }
@@ -32,9 +35,12 @@ pub fn Typed.text(self) -> Text {
       :two_spaces => text.replace(" ", "  ")
       :no_break_space => text.replace(" ", "\u{a0}")
       :wide_space => text.replace(" ", "\u{3000}")
+      :braille_blank => text.replace(" ", "\u{2800}")
+      :next_line => text.replace(" ", "\u{85}")
       :invisible_inside => text.char_list().map(c => "{c}").join("\u{ad}")
       :invisible_first => "\u{feff} {text}"
       :invisible_last => "{text} \u{200b}"
+      :control_inside => text.char_list().map(c => "{c}").join("\u{1f}")
     }
   }
 
