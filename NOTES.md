@@ -71,6 +71,8 @@
   ligature "ﬁ" like "fi", but Turkish "ışık" doesn't look like "IŞIK".
 - A label that a run has exactly, in the same role, is never refused as a lookalike. A stored label
   with a space at an end blocks nothing, and nor does a deleted run's.
+- U+2800 is a space only when labels are compared. So a label may begin or end with it, and a stored
+  one that does blocks its lookalikes.
 - A run gets `looks_alike` only if nothing else refuses it. With several slips, any one is named.
 - Dates are in UTC, by the database's clock, and may be past. There's no year 0000.
 - A request's `send_by` is 21 days after the day it was entered, unless support gives another. That

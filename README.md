@@ -66,9 +66,14 @@ one whenever a piece changes. List the carton as a piece, so that a rebuilt game
 A new run is refused, with 409 and `looks_alike`, if its backs, a piece's name or a piece's design
 is a new spelling of an existing one, or if a new piece's name looks like another of its own. Labels
 look alike if they differ only in case, in how an accent was typed, in invisible characters, or in
-the kind or number of spaces. The message has both spellings, so copy the right one. **A misspelling
-isn't caught:** "bleu" and "blue" are different labels, as are "cafe" and "café", and "darkblue" and
-"dark blue".
+the kind or number of spaces. The message has both spellings, so copy the right one.
+- Spaces are Unicode's white space, which includes tabs and line breaks, and the blank U+2800.
+- Invisible characters are Unicode's default ignorable ones, such as U+200B and the soft hyphen, and
+  the control characters that aren't spaces: U+0000 to U+001F and U+007F to U+009F, apart from U+0009
+  to U+000D and U+0085.
+
+**A misspelling isn't caught:** "bleu" and "blue" are different labels, as are "cafe" and "café", and
+"darkblue" and "dark blue".
 
 ## If a player doesn't know their printing
 

@@ -10,12 +10,21 @@ pub data Spelling { role: Role, text: Text }
 
 pub data Lookalike { typed: Spelling, other: Spelling, is_other_stored: Bool }
 
+// This looks like a space, though Unicode doesn't call it one.
+const braille_blank: Char = '\u{2800}'
+
+fn is_invisible(char: Char) -> Bool {
+  unicode.is_default_ignorable(char) or (unicode.category(char) == :control and not char.is_space())
+}
+
 // What's left without case, invisible characters, and how accents and spaces were typed.
 fn look_of(text: Str) -> Text {
   // The invisible ones go first, since one can be between two spaces, or a letter and its accent.
   var visible = ""
   for char in text.chars {
-    if not unicode.is_default_ignorable(char) { visible.push_char(char) }
+    if not is_invisible(char) {
+      visible.push_char(if char == braille_blank { ' ' } else { char })
+    }
   }
 
   unicode.name_key(unicode.words(visible).join(" "))
