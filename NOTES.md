@@ -1,10 +1,7 @@
 # Notes
 
 ## Open questions
-- **Should a run ever be assumed when the runs that the player could own differ in a piece that's
-  asked for?** Taking the best seller could then send a card with the wrong back, or a piece of the
-  wrong design, against rules 3 and 4. So those requests get `run_needed`, however few copies the
-  other run has sold.
+None.
 
 ## What must always hold
 1. A sealed copy is never opened if loose parts or opened copies can fill the request.
@@ -26,6 +23,8 @@
 13. A run is never assumed unless it has sold copies, and one copy holds all that's asked for.
 14. A request that's refused saves nothing.
 15. A game is never rebuilt for a run that isn't printed.
+16. No run is assumed when those that the player could own differ in a piece that's asked for,
+    however few copies one of them has sold.
 
 ## Other rules
 - There is one game, so pieces with the same name and design are the same piece in every run.

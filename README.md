@@ -4,7 +4,7 @@ An HTTP service, on Postgres, that fills a board game studio's missing-piece req
 and opened copies, while sacrificing few sellable games. It knows what's left in every opened box,
 chooses where each replacement comes from, waits for ordered spares that will come in time, spots
 when leftovers make a complete game, and suggests extras for the next printing. NOTES.md has the
-rules, and the open questions.
+rules.
 
 ## Running it
 
