@@ -3,7 +3,7 @@ import tasks
 import server/scenarios { Reply, move_clock }
 import ./studio {
   ask, call_off, day, deadline_of, deliver, deliver_to, hire, manager, move_order, order, picks_in,
-  plan_for, run_of, sealed_copies, send_out, set_deadline, test_keys, try_to_order, unseal,
+  plan_for, run_of, sealed_copies, send_out, set_deadline, test_keys, to_open, try_to_order, unseal,
   with_server,
 }
 
@@ -133,6 +133,20 @@ test "case 6: ordered pieces fit as their run's spares would" {
 
     expect call_off(id).status() == 204
     expect outlook(coin) == "open" and outlook(teal_dragon) == "wait"
+  })
+}
+
+test "pieces that orders will bring in time don't sway which run is opened" {
+  with_server(() => {
+    first = run_of([("dragon", 1), ("coin", 3)], "first", sealed: 10)
+    second = run_of([("dragon", 1), ("die", 1)], "second", sealed: 10)
+    _ = order(first, day(5), [("coin", 3)])
+    (a, b) = (ask(first, [("dragon", 1)]), ask(first, [("coin", 3)]))
+    _ = ask(second, [("die", 1)])
+    expect outlook(b) == on_order(5) and to_open(a) == ["1 of run 2"]
+
+    expect set_deadline(a, day(2)).status() == 204 and to_open(a) == ["1 of run 2"]
+    expect set_deadline(b, day(4)).status() == 204 and to_open(a) == ["1 of run 1"]
   })
 }
 

@@ -117,6 +117,14 @@ pub fn ask(run: Int, pieces: Pieces) -> Int { try_to_ask(run, pieces).int_at("id
 
 pub fn plan_for(request: Int) -> Reply { manager().get("/requests/{request}/plan") }
 
+// What a request's plan says to open, each as in "2 of run 3".
+pub fn to_open(request: Int) -> List<Text> {
+  plan = plan_for(request)
+  List.filled_by(Size(plan.int_at("open.size")), at => {
+    "{plan.int_at("open.{at}.copies")} of run {plan.int_at("open.{at}.run_id")}"
+  })
+}
+
 pub fn send_out(request: Int, by: TestClient = manager()) -> Reply {
   by.post("/requests/{request}/fill", "")
 }
