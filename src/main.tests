@@ -511,6 +511,45 @@ test "the server agrees with a plain model over a history of orders" (seed: u64)
   })
 }
 
+// Most of these are for one kind of piece, which several editions have.
+fn draw_small_request(edit rng: random.Rng) -> Step {
+  var handful: Handful = [0; 3]
+  for _ in 0..=rng.below(2) { handful[rng.below(3)] = Few(1 + rng.below(5)) }
+  :request(if rng.below(3) == 0 { :first } else { Edition.all[rng.below(4)] }, handful)
+}
+
+// An order for one of the pieces that a request asks for.
+fn draw_order_for(request: Request, edit rng: random.Rng) -> Step {
+  asked = [0, 1, 2].filter(at => request.counts[at] > 0)
+  var handful: Handful = [0; 3]
+  handful[asked[rng.below(asked.size)]] = Few(1 + rng.below(5))
+  :order(request.edition, handful, Soon(rng.below(8) - 1))
+}
+
+// The first edition is sold out, and each round has a few new requests and orders, so that plans
+// have a choice to make.
+test "the server agrees with a plain model on which copies to open" (seed: u64) {
+  set_time_limit(5m)
+  with_server(() => {
+    var rng = random.new(seed), model = set_up_editions([0, 4, 2, 4])
+    for _ in 0..12 {
+      (edition, event) = (Edition.all[1 + rng.below(3)], Event.all[rng.below(2)])
+      model.take_step(:copies(edition, event, 2))
+      for _ in 0..4 { model.take_step(draw_small_request(edit rng)) }
+      for at, request in copy model.waiting {
+        if rng.below(3) > 0 { model.take_step(draw_order_for(request, edit rng)) }
+        if rng.below(3) == 0 { model.take_step(:deadline(Few(at), Soon(rng.below(8) - 1))) }
+      }
+
+      for request in model.waiting { _ = model.plan(request) }
+      model.take_step(:serve(Few(rng.below(6)), Edition.all[1 + rng.below(3)]))
+      for back in 0..4 {
+        for step in [Step.cancel, :cancel_order(Few(back))] { model.take_step(step) }
+      }
+    }
+  })
+}
+
 // Mostly sales, and requests that name no run. Sales are small, so that editions often tie.
 fn draw_selling_step(edit rng: random.Rng) -> Step {
   edition = Edition.all[rng.below(4)]

@@ -147,13 +147,24 @@ fn makes_up(copies: Copies, short: Counts, theirs: Edition) -> Bool {
   )
 }
 
+// The most that stock and orders fall short by, on any waiting request's last day.
+fn Model.lacking(self, piece: Piece, edition: Edition) -> Int {
+  var most = 0
+  for request in @waiting {
+    needed = @waiting
+      .filter(other => other.send_by <= request.send_by and fits(piece, other.edition, edition))
+      .sum(other => other.counts[Int(piece)])
+    most = max(most, needed - @supply(piece, edition, request.send_by))
+  }
+
+  most
+}
+
 // The fewest copies. Among those, the editions that cover most of what waiting players lack, and
 // then the ones with the most sealed copies.
 pub fn Model.best_of(self, ways: [Copies]) -> Copies? {
   order = Edition.all.sorted_by(edition => {
-    covered = Piece.all.sum(piece => {
-      (@awaited(piece, edition) - @in_stock(piece, edition)).clamp(0, edition.holds[Int(piece)])
-    })
+    covered = Piece.all.sum(piece => { min(@lacking(piece, edition), edition.holds[Int(piece)]) })
 
     (-covered, -@sealed[Int(edition)])
   })
@@ -180,15 +191,19 @@ pub fn Model.on_order(self) -> Map<Int, Int> {
   expected
 }
 
+fn Model.supply(self, piece: Piece, edition: Edition, day: Int) -> Int {
+  due = @orders
+    .filter(order => fits(piece, order.edition, edition) and @today <= order.due <= day)
+    .sum(order => order.left[Int(piece)])
+  @in_stock(piece, edition) + due
+}
+
 fn Model.is_supplied(self, request: Request, ahead: [Request], day: Int) -> Bool {
   Piece.all.filter(piece => request.counts[Int(piece)] > 0).all(piece => {
-    due = @orders
-      .filter(order => fits(piece, order.edition, request.edition) and @today <= order.due <= day)
-      .sum(order => order.left[Int(piece)])
     others = ahead
       .filter(other => fits(piece, other.edition, request.edition))
       .sum(other => other.counts[Int(piece)])
-    @in_stock(piece, request.edition) + due >= request.counts[Int(piece)] + others
+    @supply(piece, request.edition, day) >= request.counts[Int(piece)] + others
   })
 }
 
