@@ -49,6 +49,9 @@ None.
 - Among equally few, the plan prefers a run that also covers more of what other waiting requests
   lack, and then the one with the most sealed copies. A packer may open another, if the plan that
   prefers it opens no more copies.
+- What orders will supply in time isn't lacking. Take each waiting request's `send_by`, and what the
+  requests with that day or an earlier one need of a piece, less the supply by that day. The largest
+  shortfall, if any, is how many are lacking.
 - A returned copy becomes an opened box, and doesn't change the counts of sealed or sold copies.
 - A run is printed once copies of it have been `received`, or a damaged one returned. Until then
   `/rebuildable` leaves it out, and rebuilding it gets `not_printed`, whatever is in stock. A game

@@ -9,13 +9,13 @@ import server/verbs { Verbs }
 import ./access { Colleague, Packer }
 import ./boxes
 import ./items { Item }
+import ./leftovers { Totals }
 import ./picking { Want }
 import ./planning { Action, Opening, SealedRun }
 import ./queue
 import ./requests
 import ./runs
 import ./stock { PickList, Source }
-import ./totals
 
 pub fn add_routes(edit router: http.Router<Text>) {
   router.query("GET /requests/:id/plan", show_plan)
@@ -28,9 +28,8 @@ fn wants_of(edit tx: Tx, id: Int) -> List<Want> {
 }
 
 // The runs that have sealed copies, in the order that it's best to open them.
-fn sealed_runs(edit tx: Tx, wants: [Want]) -> List<SealedRun> {
-  unmet = totals.excess(totals.waiting(edit tx), totals.in_stock(edit tx))
-  names = wants.map(want => want.need.piece.name) + unmet.map((part, _) => part.name)
+fn sealed_runs(edit tx: Tx, wants: [Want], lacking: Totals) -> List<SealedRun> {
+  names = wants.map(want => want.need.piece.name) + lacking.map((part, _) => part.name)
   namesakes = runs.contents_named(edit tx, names)
   var shelf = Map.of(runs.all(edit tx), run => {
     (run.id, SealedRun { run_id: run.id, sealed: run.sealed, contents: Map() })
@@ -40,7 +39,7 @@ fn sealed_runs(edit tx: Tx, wants: [Want]) -> List<SealedRun> {
     for content in contents { shelf[content.piece.run_id].contents[name] = content }
   }
 
-  planning.ranked(shelf.values(), unmet)
+  planning.ranked(shelf.values(), lacking)
 }
 
 // `short` is what loose parts and opened copies can't supply.
@@ -54,11 +53,12 @@ data PlanView is Json {
 
 fn show_plan(_: Colleague, edit tx: Tx, id: Int) -> PlanView {
   wants = wants_of(edit tx, id)
-  expected = queue.expected(edit tx, id)
-  plan = planning.plan(wants, sealed_runs(edit tx, wants), is_on_order: expected is not none)
+  outlook = queue.outlook_for(edit tx, id)
+  shelf = sealed_runs(edit tx, wants, outlook.lacking)
+  plan = planning.plan(wants, shelf, is_on_order: outlook.expected is not none)
   PlanView {
     action: plan.action,
-    expected,
+    expected: outlook.expected,
     picks: stock.sources(plan.supplies),
     short: plan.supplies
       .filter(supply => supply.short > 0)
@@ -75,8 +75,9 @@ fn open_copy(packer: Packer, edit tx: Tx, id: Int, chosen: CopyToOpen) -> Create
 
   wants = wants_of(edit tx, id)
   run = runs.find(edit tx, chosen.run_id)
-  is_on_order = queue.expected(edit tx, id) is not none
-  match planning.refusal_to_open(wants, sealed_runs(edit tx, wants), is_on_order, run.id) {
+  outlook = queue.outlook_for(edit tx, id)
+  shelf = sealed_runs(edit tx, wants, outlook.lacking)
+  match planning.refusal_to_open(wants, shelf, outlook.expected is not none, run.id) {
     none => Created(boxes.open_sealed(packer, edit tx, run.id, id))
     some(:not_needed) =>
       fail error.conflict("loose parts and opened copies can fill that request", code: "not_needed")

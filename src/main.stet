@@ -39,7 +39,7 @@ claim before boxes.open_sealed(_, _, run_id, request_id) inside db.change {
 
 // Nor is one opened for a request that's on order, as the queue stands in the same transaction.
 claim before boxes.open_sealed(_, _, _, request_id) inside db.change {
-  last queue.expected(_, id) returned expected and id == request_id and expected is none
+  last queue.outlook_for(_, id) returned outlook and id == request_id and outlook.expected is none
 }
 
 claim never uses access.boxes_to_add except [boxes.open_sealed, boxes.record_return]

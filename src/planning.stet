@@ -3,6 +3,7 @@
 part proofs/planning
 
 import json { Json }
+import time { Date }
 import ./cover
 import ./leftovers { Totals, count_of }
 import ./picking { Supply, Want, fitting }
@@ -10,6 +11,12 @@ import ./pieces { Batch, Content, Piece }
 
 // A run that could be opened. `contents` has at least the pieces that are wanted, by name.
 pub data SealedRun { run_id: Int, sealed: Size, contents: Map<Text, Content> }
+
+// What the orders and the rest of the queue mean for one request.
+pub data Outlook {
+  expected: Date? = none,   // The day that it's expected, if it's on order.
+  lacking: Totals = Map(),  // What stock and orders won't supply in time, for all waiting requests.
+}
 
 pub data Opening is Json { run_id: Int, copies: Size }
 
@@ -235,21 +242,21 @@ fn SealedRun.gives(self, piece: Piece) -> Size {
   if content.piece.replaces(piece) { content.per_copy } else { 0 }
 }
 
-// Puts the runs that have sealed copies in the order that it's best to open them. `unmet` is what
-// stock lacks for all of the waiting requests. A copy that covers more of that saves opening
-// another later, and among equals, the run with the most copies can best spare one.
-pub fn ranked(shelf: [SealedRun], unmet: Totals) -> List<SealedRun> {
+// Puts the runs that have sealed copies in the order that it's best to open them. A copy that
+// covers more of what's lacking saves opening another later, and among equals, the run with the
+// most copies can best spare one.
+pub fn ranked(shelf: [SealedRun], lacking: Totals) -> List<SealedRun> {
   // A run that was left out could make a player wait, or cost more copies.
   claim every run in shelf { run.sealed == 0 or result.has(run) }
   claim every run in result { run.sealed > 0 and shelf.has(run) }
 
-  shelf.filter(run => run.sealed > 0).sorted_by(run => (-run.covers(unmet), -run.sealed))
+  shelf.filter(run => run.sealed > 0).sorted_by(run => (-run.covers(lacking), -run.sealed))
 }
 
-fn SealedRun.covers(self, unmet: Totals) -> Int {
+fn SealedRun.covers(self, lacking: Totals) -> Int {
   var covered = 0
   for _, content in @contents {
-    if unmet.get(content.piece.part()) is some(count) { covered += min(count, content.per_copy) }
+    if lacking.get(content.piece.part()) is some(count) { covered += min(count, content.per_copy) }
   }
 
   covered

@@ -1,5 +1,5 @@
-// Decides which requests wait for spares that are on order, and until when. Days and parts are
-// plain numbers here, and pieces that are interchangeable have the same part.
+// Decides which requests wait for spares that are on order, until when, and what the orders leave
+// lacking. Days and parts are plain numbers here, and interchangeable pieces have the same part.
 part proofs/promises
 
 // A request. `needs` has how many it asks for of each part.
@@ -121,6 +121,32 @@ pub fn Situation.expected_days(self) -> List<Int?> {
   }
 
   days
+}
+
+// Each part's largest shortfall on any request's last day, if it has one.
+pub fn Situation.lacking(self) -> Map<Int, Size> {
+  require @queue.map(request => request.send_by).is_sorted()
+
+  schedule = @coming()
+  var needed = Map<Int, Int>(), lacking = Map<Int, Size>()
+  for request in @queue {
+    request.add_to(edit needed)
+    for part, _ in request.needs {
+      shortfall = needed[part] - @supply_by(part, request.send_by, schedule)
+      if shortfall > (lacking.get(part) else 0) { lacking[part] = shortfall }
+    }
+  }
+
+  lacking
+}
+
+fn Situation.supply_by(self, part: Int, day: Int, schedule: Map<Int, List<Arrival>>) -> Int {
+  proved require @is_schedule(schedule)
+  claim result == @supply(part, day)
+
+  arrivals = schedule.get(part) else []
+  (@stock.get(part) else 0)
+    + arrivals.sum(each => if each.day <= day { Int(each.count) } else { 0 })
 }
 
 // Each part's arrivals from today on, in order of their days.

@@ -55,3 +55,14 @@ test "a part that's in stock isn't promised twice either" {
   both = wants(21, [(dragon, 1), (coin, 1)])
   expect days_for([both, both], [(coin, 1)], [due(5, dragon, 9)]) == [some(5), none]
 }
+
+test "what's lacking is the largest shortfall on any request's last day" {
+  situation = Situation {
+    today: 0,
+    queue: [wants(-1, [(coin, 1)]), wants(4, [(coin, 5), (dragon, 1)]), wants(9, [(coin, 3)])],
+    stock: Map.of_pairs([(coin, 1)]),
+    arrivals: [due(5, coin, 6), due(-1, coin, 9), due(0, coin, 1), due(4, dragon, 1)],
+  }
+
+  expect situation.lacking() == Map.of_pairs([(coin, 4)])
+}

@@ -9,9 +9,10 @@ import server/verbs { Verbs }
 import ./access { Colleague }
 import ./dates
 import ./items { Item }
+import ./leftovers { Totals }
 import ./orders
 import ./pieces { Batch, Part, Piece }
-import ./planning { Action }
+import ./planning { Action, Outlook }
 import ./promises { Arrival, Situation, Waiting }
 import ./requests { Request }
 import ./runs
@@ -69,14 +70,38 @@ data Deadline is Row { id: Int, send_by: Date }
 data Asked is Row { piece: Piece, request_ids: List<Int>, counts: List<Size> }
 data Ordered is Row { piece: Piece, dues: List<Date>, counts: List<Size> }
 
-// The day that a request is expected, if it's on order.
-pub fn expected(edit tx: Tx, id: Int) -> Date? { expected_days(edit tx).get(id) }
+// The request has to be waiting.
+pub fn outlook_for(edit tx: Tx, id: Int) -> Outlook {
+  Numbered { situation, ids, parts } = load(edit tx) else {
+    // With nothing on order, deadlines make no difference to what's lacking.
+    return Outlook { lacking: totals.excess(totals.waiting(edit tx), totals.in_stock(edit tx)) }
+  }
 
-// The same for every request that's on order, by id.
+  at = ids.find(id) else panic("the request is waiting")
+  var lacking = Totals()
+  for part, count in situation.lacking() { lacking[parts[part]] = count }
+  Outlook { expected: situation.expected_days()[at].map(day => Date.from_day_number(day)), lacking }
+}
+
+// The day that each request is expected, by id, if it's on order.
 fn expected_days(edit tx: Tx) -> Map<Int, Date> {
+  Numbered { situation, ids, .. } = load(edit tx) else return Map()
+  var days = Map<Int, Date>()
+  for at, day in situation.expected_days() {
+    if day is some(number) { days[ids[at]] = Date.from_day_number(number) }
+  }
+
+  days
+}
+
+// `ids` has the situation's requests in their order, and `parts` has its parts by their numbers.
+data Numbered { situation: Situation, ids: List<Int>, parts: List<Part> }
+
+// The whole queue is slow to load, so this is none if nothing is on order.
+fn load(edit tx: Tx) -> Numbered? {
   var numbers = Map<Part, Int>()
   arrivals = arrivals_of(edit tx, edit numbers)
-  if arrivals.is_empty() { return Map() }
+  if arrivals.is_empty() { return none }
 
   queue = waiting(edit tx, edit numbers)
   var stock = Map<Int, Size>()
@@ -84,14 +109,12 @@ fn expected_days(edit tx: Tx) -> Map<Int, Date> {
     if numbers.get(part) is some(number) { stock[number] = count }
   }
 
-  ids = queue.keys()
   today = dates.today(edit tx).day_number()
-  var days = Map<Int, Date>()
-  for at, day in Situation { today, queue: queue.values(), stock, arrivals }.expected_days() {
-    if day is some(number) { days[ids[at]] = Date.from_day_number(number) }
+  Numbered {
+    situation: Situation { today, queue: queue.values(), stock, arrivals },
+    ids: queue.keys(),
+    parts: numbers.keys(),
   }
-
-  days
 }
 
 // Numbers the parts in the order that they're met.
