@@ -3,7 +3,7 @@ import tasks
 import server/scenarios { kill, start }
 import ./studio {
   ask, deliver, held_in, hire, manager, picks_in, plan_for, print_run, run_of, send_out, take_back,
-  sealed_copies, test_keys, unseal, with_server,
+  sealed_copies, test_keys, to_open, unseal, with_server,
 }
 
 with scenarios, Keys, keys.KeyChecks = test_keys()
@@ -166,6 +166,38 @@ test "the plan prefers a copy whose leftovers also serve other waiting players" 
     expect plan_for(for_die).int_at("open.0.run_id") == teal
     expect unseal(for_die, teal).status() == 201
     expect send_out(for_die).status() == 200 and send_out(for_card).status() == 200
+  })
+}
+
+test "a plan's copies are those that together leave the fewest pieces lacking" {
+  with_server(() => {
+    theirs = run_of([("coin", 24)], "sold out")
+    _ = run_of([("coin", 20)], "most coins", sealed: 100)
+    with_die = run_of([("coin", 12), ("die", 1)], "with a die", sealed: 50)
+    (request, _) = (ask(theirs, [("coin", 24)]), ask(with_die, [("die", 1)]))
+    expect to_open(request) == ["1 of run 2", "1 of run 3"]
+
+    _ = ask(run_of([("coin", 12), ("crown", 1)], "with a crown", sealed: 50), [("crown", 1)])
+    expect to_open(request) == ["1 of run 3", "1 of run 4"]
+    follows_plan = each(true, false)
+    if follows_plan {
+      for run in [3, 4] { expect unseal(request, run).status() == 201 }
+      for waiting in 1..=3 { expect send_out(waiting).status() == 200 }
+    } else {
+      expect unseal(request, 2).status() == 201
+    }
+  })
+}
+
+test "a run's last copies are opened only if that leaves fewer pieces lacking" {
+  with_server(() => {
+    theirs = run_of([("coin", 24)], "sold out")
+    _ = [run_of([("coin", 20)], "scarce", sealed: 2), run_of([("coin", 12)], "plenty", sealed: 500)]
+    request = ask(theirs, [("coin", 24)])
+    expect to_open(request) == ["2 of run 3"]
+
+    _ = ask(theirs, [("coin", 10)])
+    expect to_open(request) == ["2 of run 2"]
   })
 }
 
