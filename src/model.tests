@@ -135,16 +135,14 @@ fn plus(take copies: Copies, more: Int, edition: Edition) -> Copies {
   copies
 }
 
+fn held_by(copies: Copies, piece: Piece, theirs: Edition) -> Int {
+  Edition.all
+    .filter(edition => fits(piece, edition, theirs))
+    .sum(edition => copies[Int(edition)] * edition.holds[Int(piece)])
+}
+
 fn makes_up(copies: Copies, short: Counts, theirs: Edition) -> Bool {
-  Piece.all.all(
-    piece => short[Int(piece)] <= Edition.all.sum(edition => {
-      if fits(piece, edition, theirs) {
-        copies[Int(edition)] * edition.holds[Int(piece)]
-      } else {
-        0
-      }
-    })
-  )
+  Piece.all.all(piece => short[Int(piece)] <= held_by(copies, piece, theirs))
 }
 
 // The most that stock and orders fall short by, on any waiting request's last day.
@@ -160,16 +158,21 @@ fn Model.lacking(self, piece: Piece, edition: Edition) -> Int {
   most
 }
 
-// The fewest copies. Among those, the editions that cover most of what waiting players lack, and
-// then the ones with the most sealed copies.
+// Each set of pieces that fit one another is counted once, under the first edition of its kind.
+fn Model.left_lacking(self, copies: Copies) -> Int {
+  Piece.all.sum(piece => Edition.all.sum(edition => {
+    if Edition.all[..Int(edition)].any(earlier => fits(piece, earlier, edition)) { return 0 }
+    max(@lacking(piece, edition) - held_by(copies, piece, edition), 0)
+  }))
+}
+
+// The fewest copies. Among those, the ones that leave least lacking, and then as many as possible
+// of the editions with the most sealed copies, the older first.
 pub fn Model.best_of(self, ways: [Copies]) -> Copies? {
-  order = Edition.all.sorted_by(edition => {
-    covered = Piece.all.sum(piece => { min(@lacking(piece, edition), edition.holds[Int(piece)]) })
-
-    (-covered, -@sealed[Int(edition)])
+  order = Edition.all.sorted_by(edition => (-@sealed[Int(edition)], edition.id))
+  ways.min_by(copies => {
+    (copies.sum(), @left_lacking(copies), order.map(edition => -copies[Int(edition)]))
   })
-
-  ways.min_by(copies => (copies.sum(), order.map(edition => -copies[Int(edition)])))
 }
 
 // ## Waiting for orders
