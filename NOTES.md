@@ -25,6 +25,8 @@ None.
 15. A game is never rebuilt for a run that isn't printed.
 16. No run is assumed when those that the player could own differ in a piece that's asked for,
     however few copies one of them has sold.
+17. If three copies will do, or a dozen when no more than five runs have sealed copies, no equally
+    few copies that would do leave fewer pieces lacking than the plan's.
 
 ## Other rules
 - There is one game, so pieces with the same name and design are the same piece in every run.
@@ -46,9 +48,13 @@ None.
 - The fewest possible copies are opened if three will do, or a dozen when no more than five runs have
   sealed copies, or if only one kind of piece is short. Otherwise the plan may have more than the
   fewest, but none in it is needless.
-- Among equally few, the plan prefers a run that also covers more of what other waiting requests
-  lack, and then the one with the most sealed copies. A packer may open another, if the plan that
-  prefers it opens no more copies.
+- Among equally few copies, the plan lists those that together leave the fewest pieces lacking for
+  all waiting requests. On a tie it takes as many as possible from the run with the most sealed
+  copies, then from the next, with the older run first among equals.
+- Past the limit in rule 17, each run is judged by itself: the plan prefers one whose copy covers more
+  of what's lacking, and then the one with the most sealed copies.
+- A packer may open a run that the plan doesn't list, if preferring that run takes no more copies,
+  whatever it leaves lacking.
 - What orders will supply in time isn't lacking. Take each waiting request's `send_by`, and what the
   requests with that day or an earlier one need of a piece, less the supply by that day. The largest
   shortfall, if any, is how many are lacking.

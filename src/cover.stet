@@ -62,10 +62,9 @@ pub fn choose(short: [Size], offers: [Offer]) -> List<Size>? {
     // Every smaller number of copies has been tried.
     invariant takes_at_least(short, offers, size)
 
-    var chosen = List<Size>()
-    if search(short, offers, size, edit chosen) {
-      copies: List<Size> = List.filled_by(offers.size, offer => chosen.count(each => each == offer))
-      proof tallies_agree(short, offers, chosen, copies)
+    if ways(short, offers, size, stops_early: true).first() is some(way) {
+      copies = tally(offers, way)
+      proof tallies_agree(short, offers, way, copies)
       proof fewest_are_needed(short, offers, copies)
       return copies
     }
@@ -77,68 +76,58 @@ pub fn choose(short: [Size], offers: [Offer]) -> List<Size>? {
 }
 
 // Five offers have 6,188 combinations of up to 12 copies, and a hundred have 176,851 of up to 3.
-fn most_searched(offers: [Offer]) -> Size {
+pub fn most_searched(offers: [Offer]) -> Size {
   if offers.size <= 5 { 12 } else { 3 }
 }
 
-// Adds `more` copies to `chosen`, as offers' positions in rising order, so as to cover the
-// shortage. Returns false, with `chosen` as it was, if there's no way to.
-// allow(deep-input): `more` starts at `most_searched` or less, and falls with each call.
-fn search(short: [Size], offers: [Offer], more: Size, edit chosen: List<Size>) -> Bool {
-  proved require offers.all(offer => offer.gives.size == short.size)
-  proved require are_in_stock(offers, chosen)
+// Some copies, each as its offer's position, in rising order.
+pub type Way = List<Size>
+
+// Every way to make up the shortage with so many copies. Those with more of the earlier offers come
+// first. With `stops_early`, it returns soon after it has found one.
+// allow(deep-input): `size` starts at `most_searched` or less, and falls with each call.
+pub fn ways(short: [Size], offers: [Offer], size: Size, stops_early: Bool = false) -> List<Way> {
+  require offers.all(offer => offer.gives.size >= short.size)
   claim terminates
-  claim if result {
-    chosen.size == (old chosen).size + more
-      and are_in_stock(offers, chosen)
-      and every piece, count in short { given_by(offers, chosen, piece) >= count }
-  }
-
-  claim if not result {
-    chosen == old chosen and every other: [Size] {
-      not completes(short, offers, other, chosen, more, chosen.last() else 0)
+  claim every way in result { way.size == size and is_way(short, offers, way) }
+  claim every copies: [Size] {
+    if makes_up(short, offers, copies) and copies.sum() == size {
+      is_among(result, copies) or (stops_early and not result.is_empty())
     }
   }
 
-  if more == 0 {
-    for at, count in short {
-      prove chosen.sum(offer => offers[offer].gives[at]) == given_by(offers, chosen, at)
-      if chosen.sum(offer => offers[offer].gives[at]) < count {
-        prove every other: [Size] {
-          not completes(short, offers, other, chosen, 0, chosen.last() else 0)
-        } by {
-          nothing_more_completes(short, offers, other, chosen, chosen.last() else 0, at)
-        }
+  if size == 0 {
+    return if short.all(count => count == 0) { [[]] } else { [] }
+  }
 
-        return false
+  var found = List<Way>()
+  for start in ways([], offers, size - 1) {
+    left = List.filled_by(short.size, at => short[at] - start.sum(each => offers[each].gives[at]))
+    for last in (start.last() else 0)..offers.size {
+      if start.count(each => each == last) < offers[last].sealed and offers[last].has_all(left) {
+        found.push(start + [last])
       }
     }
 
-    return true
+    if stops_early and not found.is_empty() { return found }
   }
 
-  for offer in (chosen.last() else 0)..offers.size {
-    invariant chosen == old chosen
-    invariant every other: [Size] {
-      if completes(short, offers, other, chosen, more, chosen.last() else 0) {
-        completes(short, offers, other, chosen, more, offer)
-      }
-    }
+  found
+}
 
-    proof takes_one_or_none(short, offers, chosen, more, offer)
-    if chosen.count(each => each == offer) >= offers[offer].sealed { continue }
-    chosen.push(offer)
-    if search(short, offers, more - 1, edit chosen) { return true }
-    _ = chosen.pop()
+fn Offer.has_all(self, counts: [Int]) -> Bool {
+  require @gives.size >= counts.size
+
+  for at, count in counts {
+    if @gives[at] < count { return false }
   }
 
-  prove every other: [Size] {
-    not completes(short, offers, other, chosen, more, offers.size)
-  } by {
-    tallies_agree(short, offers, chosen, other)
-  }
+  true
+}
 
-  false
+// How many copies the way takes of each offer.
+pub fn tally(offers: [Offer], way: Way) -> List<Size> {
+  List.filled_by(offers.size, offer => way.count(each => each == offer))
 }
 
 // Keeps taking the copy that has most of what's still short, and then puts back any that the later

@@ -11,7 +11,7 @@ import ./boxes
 import ./items { Item }
 import ./leftovers { Totals }
 import ./picking { Want }
-import ./planning { Action, Opening, SealedRun }
+import ./planning { Action, Opening, Outlook, SealedRun }
 import ./queue
 import ./requests
 import ./runs
@@ -55,7 +55,7 @@ fn show_plan(_: Colleague, edit tx: Tx, id: Int) -> PlanView {
   wants = wants_of(edit tx, id)
   outlook = queue.outlook_for(edit tx, id)
   shelf = sealed_runs(edit tx, wants, outlook.lacking)
-  plan = planning.plan(wants, shelf, is_on_order: outlook.expected is not none)
+  plan = planning.plan(wants, shelf, outlook)
   PlanView {
     action: plan.action,
     expected: outlook.expected,
@@ -77,7 +77,7 @@ fn open_copy(packer: Packer, edit tx: Tx, id: Int, chosen: CopyToOpen) -> Create
   run = runs.find(edit tx, chosen.run_id)
   outlook = queue.outlook_for(edit tx, id)
   shelf = sealed_runs(edit tx, wants, outlook.lacking)
-  match planning.refusal_to_open(wants, shelf, outlook.expected is not none, run.id) {
+  match planning.refusal_to_open(wants, shelf, outlook, run.id) {
     none => Created(boxes.open_sealed(packer, edit tx, run.id, id))
     some(:not_needed) =>
       fail error.conflict("loose parts and opened copies can fill that request", code: "not_needed")
@@ -92,7 +92,7 @@ data SentRow is Row { request_id: Int, name: Text, box_id: Int?, run_id: Int, co
 
 // Stock may have changed since the plan was shown, so it's this reply that a packer goes by.
 fn fill(packer: Packer, edit tx: Tx, id: Int) -> PickList {
-  plan = planning.plan(wants_of(edit tx, id), [], is_on_order: false)
+  plan = planning.plan(wants_of(edit tx, id), [], Outlook {})
   if plan.action != :fill {
     fail error.conflict("loose parts and opened copies can't fill that request", code: "short")
   }

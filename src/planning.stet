@@ -8,6 +8,7 @@ import ./cover
 import ./leftovers { Totals, count_of }
 import ./picking { Supply, Want, fitting }
 import ./pieces { Batch, Content, Piece }
+import ./remainder { Holding }
 
 // A run that could be opened. `contents` has at least the pieces that are wanted, by name.
 pub data SealedRun { run_id: Int, sealed: Size, contents: Map<Text, Content> }
@@ -59,9 +60,9 @@ pub spec fn in_copies(shelf: [SealedRun], copies: [Size], piece: Piece) -> Int {
 }
 
 // Nothing is opened for a request that still couldn't be filled, since the spares that it waits
-// for may make that needless. Runs that are earlier in `shelf` are preferred. `is_on_order`
-// says whether the orders will cover the request in time.
-pub fn plan(wants: [Want], shelf: [SealedRun], is_on_order: Bool) -> Plan {
+// for may make that needless. `shelf` should be `ranked`.
+pub fn plan(wants: [Want], shelf: [SealedRun], outlook: Outlook) -> Plan {
+  spec is_on_order = outlook.expected is not none
   claim (result.action == :fill) == stock_can_fill(wants)
   claim (result.action == :on_order) == (is_on_order and not stock_can_fill(wants))
   claim if stock_can_fill(wants) or is_on_order { result.to_open.is_empty() }
@@ -96,8 +97,21 @@ pub fn plan(wants: [Want], shelf: [SealedRun], is_on_order: Bool) -> Plan {
     return Plan { action: :fill, supplies, to_open: [] }
   }
 
-  if is_on_order { return Plan { action: :on_order, supplies, to_open: [] } }
+  if outlook.expected is not none { return Plan { action: :on_order, supplies, to_open: [] } }
 
+  enough = fewest(wants, shelf) else return Plan { action: :wait, supplies, to_open: [] }
+  copies = leaving_least(wants, shelf, outlook.lacking, enough)
+  proof needed_copies_help(wants, shelf, copies)
+  Plan { action: :open, supplies, to_open: openings(shelf, copies) }
+}
+
+// What stock is short of, and what each run offers toward it.
+fn shortage(wants: [Want], shelf: [SealedRun]) -> (List<Size>, List<cover.Offer>) {
+  claim every copies: [Size] {
+    cover.makes_up(result.0, result.1, copies) == would_fill(wants, shelf, copies)
+  }
+
+  supplies = wants.map(want => picking.supply(want))
   lacking = scarcest_first(supplies.filter(supply => supply.short > 0), shelf)
   short = lacking.map(supply => Size(supply.short))
   offers = shelf.map(run => {
@@ -105,10 +119,39 @@ pub fn plan(wants: [Want], shelf: [SealedRun], is_on_order: Bool) -> Plan {
   })
 
   proof is_same_problem(wants, shelf, lacking, short, offers)
-  copies = cover.choose(short, offers) else return Plan { action: :wait, supplies, to_open: [] }
-  proof needed_copies_help(wants, shelf, lacking, short, offers, copies)
-  prove is_best(wants, shelf, copies)
-  Plan { action: :open, supplies, to_open: openings(shelf, copies) }
+  (short, offers)
+}
+
+// How many copies of each run would fill the wants. Runs that are earlier in `shelf` are preferred.
+fn fewest(wants: [Want], shelf: [SealedRun]) -> List<Size>? {
+  claim if result is some(copies) { is_best(wants, shelf, copies) }
+  claim if result is none {
+    every copies: [Size] { not would_fill(wants, shelf, copies) }
+  }
+
+  (short, offers) = shortage(wants, shelf)
+  copies = try cover.choose(short, offers)
+  proof cover.one_less_is_too_few(short, offers, copies)
+  proof none_is_needless(wants, shelf, copies)
+  copies
+}
+
+// Of the ways to fill the wants with as few copies as `enough`, the one that leaves the fewest
+// pieces lacking. On a tie, the runs with the most sealed copies can best spare them, and then the
+// older ones. If there are too many ways to try, it's `enough` itself.
+fn leaving_least(wants: [Want], shelf: [SealedRun], lacking: Totals, enough: [Size]) -> List<Size> {
+  (short, offers) = shortage(wants, shelf)
+  if enough.sum() > cover.most_searched(offers) { return enough }
+
+  ways = cover.ways(short, offers, enough.sum())
+  left = remainder.totals(lacking.values(), shelf.map(run => run.holding(lacking)), ways)
+  least = left.min()
+  best = List
+      .filled_by(ways.size, at => at)
+      .filter(at => some(left[at]) == least)
+      .min_by(at => ways[at].map(run => (-shelf[run].sealed, shelf[run].run_id)).sorted())
+    else panic("`enough` is one of the ways")
+  cover.tally(offers, ways[best])
 }
 
 // The plan's action, from the totals in stock and in sealed copies. It doesn't choose any copies,
@@ -130,7 +173,7 @@ pub proof fn is_the_plans_action(
   shelf: [SealedRun],
   stock: Totals,
   sealed: Totals,
-  is_on_order: Bool,
+  outlook: Outlook,
 ) {
   spec all_copies = shelf.map(run => run.sealed)
 
@@ -141,8 +184,9 @@ pub proof fn is_the_plans_action(
         == in_copies(shelf, all_copies, want.need.piece)
   }
 
-  claim if plan(wants, shelf, is_on_order) returns planned {
-    action_for(wants.map(want => want.need), stock, sealed, is_on_order) == planned.action
+  claim if plan(wants, shelf, outlook) returns planned {
+    action_for(wants.map(want => want.need), stock, sealed, outlook.expected is not none)
+      == planned.action
   }
 
   prove every copies: [Size] {
@@ -152,18 +196,21 @@ pub proof fn is_the_plans_action(
   }
 }
 
+// With one copy less of this run, some piece would still be short.
+pub spec fn is_needed(wants: [Want], shelf: [SealedRun], copies: [Size], run: SealedRun) -> Bool {
+  any want in wants {
+    fitting(want.lots, want.need.piece)
+        + in_copies(shelf, copies, want.need.piece)
+        - run.fitting(want.need.piece)
+      < want.need.count
+  }
+}
+
 // The copies would fill the wants, but not with one less. They're the fewest if three will do, or a
 // dozen when there are no more than five runs to choose from.
 pub spec fn is_best(wants: [Want], shelf: [SealedRun], copies: [Size]) -> Bool {
   would_fill(wants, shelf, copies)
-    and every at, run in shelf {
-      copies[at] == 0 or any want in wants {
-        fitting(want.lots, want.need.piece)
-            + in_copies(shelf, copies, want.need.piece)
-            - run.fitting(want.need.piece)
-          < want.need.count
-      }
-    }
+    and every at, run in shelf { copies[at] == 0 or is_needed(wants, shelf, copies, run) }
     and every other: [Size] {
       if would_fill(wants, shelf, other) and other.sum() <= if shelf.size <= 5 { 12 } else { 3 } {
         copies.sum() <= other.sum()
@@ -185,33 +232,40 @@ pub type Refusal = not_needed | on_order | short | wrong_run
 pub fn refusal_to_open(
   wants: [Want],
   shelf: [SealedRun],
-  is_on_order: Bool,
+  outlook: Outlook,
   run_id: Int,
 ) -> Refusal? {
+  spec is_on_order = outlook.expected is not none
   claim if result is none { not is_on_order and is_worth_opening(wants, shelf, run_id) }
   claim (result == some(:not_needed)) == stock_can_fill(wants)
   claim (result == some(:on_order)) == (is_on_order and not stock_can_fill(wants))
 
   // What the plan says to open is never refused.
-  claim every opening in plan(wants, shelf, is_on_order).to_open {
+  claim every opening in plan(wants, shelf, outlook).to_open {
     opening.run_id != run_id or result is none
   }
 
-  best = plan(wants, shelf, is_on_order)
+  best = plan(wants, shelf, outlook)
   match best.action {
     :fill => return :not_needed
     :on_order => return :on_order
     :wait => return :short
-    :open => if best.opens(run_id) { return none }
+    :open => if has_run(best.to_open, run_id) { return none }
   }
 
-  other = plan(wants, shelf.sorted_by(run => run.run_id != run_id), is_on_order)
-  if other.opens(run_id) and other.copies() <= best.copies() { none } else { :wrong_run }
+  theirs_first = shelf.sorted_by(run => run.run_id != run_id)
+  other =
+    openings(theirs_first, fewest(wants, theirs_first) else panic("the plan's copies would do"))
+  if has_run(other, run_id) and copies_in(other) <= copies_in(best.to_open) {
+    none
+  } else {
+    :wrong_run
+  }
 }
 
-fn Plan.opens(self, run_id: Int) -> Bool { @to_open.any(opening => opening.run_id == run_id) }
+fn has_run(to_open: [Opening], run_id: Int) -> Bool { to_open.any(each => each.run_id == run_id) }
 
-fn Plan.copies(self) -> Int { @to_open.sum(opening => Int(opening.copies)) }
+fn copies_in(to_open: [Opening]) -> Int { to_open.sum(opening => Int(opening.copies)) }
 
 // With the scarcest piece first, the search rules out most combinations at a glance.
 fn scarcest_first(lacking: [Supply], shelf: [SealedRun]) -> List<Supply> {
@@ -251,6 +305,15 @@ pub fn ranked(shelf: [SealedRun], lacking: Totals) -> List<SealedRun> {
   claim every run in result { run.sealed > 0 and shelf.has(run) }
 
   shelf.filter(run => run.sealed > 0).sorted_by(run => (-run.covers(lacking), -run.sealed))
+}
+
+fn SealedRun.holding(self, lacking: Totals) -> Holding {
+  var held = Holding()
+  for _, content in @contents {
+    if lacking.position(content.piece.part()) is some(at) { held[at] = content.per_copy }
+  }
+
+  held
 }
 
 fn SealedRun.covers(self, lacking: Totals) -> Int {

@@ -24,11 +24,11 @@ fn one_sealed(piece: Piece) -> SealedRun {
 test "a copy is opened for what stock lacks, if its backs match and it's enough" {
   (teal, blue) = (dragon(2, "teal"), dragon(3, "blue"))
   shelf = [one_sealed(teal), one_sealed(blue)]
-  expect plan(two_blue_dragons([blue, blue]), shelf, is_on_order: false).action == :fill
-  expect plan(two_blue_dragons([blue, teal]), shelf, is_on_order: false).to_open
+  expect plan(two_blue_dragons([blue, blue]), shelf, Outlook {}).action == :fill
+  expect plan(two_blue_dragons([blue, teal]), shelf, Outlook {}).to_open
     == [Opening { run_id: 3, copies: 1 }]
 
-  hopeless = plan(two_blue_dragons([teal]), shelf, is_on_order: false)
+  hopeless = plan(two_blue_dragons([teal]), shelf, Outlook {})
   expect hopeless.action == :wait and hopeless.to_open.is_empty()
 }
 
@@ -116,7 +116,9 @@ fn Drawn.fewest_for(self, short: [Size]) -> List<List<Int>> {
 fn Drawn.compare(self) {
   (wants, shelf) = (@wants(), @shelf())
   var planned = List.filled(@runs.size, 0)
-  for opening in plan(wants, shelf, false).to_open { planned[opening.run_id] += opening.copies }
+  for opening in plan(wants, shelf, @outlook()).to_open {
+    planned[opening.run_id] += opening.copies
+  }
 
   ways = @fewest_for(@short)
   by_sealed = List.filled_by(@runs.size, at => at).sorted_by(at => (-@runs[at].sealed, at))
@@ -131,7 +133,7 @@ fn Drawn.compare(self) {
   if best.sum() > if @runs.size <= 5 { 12 } else { 3 } { return }
   expect planned == best
   for run_id in 0..@runs.size {
-    expect (refusal_to_open(wants, shelf, false, run_id) is none)
+    expect (refusal_to_open(wants, shelf, @outlook(), run_id) is none)
       == ways.any(copies => copies[run_id] > 0)
   }
 }

@@ -2,20 +2,12 @@
 """Runs the built server with 2,000 waiting requests and 100 open orders. Set PIECES, up to 1,000,
 for the number of kinds that each request asks for."""
 import os
-import time
 
-from studio import MAX_PIECES, add_run, ask, call, day, ok, order, running_server
+from studio import MAX_PIECES, add_run, ask, day, ok, order, quickly, running_server
 
 REQUESTS, ORDERS, PER_ORDER = 2_000, 100, 15
 PIECES = int(os.environ.get("PIECES", 5))
 NAMES = [f"piece {number:04}" for number in range(MAX_PIECES)]
-
-
-def quickly(method, path, body=None):
-    started = time.monotonic()
-    answer = call(method, path, body)
-    assert time.monotonic() - started < 5, f"{method} {path} was slow"
-    return answer
 
 
 def whole_queue():

@@ -36,6 +36,13 @@ def ok(method, path, body=None):
     return reply
 
 
+def quickly(method, path, body=None):
+    started = time.monotonic()
+    answer = call(method, path, body)
+    assert time.monotonic() - started < 5, f"{method} {path} was slow"
+    return answer
+
+
 def longest_label(number):
     """Each of its characters takes 4 bytes, or 12 as a JSON escape."""
     return "".join(chr(0x20000 + part) for part in divmod(number, 1000)).ljust(100, "\N{GAME DIE}")

@@ -13,8 +13,9 @@ spec fn given_by(offers: [Offer], chosen: [Size], piece: Int) -> Int {
   chosen.sum(index => if index < offers.size { offers[index].gives_of(piece) } else { 0 })
 }
 
-spec fn is_tally(offers: [Offer], chosen: [Size], copies: [Size]) -> Bool {
-  copies.size == offers.size and every index, count in copies { count == times(chosen, index) }
+pub spec fn is_tally(chosen: [Size], copies: [Size]) -> Bool {
+  every index in chosen { index < copies.size }
+    and every index, count in copies { count == times(chosen, index) }
 }
 
 spec fn is_surplus(short: [Size], offers: [Offer], copies: [Size], surplus: [Int]) -> Bool {
@@ -28,20 +29,13 @@ spec fn takes_at_least(short: [Size], offers: [Offer], size: Int) -> Bool {
   }
 }
 
-// `other` makes up the shortage with the chosen copies and `more`, of the offers from `first` on.
-spec fn completes(
-  short: [Size],
-  offers: [Offer],
-  other: [Size],
-  chosen: [Size],
-  more: Int,
-  first: Int,
-) -> Bool {
-  makes_up(short, offers, other)
-    and other.sum() == chosen.size + more
-    and every index, count in other {
-      count >= times(chosen, index) and (index >= first or count == times(chosen, index))
-    }
+pub spec fn is_way(short: [Size], offers: [Offer], chosen: [Size]) -> Bool {
+  are_in_stock(offers, chosen)
+    and every piece, count in short { given_by(offers, chosen, piece) >= count }
+}
+
+pub spec fn is_among(found: [Way], copies: [Size]) -> Bool {
+  any way in found { is_tally(way, copies) }
 }
 
 proof fn all_copies_give_most(offers: [Offer], everything: [Size]) {
@@ -73,13 +67,13 @@ proof fn fewer_give_less(offers: [Offer], copies: [Size], fewer: [Size], index: 
 
 proof fn tallies_agree(short: [Size], offers: [Offer], chosen: [Size], copies: [Size]) {
   require every index in chosen { index < offers.size }
-  claim if is_tally(offers, chosen, copies) {
+  claim if is_tally(chosen, copies) {
     copies.sum() == chosen.size and every piece in 0..short.size {
       given(offers, copies, piece) == given_by(offers, chosen, piece)
     }
   }
 
-  if not is_tally(offers, chosen, copies) { return }
+  if not is_tally(chosen, copies) { return }
   last = chosen.last() else {
     prove every piece in 0..short.size { given(offers, copies, piece) == 0 }
     return
@@ -91,7 +85,7 @@ proof fn tallies_agree(short: [Size], offers: [Offer], chosen: [Size], copies: [
   }
 
   fewer = copies.with_item_at(last, copies[last] - 1)
-  prove is_tally(offers, earlier, fewer)
+  prove is_tally(earlier, fewer)
   tallies_agree(short, offers, earlier, fewer)
   fewer_give_less(offers, copies, fewer, last)
 }
@@ -112,46 +106,15 @@ proof fn fewest_are_needed(short: [Size], offers: [Offer], copies: [Size]) {
   }
 }
 
-proof fn nothing_more_completes(
-  short: [Size],
-  offers: [Offer],
-  other: [Size],
-  chosen: [Size],
-  first: Int,
-  piece: Int,
-) {
-  require every index in chosen { index < offers.size }
-  require 0 <= piece < short.size and given_by(offers, chosen, piece) < short[piece]
-  claim not completes(short, offers, other, chosen, 0, first)
-
-  if not completes(short, offers, other, chosen, 0, first) { return }
-  has_no_more(chosen, other)
-  tallies_agree(short, offers, chosen, other)
-}
-
-proof fn has_no_more(chosen: [Size], copies: [Size]) {
-  require every index in chosen { index < copies.size }
-  require every index, count in copies { count >= times(chosen, index) }
-  require copies.sum() == chosen.size
-  claim every index, count in copies { count == times(chosen, index) }
-
-  last = chosen.last() else return
-  earlier = chosen[..chosen.size - 1]
-  has_no_more(earlier, copies.with_item_at(last, copies[last] - 1))
-}
-
-// A way to complete the chosen copies either has one more of this offer, or goes on to the next.
-proof fn takes_one_or_none(short: [Size], offers: [Offer], chosen: [Size], more: Int, offer: Size) {
-  require offer < offers.size
-  claim every index: Int {
-    times(chosen + [offer], index) == times(chosen, index) + if index == offer { 1 } else { 0 }
-  }
-
-  claim every other: [Size] {
-    if completes(short, offers, other, chosen, more, offer) {
-      completes(short, offers, other, chosen, more, offer + 1)
-        or (times(chosen, offer) < offers[offer].sealed
-          and completes(short, offers, other, chosen + [offer], more - 1, offer))
+pub proof fn one_less_is_too_few(short: [Size], offers: [Offer], copies: [Size]) {
+  require copies.size == offers.size
+  claim every index, offer in offers {
+    if copies[index] > 0 and is_needed(short, offers, copies, offer) {
+      not makes_up(short, offers, copies.with_item_at(index, copies[index] - 1))
+    }
+  } by {
+    if copies[index] > 0 {
+      fewer_give_less(offers, copies, copies.with_item_at(index, copies[index] - 1), index)
     }
   }
 }

@@ -62,32 +62,44 @@ proof fn is_same_problem(
   }
 }
 
-proof fn needed_copies_help(
-  wants: [Want],
-  shelf: [SealedRun],
-  lacking: [Supply],
-  short: [Size],
-  offers: [cover.Offer],
-  copies: [Size],
-) {
-  require are_lacking(wants, lacking) and are_offers(lacking, shelf, short, offers)
-  require cover.makes_up(short, offers, copies)
-  claim every at, run in shelf {
-    if cover.is_needed(short, offers, copies, offers[at]) { run.helps(wants) }
-  }
-
-  claim every at, run in shelf {
-    if cover.is_needed(short, offers, copies, offers[at]) {
-      any want in wants {
-        fitting(want.lots, want.need.piece)
-            + in_copies(shelf, copies, want.need.piece)
-            - run.fitting(want.need.piece)
-          < want.need.count
-      }
+proof fn none_is_needless(wants: [Want], shelf: [SealedRun], copies: [Size]) {
+  require would_fill(wants, shelf, copies)
+  require every at, count in copies {
+    if count > 0 {
+      not would_fill(wants, shelf, copies.with_item_at(at, count - 1))
     }
   }
 
-  gives_the_same(lacking, shelf, short, offers, copies)
+  claim every at, run in shelf {
+    if copies[at] > 0 { is_needed(wants, shelf, copies, run) }
+  } by {
+    if copies[at] > 0 { one_less_holds_less(shelf, copies, at) }
+  }
+}
+
+proof fn one_less_holds_less(shelf: [SealedRun], copies: [Size], index: Int) {
+  require copies.size == shelf.size and 0 <= index < shelf.size and copies[index] > 0
+
+  spec fewer = copies.with_item_at(index, copies[index] - 1)
+  claim every piece: Piece {
+    in_copies(shelf, fewer, piece) == in_copies(shelf, copies, piece) - shelf[index].fitting(piece)
+  } by {
+    sum_differs_at(
+      range_list(0, shelf.size),
+      index,
+      at => (copies.get(at) else 0) * shelf[at].fitting(piece),
+      at => (fewer.get(at) else 0) * shelf[at].fitting(piece),
+    )
+  }
+}
+
+proof fn needed_copies_help(wants: [Want], shelf: [SealedRun], copies: [Size]) {
+  require is_best(wants, shelf, copies)
+  claim every at, run in shelf {
+    if copies[at] > 0 { run.helps(wants) }
+  } by {
+    if copies[at] > 0 { one_less_holds_less(shelf, copies, at) }
+  }
 }
 
 proof fn all_copies_give_most(shelf: [SealedRun], copies: [Size]) {
