@@ -2,9 +2,9 @@ import keys
 import tasks
 import server/scenarios { Reply, move_clock }
 import ./studio {
-  ask, call_off, day, deadline_of, deliver, deliver_to, hire, manager, move_order, order, picks_in,
-  plan_for, run_of, sealed_copies, send_out, set_deadline, test_keys, to_open, try_to_order, unseal,
-  with_server,
+  ask, call_off, day, deadline_of, deliver, deliver_to, hire, manager, move_copies, move_order,
+  order, picks_in, plan_for, run_of, sealed_copies, send_out, set_deadline, test_keys, to_open,
+  try_to_order, unseal, with_server,
 }
 
 with scenarios, Keys, keys.KeyChecks = test_keys()
@@ -147,6 +147,63 @@ test "pieces that orders will bring in time don't sway which run is opened" {
 
     expect set_deadline(a, day(2)).status() == 204 and to_open(a) == ["1 of run 2"]
     expect set_deadline(b, day(4)).status() == 204 and to_open(a) == ["1 of run 1"]
+  })
+}
+
+// Run 1 is sold out, run 2 has only its elf, and run 3 only its coin. Order 1 is for elves. Returns
+// a request for both pieces.
+fn ask_for_elf_and_coin(sealed_elves: Int, due: Int) -> Int {
+  theirs = run_of([("elf", 1), ("coin", 1)], "sold out")
+  _ = order(run_of([("elf", 1)], "elves", sealed_elves), day(due), [("elf", 5)])
+  _ = run_of([("coin", 1)], "coins", sealed: 10)
+  ask(theirs, [("elf", 1), ("coin", 1)])
+}
+
+test "no copy is opened just for a piece that's coming in time" {
+  with_server(() => {
+    request = ask_for_elf_and_coin(sealed_elves: 10, due: 22)
+    expect to_open(request) == ["1 of run 2", "1 of run 3"]
+
+    expect move_order(1, day(3)).status() == 204
+    expect outlook(request) == "open" and to_open(request) == ["1 of run 3"]
+    expect plan_for(request).json_at("short")
+      == `[{"piece":"coin","count":1},{"piece":"elf","count":1}]`
+
+    refused = unseal(request, 2)
+    expect refused.status() == 409 and refused.text_at("code") == "wrong_run"
+    expect unseal(request, 3).status() == 201 and outlook(request) == on_order(3)
+  })
+}
+
+test "a piece that's coming changes no action, and is made up too if that takes no more copies" {
+  with_server(() => {
+    request = ask_for_elf_and_coin(sealed_elves: 0, due: 3)
+    expect outlook(request) == "wait" and unseal(request, 3).text_at("code") == "short"
+
+    _ = move_copies(1, "received", 1)
+    expect to_open(request) == ["1 of run 1"] and unseal(request, 3).text_at("code") == "wrong_run"
+  })
+}
+
+test "a piece isn't coming if the order is promised to others" {
+  with_server(() => {
+    request = ask_for_elf_and_coin(sealed_elves: 10, due: 3)
+    for other in List.filled_by(5, _ => ask(2, [("elf", 1)])) {
+      expect to_open(request) == ["1 of run 3"]
+      _ = set_deadline(other, day(10))
+    }
+
+    expect to_open(request) == ["1 of run 2", "1 of run 3"]
+  })
+}
+
+// It isn't on order, since another player may take the coin.
+test "a request whose short pieces are all coming, but that isn't on order, has them made up" {
+  with_server(() => {
+    request = ask_for_elf_and_coin(sealed_elves: 10, due: 3)
+    _ = deliver(3, [("coin", 1)])
+    _ = ask(3, [("coin", 1)])
+    expect outlook(request) == "open" and to_open(request) == ["1 of run 2"]
   })
 }
 

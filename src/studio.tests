@@ -45,7 +45,7 @@ pub fn run_of(
   contents = pieces.map(((piece, count)) => {
     json.object()
       .text("piece", piece)
-      .text("kind", if piece == "dragon" { "card" } else { "component" })
+      .text("kind", if piece is "dragon" | "elf" { "card" } else { "component" })
       .text("design", if piece == "coin" { coins } else { "original" })
       .int("count", count)
       .finish()
