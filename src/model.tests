@@ -112,9 +112,27 @@ pub fn Model.short(self, request: Request) -> Counts {
   short
 }
 
-// Every choice of sealed copies that would fill the request and has none that it could do without.
+// The ways to make up all that's short, or only what isn't coming if that takes fewer copies.
 pub fn Model.ways_to_fill(self, request: Request) -> List<Copies> {
-  short = @short(request)
+  on_order = @on_order()
+  ahead = @waiting.filter(other => {
+    is_earlier = (other.send_by, other.id) < (request.send_by, request.id)
+    @short(other).sum() == 0 or (is_earlier and on_order.has(other.id))
+  })
+
+  var not_coming = @short(request)
+  for piece in Piece.all {
+    if @meets_demand(piece, request, ahead, request.send_by) { not_coming[Int(piece)] = 0 }
+  }
+
+  (for_all, for_some) =
+    (@ways_to_make_up(@short(request), request), @ways_to_make_up(not_coming, request))
+  fewest = for_all.map(copies => copies.sum()).min() else return []
+  if for_some.any(copies => 0 < copies.sum() < fewest) { for_some } else { for_all }
+}
+
+// Every choice of sealed copies that would do and has none that it could do without.
+fn Model.ways_to_make_up(self, short: Counts, request: Request) -> List<Copies> {
   var choices: List<Copies> = [[0; 4]]
   for edition in Edition.all {
     most = min(@sealed[Int(edition)], short.max() else 0)
@@ -202,12 +220,16 @@ fn Model.supply(self, piece: Piece, edition: Edition, day: Int) -> Int {
 }
 
 fn Model.is_supplied(self, request: Request, ahead: [Request], day: Int) -> Bool {
-  Piece.all.filter(piece => request.counts[Int(piece)] > 0).all(piece => {
-    others = ahead
-      .filter(other => fits(piece, other.edition, request.edition))
-      .sum(other => other.counts[Int(piece)])
-    @supply(piece, request.edition, day) >= request.counts[Int(piece)] + others
-  })
+  Piece.all.all(
+    piece => request.counts[Int(piece)] == 0 or @meets_demand(piece, request, ahead, day)
+  )
+}
+
+fn Model.meets_demand(self, piece: Piece, request: Request, ahead: [Request], day: Int) -> Bool {
+  others = ahead
+    .filter(other => fits(piece, other.edition, request.edition))
+    .sum(other => other.counts[Int(piece)])
+  @supply(piece, request.edition, day) >= request.counts[Int(piece)] + others
 }
 
 // ## Rebuilding

@@ -40,9 +40,10 @@ fn token(kind: Int, run_id: Int = 0) -> Piece {
   Piece { run_id, name: "token {kind}", kind: :component, design: "original", card_backs: "blue" }
 }
 
-// `holds`, `short` and `lacking` have a count for each kind of token. A run's id is its position.
+// `holds`, `short` and `lacking` have a count for each kind of token. `coming` lists kinds, and a
+// run's id is its position.
 data DrawnRun { sealed: Size, holds: List<Size> }
-data Drawn { runs: List<DrawnRun>, short: List<Size>, lacking: List<Size> }
+data Drawn { runs: List<DrawnRun>, short: List<Size>, lacking: List<Size>, coming: List<Int> }
 
 fn draw(edit rng: random.Rng) -> Drawn {
   runs = List.filled_by(2 + rng.below(5), _ => DrawnRun {
@@ -51,7 +52,8 @@ fn draw(edit rng: random.Rng) -> Drawn {
   })
 
   short: List<Size> = [1 + rng.below(6), rng.below(4), rng.below(2), 0, 0]
-  Drawn { runs, short, lacking: short.map(count => count + rng.below(2) * rng.below(8)) }
+  lacking: List<Size> = short.map(count => count + rng.below(2) * rng.below(8))
+  Drawn { runs, short, lacking, coming: [0, 1, 2].filter(_ => rng.below(4) == 0) }
 }
 
 fn Drawn.wants(self) -> List<Want> {
@@ -120,7 +122,15 @@ fn Drawn.compare(self) {
     planned[opening.run_id] += opening.copies
   }
 
-  ways = @fewest_for(@short)
+  var not_coming = copy @short
+  for kind in @coming { not_coming[kind] = 0 }
+  (for_all, for_some) = (@fewest_for(@short), @fewest_for(not_coming))
+  ways = if for_all.first() is some(way) and 0 < for_some[0].sum() < way.sum() {
+    for_some
+  } else {
+    for_all
+  }
+
   by_sealed = List.filled_by(@runs.size, at => at).sorted_by(at => (-@runs[at].sealed, at))
   best = ways.min_by(
     copies => (@left_of(@lacking, copies), by_sealed.map(at => -copies[at]))
@@ -129,7 +139,7 @@ fn Drawn.compare(self) {
     return
   }
 
-  expect @left_of(@short, planned) == 0
+  expect @left_of(not_coming, planned) == 0
   if best.sum() > if @runs.size <= 5 { 12 } else { 3 } { return }
   expect planned == best
   for run_id in 0..@runs.size {
