@@ -27,6 +27,7 @@ None.
     however few copies one of them has sold.
 17. If three copies will do, or a dozen when no more than five runs have sealed copies, no equally
     few copies that would do leave fewer pieces lacking than the plan's.
+18. An `open` plan's copies make up every short piece that isn't coming.
 
 ## Other rules
 - There is one game, so pieces with the same name and design are the same piece in every run.
@@ -87,12 +88,15 @@ None.
   includes requests from before there were deadlines, so those may be overdue already.
 - The queue is the waiting requests by earliest `send_by`, and then in the order they were entered.
 - A request that stock can fill is `fill`. The others are taken in queue order, and one is `on_order`
-  if supply is at least demand for every piece that it asks for. Any other is planned as if nothing
-  were ordered.
+  if supply is at least demand for every piece that it asks for. Any other is `open` if sealed copies
+  can make up all that's short, ordered or not, and otherwise `wait`.
 - Supply is the stock that fits, plus what fits and is outstanding on orders due from today through
   the request's `send_by`. So nobody waits for a late order, and an overdue request waits for none.
 - Demand is the request's own count, plus what all `fill` requests and all earlier `on_order` ones
   need. `expected` is the earliest day by which supply meets it.
+- A short piece is coming if its supply meets its demand. If some aren't, and making up only those
+  takes fewer copies than making up all, an `open` plan lists the copies for only those, and which
+  runs a packer may open goes by that. Otherwise it makes up all. `short` lists them all either way.
 - Opening a copy for an `on_order` request gets `on_order`, even if that run couldn't have helped.
 - A delivery counts toward an order only if it names it. All of it goes into stock, and `received`
   includes any surplus, which doesn't make up for another piece or another order.

@@ -7,7 +7,7 @@ import time { Date }
 import ./cover
 import ./leftovers { Totals, count_of }
 import ./picking { Supply, Want, fitting }
-import ./pieces { Batch, Content, Piece }
+import ./pieces { Batch, Content, Part, Piece }
 import ./remainder { Holding }
 
 // A run that could be opened. `contents` has at least the pieces that are wanted, by name.
@@ -15,7 +15,8 @@ pub data SealedRun { run_id: Int, sealed: Size, contents: Map<Text, Content> }
 
 // What the orders and the rest of the queue mean for one request.
 pub data Outlook {
-  expected: Date? = none,   // The day that it's expected, if it's on order.
+  expected: Date? = none,  // The day that it's expected, if it's on order.
+  coming: Set<Part> = Set(),  // Its pieces whose supply meets their demand.
   lacking: Totals = Map(),  // What stock and orders won't supply in time, for all waiting requests.
 }
 
@@ -23,11 +24,25 @@ pub data Opening is Json { run_id: Int, copies: Size }
 
 pub type Action = fill | on_order | open | wait
 
-pub data Plan { action: Action, supplies: List<Supply>, to_open: List<Opening> }
+pub data Plan {
+  action: Action,
+  supplies: List<Supply>,
+  to_open: List<Opening> = [],
+  made_up: List<Want> = [],  // What the copies are opened for.
+}
 
 // Whether loose parts and opened copies have enough that fits, of every piece.
 pub spec fn stock_can_fill(wants: [Want]) -> Bool {
   every want in wants { fitting(want.lots, want.need.piece) >= want.need.count }
+}
+
+// The wants that stock is short of.
+pub spec fn short_of(wants: [Want]) -> [Want] {
+  wants.filter(want => fitting(want.lots, want.need.piece) < want.need.count)
+}
+
+pub spec fn not_coming_of(wants: [Want], coming: Set<Part>) -> [Want] {
+  short_of(wants).filter(want => not coming.has(want.need.piece.part()))
 }
 
 // How many pieces that fit are in one of the run's copies.
@@ -75,14 +90,17 @@ pub fn plan(wants: [Want], shelf: [SealedRun], outlook: Outlook) -> Plan {
     every supply in result.supplies { supply.picks.sum(pick => pick.count) == supply.need.count }
   }
 
-  // A player waits only if no copies would do, and otherwise those that are listed will.
+  // A player waits only if no copies would do, and otherwise those that are listed make up every
+  // short piece that isn't coming.
   claim if result.action == :wait {
     every copies: [Size] { not would_fill(wants, shelf, copies) }
   }
 
   claim if result.action == :open {
     any copies: [Size] {
-      is_best(wants, shelf, copies) and result.to_open == openings(shelf, copies)
+      result.to_open == openings(shelf, copies)
+        and would_fill(not_coming_of(wants, outlook.coming), shelf, copies)
+        and is_best(result.made_up, shelf, copies)
     }
   }
 
@@ -93,16 +111,30 @@ pub fn plan(wants: [Want], shelf: [SealedRun], outlook: Outlook) -> Plan {
   }
 
   supplies = wants.map(want => picking.supply(want))
-  if supplies.all(supply => supply.short == 0) {
-    return Plan { action: :fill, supplies, to_open: [] }
+  if supplies.all(supply => supply.short == 0) { return Plan { action: :fill, supplies } }
+
+  if outlook.expected is not none { return Plan { action: :on_order, supplies } }
+
+  (made_up, enough) = to_make_up(wants, shelf, outlook.coming)
+    else return Plan { action: :wait, supplies }
+  copies = leaving_least(made_up, shelf, outlook.lacking, enough)
+  proof needed_copies_help(made_up, shelf, copies)
+  Plan { action: :open, supplies, to_open: openings(shelf, copies), made_up }
+}
+
+// The wants to open copies for, and how many copies of each run would do. It's all that are short,
+// unless it takes fewer copies to make up only those that aren't coming.
+fn to_make_up(wants: [Want], shelf: [SealedRun], coming: Set<Part>) -> (List<Want>, List<Size>)? {
+  short = wants.filter(want => picking.supply(want).short > 0)
+  for_all = try fewest(short, shelf)
+  not_coming = short.filter(want => not coming.has(want.need.piece.part()))
+  if 0 < not_coming.size < short.size
+      and fewest(not_coming, shelf) is some(for_some)
+      and for_some.sum() < for_all.sum() {
+    return (not_coming, for_some)
   }
 
-  if outlook.expected is not none { return Plan { action: :on_order, supplies, to_open: [] } }
-
-  enough = fewest(wants, shelf) else return Plan { action: :wait, supplies, to_open: [] }
-  copies = leaving_least(wants, shelf, outlook.lacking, enough)
-  proof needed_copies_help(wants, shelf, copies)
-  Plan { action: :open, supplies, to_open: openings(shelf, copies) }
+  (short, for_all)
 }
 
 // What stock is short of, and what each run offers toward it.
@@ -254,8 +286,10 @@ pub fn refusal_to_open(
   }
 
   theirs_first = shelf.sorted_by(run => run.run_id != run_id)
-  other =
-    openings(theirs_first, fewest(wants, theirs_first) else panic("the plan's copies would do"))
+  other = openings(
+    theirs_first,
+    fewest(best.made_up, theirs_first) else panic("the plan's copies would do"),
+  )
   if has_run(other, run_id) and copies_in(other) <= copies_in(best.to_open) {
     none
   } else {

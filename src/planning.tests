@@ -70,7 +70,7 @@ fn Drawn.wants(self) -> List<Want> {
 fn Drawn.outlook(self) -> Outlook {
   var lacking = Totals()
   for kind, count in @lacking { lacking[token(kind).part()] = count }
-  Outlook { lacking }
+  Outlook { coming: Set.of(@coming.map(kind => token(kind).part())), lacking }
 }
 
 fn Drawn.shelf(self) -> List<SealedRun> {

@@ -94,27 +94,18 @@ pub fn Situation.expected_days(self) -> List<Int?> {
   claim result.size == @queue.size
   claim every at, request in @queue { @is_right(request, result[..at], result[at]) }
 
-  coming = @coming()
+  schedule = @schedule()
 
   // What's needed by the requests that stock can fill, and then by each that's found to be on
   // order.
-  var taken = Map<Int, Int>()
-  for at, request in @queue {
-    invariant every part: Int {
-      (taken.get(part) else 0)
-        == @queue[..at].sum(each => if @can_fill(each) { each.need(part) } else { 0 })
-    }
-
-    if @has_stock_for(request) { request.add_to(edit taken) }
-  }
-
+  var taken = @needed_for_fills()
   var days = List<Int?>()
   for at, request in @queue {
     invariant days.size == at
     invariant every done in 0..at { @is_right(@queue[done], days[..done], days[done]) }
     invariant @is_demand(taken, days)
 
-    day = if @has_stock_for(request) { none } else { @day_for(request, taken, coming) }
+    day = if @has_stock_for(request) { none } else { @day_for(request, taken, schedule) }
     proof follows_the_rule(self, request, taken, days, day)
     if day is not none { request.add_to(edit taken) }
     days.push(day)
@@ -123,11 +114,35 @@ pub fn Situation.expected_days(self) -> List<Int?> {
   days
 }
 
+// The request's parts whose supply meets their demand in time. `earlier` has the expected days of
+// the requests ahead of it.
+pub fn Situation.coming(self, request: Waiting, earlier: [Int?]) -> List<Int> {
+  require earlier.size <= @queue.size
+  claim every part: Int {
+    result.has(part)
+      == (request.needs.has(part)
+        and @supply(part, request.send_by)
+          >= request.need(part) + @for_fills(part) + @promised(earlier, part))
+  }
+
+  var taken = @needed_for_fills()
+  for at, day in earlier {
+    invariant @is_demand(taken, earlier[..at])
+
+    if day is not none { @queue[at].add_to(edit taken) }
+  }
+
+  schedule = @schedule()
+  request.needs.keys().filter(part => {
+    @supply_by(part, request.send_by, schedule) >= request.needs[part] + (taken.get(part) else 0)
+  })
+}
+
 // Each part's largest shortfall on any request's last day, if it has one.
 pub fn Situation.lacking(self) -> Map<Int, Size> {
   require @queue.map(request => request.send_by).is_sorted()
 
-  schedule = @coming()
+  schedule = @schedule()
   var needed = Map<Int, Int>(), lacking = Map<Int, Size>()
   for request in @queue {
     request.add_to(edit needed)
@@ -140,6 +155,22 @@ pub fn Situation.lacking(self) -> Map<Int, Size> {
   lacking
 }
 
+fn Situation.needed_for_fills(self) -> Map<Int, Int> {
+  claim every part: Int { (result.get(part) else 0) == @for_fills(part) }
+
+  var taken = Map<Int, Int>()
+  for at, request in @queue {
+    invariant every part: Int {
+      (taken.get(part) else 0)
+        == @queue[..at].sum(each => if @can_fill(each) { each.need(part) } else { 0 })
+    }
+
+    if @has_stock_for(request) { request.add_to(edit taken) }
+  }
+
+  taken
+}
+
 fn Situation.supply_by(self, part: Int, day: Int, schedule: Map<Int, List<Arrival>>) -> Int {
   proved require @is_schedule(schedule)
   claim result == @supply(part, day)
@@ -150,7 +181,7 @@ fn Situation.supply_by(self, part: Int, day: Int, schedule: Map<Int, List<Arriva
 }
 
 // Each part's arrivals from today on, in order of their days.
-fn Situation.coming(self) -> Map<Int, List<Arrival>> {
+fn Situation.schedule(self) -> Map<Int, List<Arrival>> {
   claim @is_schedule(result)
 
   in_order = @arrivals.filter(arrival => arrival.day >= @today).sorted_by(arrival => arrival.day)
@@ -186,9 +217,9 @@ fn Situation.day_for(
   self,
   request: Waiting,
   taken: Map<Int, Int>,
-  coming: Map<Int, List<Arrival>>,
+  schedule: Map<Int, List<Arrival>>,
 ) -> Int? {
-  proved require @is_schedule(coming)
+  proved require @is_schedule(schedule)
   claim @is_first_day(request, taken, result)
 
   var latest = @today
@@ -204,7 +235,7 @@ fn Situation.day_for(
 
     lacking = count + (taken.get(part) else 0) - (@stock.get(part) else 0)
     if lacking > 0 {
-      day = first_day_with(lacking, coming.get(part) else []) else return none
+      day = first_day_with(lacking, schedule.get(part) else []) else return none
       latest = max(latest, day)
     }
   }

@@ -80,7 +80,13 @@ pub fn outlook_for(edit tx: Tx, id: Int) -> Outlook {
   at = ids.find(id) else panic("the request is waiting")
   var lacking = Totals()
   for part, count in situation.lacking() { lacking[parts[part]] = count }
-  Outlook { expected: situation.expected_days()[at].map(day => Date.from_day_number(day)), lacking }
+
+  days = situation.expected_days()
+  Outlook {
+    expected: days[at].map(day => Date.from_day_number(day)),
+    coming: Set.of(situation.coming(situation.queue[at], days[..at]).map(part => parts[part])),
+    lacking,
+  }
 }
 
 // The day that each request is expected, by id, if it's on order.

@@ -104,7 +104,7 @@ test "case 4: a request that stock can fill takes its pieces from one that would
   })
 }
 
-test "case 5: a request that an order doesn't cover is planned as if nothing were ordered" {
+test "case 5: a request that an order doesn't wholly cover leaves it to a later one" {
   with_server(() => {
     run = first_run()
     _ = order(run, day(10), [("dragon", 1)])

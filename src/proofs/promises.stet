@@ -11,10 +11,10 @@ spec fn due_by(arrivals: [Arrival], day: Int) -> Int {
   arrivals.sum(arrival => if arrival.day <= day { arrival.count } else { 0 })
 }
 
-spec fn Situation.is_schedule(self, coming: Map<Int, List<Arrival>>) -> Bool {
-  every part: Int { is_in_order(coming.get(part) else []) } and every part: Int {
+spec fn Situation.is_schedule(self, schedule: Map<Int, List<Arrival>>) -> Bool {
+  every part: Int { is_in_order(schedule.get(part) else []) } and every part: Int {
     every day: Int {
-      @supply(part, day) == (@stock.get(part) else 0) + due_by(coming.get(part) else [], day)
+      @supply(part, day) == (@stock.get(part) else 0) + due_by(schedule.get(part) else [], day)
     }
   }
 }
