@@ -100,10 +100,25 @@ pub fn ways(short: [Size], offers: [Offer], size: Size, stops_early: Bool = fals
     return if short.all(count => count == 0) { [[]] } else { [] }
   }
 
+  starts = ways([], offers, size - 1)
+  proof each_extends_a_start(short, offers, starts, size)
+
   var found = List<Way>()
-  for start in ways([], offers, size - 1) {
+  for done, start in starts {
+    invariant every way in found { way.size == size and is_way(short, offers, way) }
+    invariant every each in starts[..done] { is_extended(short, offers, each, offers.size, found) }
+
     left = List.filled_by(short.size, at => short[at] - start.sum(each => offers[each].gives[at]))
+    prove is_left(short, offers, start, left)
     for last in (start.last() else 0)..offers.size {
+      invariant every way in found { way.size == size and is_way(short, offers, way) }
+      invariant every each in starts[..done] {
+        is_extended(short, offers, each, offers.size, found)
+      }
+
+      invariant is_extended(short, offers, start, last, found)
+
+      proof one_more(short, offers, start, left, last)
       if start.count(each => each == last) < offers[last].sealed and offers[last].has_all(left) {
         found.push(start + [last])
       }
@@ -117,6 +132,7 @@ pub fn ways(short: [Size], offers: [Offer], size: Size, stops_early: Bool = fals
 
 fn Offer.has_all(self, counts: [Int]) -> Bool {
   require @gives.size >= counts.size
+  claim result == every at, count in counts { @gives_of(at) >= count }
 
   for at, count in counts {
     if @gives[at] < count { return false }
@@ -127,6 +143,9 @@ fn Offer.has_all(self, counts: [Int]) -> Bool {
 
 // How many copies the way takes of each offer.
 pub fn tally(offers: [Offer], way: Way) -> List<Size> {
+  claim result.size == offers.size
+  claim if are_in_stock(offers, way) { is_tally(way, result) }
+
   List.filled_by(offers.size, offer => way.count(each => each == offer))
 }
 

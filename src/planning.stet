@@ -97,13 +97,20 @@ pub fn plan(wants: [Want], shelf: [SealedRun], outlook: Outlook) -> Plan {
   }
 
   claim if result.action == :open {
+    any copies: [Size] { would_fill(wants, shelf, copies) }
+  }
+
+  claim if result.action == :open {
     any copies: [Size] {
-      result.to_open == openings(shelf, copies)
-        and would_fill(not_coming_of(wants, outlook.coming), shelf, copies)
+      would_fill(not_coming_of(wants, outlook.coming), shelf, copies)
+        and is_right_to_make_up(wants, shelf, outlook.coming, result.made_up, copies.sum())
         and is_best(result.made_up, shelf, copies)
+        and leaves_least(result.made_up, shelf, outlook.lacking, copies)
+        and result.to_open == openings(shelf, copies)
     }
   }
 
+  claim every want in result.made_up { wants.has(want) }
   claim every opening in result.to_open {
     any run in shelf {
       run.run_id == opening.run_id and run.sealed > 0 and run.helps(wants)
@@ -118,14 +125,26 @@ pub fn plan(wants: [Want], shelf: [SealedRun], outlook: Outlook) -> Plan {
   (made_up, enough) = to_make_up(wants, shelf, outlook.coming)
     else return Plan { action: :wait, supplies }
   copies = leaving_least(made_up, shelf, outlook.lacking, enough)
-  proof needed_copies_help(made_up, shelf, copies)
+  proof needed_copies_help(wants, made_up, shelf, copies)
   Plan { action: :open, supplies, to_open: openings(shelf, copies), made_up }
 }
 
 // The wants to open copies for, and how many copies of each run would do. It's all that are short,
 // unless it takes fewer copies to make up only those that aren't coming.
 fn to_make_up(wants: [Want], shelf: [SealedRun], coming: Set<Part>) -> (List<Want>, List<Size>)? {
+  claim if result is none {
+    every copies: [Size] { not would_fill(wants, shelf, copies) }
+  }
+
+  claim if result is some((made_up, enough)) {
+    is_right_to_make_up(wants, shelf, coming, made_up, enough.sum())
+      and is_best(made_up, shelf, enough)
+      and any copies: [Size] { would_fill(wants, shelf, copies) }
+  }
+
   short = wants.filter(want => picking.supply(want).short > 0)
+  prove short == short_of(wants)
+  proof only_the_short_matter(wants, shelf)
   for_all = try fewest(short, shelf)
   not_coming = short.filter(want => not coming.has(want.need.piece.part()))
   if 0 < not_coming.size < short.size
@@ -139,6 +158,7 @@ fn to_make_up(wants: [Want], shelf: [SealedRun], coming: Set<Part>) -> (List<Wan
 
 // What stock is short of, and what each run offers toward it.
 fn shortage(wants: [Want], shelf: [SealedRun]) -> (List<Size>, List<cover.Offer>) {
+  claim result.1.size == shelf.size
   claim every copies: [Size] {
     cover.makes_up(result.0, result.1, copies) == would_fill(wants, shelf, copies)
   }
@@ -172,18 +192,27 @@ fn fewest(wants: [Want], shelf: [SealedRun]) -> List<Size>? {
 // pieces lacking. On a tie, the runs with the most sealed copies can best spare them, and then the
 // older ones. If there are too many ways to try, it's `enough` itself.
 fn leaving_least(wants: [Want], shelf: [SealedRun], lacking: Totals, enough: [Size]) -> List<Size> {
+  proved require is_best(wants, shelf, enough)
+  claim result.sum() == enough.sum() and is_best(wants, shelf, result)
+  claim leaves_least(wants, shelf, lacking, result)
+
   (short, offers) = shortage(wants, shelf)
   if enough.sum() > cover.most_searched(offers) { return enough }
 
   ways = cover.ways(short, offers, enough.sum())
-  left = remainder.totals(lacking.values(), shelf.map(run => run.holding(lacking)), ways)
+  holdings = shelf.map(run => run.holding(lacking))
+  left = remainder.totals(lacking.values(), holdings, ways)
   least = left.min()
   best = List
       .filled_by(ways.size, at => at)
       .filter(at => some(left[at]) == least)
       .min_by(at => ways[at].map(run => (-shelf[run].sealed, shelf[run].run_id)).sorted())
     else panic("`enough` is one of the ways")
-  cover.tally(offers, ways[best])
+  copies = cover.tally(offers, ways[best])
+  proof cover.tallies_agree(short, offers, ways[best], copies)
+  proof as_few_are_best(wants, shelf, enough, copies)
+  proof least_of_ways(shelf, lacking, holdings, ways, best, copies)
+  copies
 }
 
 // The plan's action, from the totals in stock and in sealed copies. It doesn't choose any copies,
@@ -243,11 +272,62 @@ pub spec fn is_needed(wants: [Want], shelf: [SealedRun], copies: [Size], run: Se
 pub spec fn is_best(wants: [Want], shelf: [SealedRun], copies: [Size]) -> Bool {
   would_fill(wants, shelf, copies)
     and every at, run in shelf { copies[at] == 0 or is_needed(wants, shelf, copies, run) }
-    and every other: [Size] {
-      if would_fill(wants, shelf, other) and other.sum() <= if shelf.size <= 5 { 12 } else { 3 } {
-        copies.sum() <= other.sum()
-      }
+    and takes_at_least(wants, shelf, copies.sum())
+}
+
+pub spec fn is_within_limit(shelf: [SealedRun], copies: [Size]) -> Bool {
+  copies.sum() <= if shelf.size <= 5 { 12 } else { 3 }
+}
+
+pub spec fn takes_at_least(wants: [Want], shelf: [SealedRun], count: Int) -> Bool {
+  every other: [Size] {
+    if would_fill(wants, shelf, other) and is_within_limit(shelf, other) { count <= other.sum() }
+  }
+}
+
+// `count` copies are opened for `made_up`. That's all that's short, unless it takes fewer copies to
+// make up only what isn't coming.
+pub spec fn is_right_to_make_up(
+  wants: [Want],
+  shelf: [SealedRun],
+  coming: Set<Part>,
+  made_up: [Want],
+  count: Int,
+) -> Bool {
+  not_coming = not_coming_of(wants, coming)
+  (made_up == short_of(wants)
+      and (not_coming.is_empty() or takes_at_least(not_coming, shelf, count)))
+    or (made_up == not_coming
+      and not not_coming.is_empty()
+      and takes_at_least(wants, shelf, count + 1))
+}
+
+// How many of a part are in one of the run's copies.
+pub spec fn SealedRun.holds(self, part: Part) -> Int { leftovers.in_copy(@contents.values(), part) }
+
+// How many pieces are still lacking with so many copies of each run opened.
+pub spec fn left_lacking(shelf: [SealedRun], lacking: Totals, copies: [Size]) -> Int {
+  lacking.keys().sum(part => max((lacking.get(part) else 0) - held_by(shelf, copies, part), 0))
+}
+
+pub spec fn held_by(shelf: [SealedRun], copies: [Size], part: Part) -> Int {
+  range_list(0, shelf.size).sum(at => (copies.get(at) else 0) * shelf[at].holds(part))
+}
+
+// Within the limit, no equally few copies that would do leave fewer pieces lacking.
+pub spec fn leaves_least(
+  wants: [Want],
+  shelf: [SealedRun],
+  lacking: Totals,
+  copies: [Size],
+) -> Bool {
+  every other: [Size] {
+    if would_fill(wants, shelf, other)
+        and other.sum() == copies.sum()
+        and is_within_limit(shelf, other) {
+      left_lacking(shelf, lacking, copies) <= left_lacking(shelf, lacking, other)
     }
+  }
 }
 
 // Stock can't fill the wants, sealed copies can, and this run's have a piece that's short.
@@ -286,10 +366,9 @@ pub fn refusal_to_open(
   }
 
   theirs_first = shelf.sorted_by(run => run.run_id != run_id)
-  other = openings(
-    theirs_first,
-    fewest(best.made_up, theirs_first) else panic("the plan's copies would do"),
-  )
+  copies = fewest(best.made_up, theirs_first) else panic("the plan's copies would do")
+  proof needed_copies_help(wants, best.made_up, theirs_first, copies)
+  other = openings(theirs_first, copies)
   if has_run(other, run_id) and copies_in(other) <= copies_in(best.to_open) {
     none
   } else {
@@ -313,6 +392,10 @@ fn scarcest_first(lacking: [Supply], shelf: [SealedRun]) -> List<Supply> {
 
 fn openings(shelf: [SealedRun], copies: [Size]) -> List<Opening> {
   require copies.size == shelf.size
+
+  claim every opening in result {
+    any at, run in shelf { run.run_id == opening.run_id and copies[at] > 0 }
+  }
 
   claim every id: Int {
     result.sum(opening => if opening.run_id == id { opening.copies } else { 0 })
@@ -342,9 +425,18 @@ pub fn ranked(shelf: [SealedRun], lacking: Totals) -> List<SealedRun> {
 }
 
 fn SealedRun.holding(self, lacking: Totals) -> Holding {
+  claim is_holding(self, lacking, result)
+
   var held = Holding()
-  for _, content in @contents {
-    if lacking.position(content.piece.part()) is some(at) { held[at] = content.per_copy }
+  for line in 0..@contents.size {
+    invariant every number, part in lacking.keys() {
+      (held.get(number) else 0) == leftovers.in_copy(@contents.values()[..line], part)
+    }
+
+    content = @contents.value_at(line)
+    if lacking.position(content.piece.part()) is some(at) {
+      held.get_or_insert(at, 0) += content.per_copy
+    }
   }
 
   held

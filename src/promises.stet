@@ -87,6 +87,15 @@ pub proof fn no_piece_is_promised_twice(situation: Situation, part: Int, day: In
   can_pay_what_is_owed(situation, days, part, day)
 }
 
+// How far supply falls short, on `day`, of what the requests that are to be sent by then need.
+pub spec fn Situation.shortfall(self, part: Int, day: Int) -> Int {
+  needed_by(@queue, part, day) - @supply(part, day)
+}
+
+pub spec fn needed_by(queue: [Waiting], part: Int, day: Int) -> Int {
+  queue.sum(request => if request.send_by <= day { request.need(part) } else { 0 })
+}
+
 // ## Working it out
 
 // For each request in the queue, the day that it's expected if it's on order, and otherwise none.
@@ -116,7 +125,7 @@ pub fn Situation.expected_days(self) -> List<Int?> {
 
 // The request's parts whose supply meets their demand in time. `earlier` has the expected days of
 // the requests ahead of it.
-pub fn Situation.coming(self, request: Waiting, earlier: [Int?]) -> List<Int> {
+pub fn Situation.coming(self, request: Waiting, earlier: [Int?]) -> Set<Int> {
   require earlier.size <= @queue.size
   claim every part: Int {
     result.has(part)
@@ -133,23 +142,55 @@ pub fn Situation.coming(self, request: Waiting, earlier: [Int?]) -> List<Int> {
   }
 
   schedule = @schedule()
-  request.needs.keys().filter(part => {
-    @supply_by(part, request.send_by, schedule) >= request.needs[part] + (taken.get(part) else 0)
-  })
+  var parts = Set<Int>()
+  for part, count in request.needs {
+    demand = count + (taken.get(part) else 0)
+    if @supply_by(part, request.send_by, schedule) >= demand { parts.add(part) }
+  }
+
+  parts
 }
 
 // Each part's largest shortfall on any request's last day, if it has one.
 pub fn Situation.lacking(self) -> Map<Int, Size> {
-  require @queue.map(request => request.send_by).is_sorted()
+  require every at in 1..@queue.size { @queue[at - 1].send_by <= @queue[at].send_by }
+
+  // With what's lacking, there would be enough on every day, and with one less there wouldn't.
+  claim every part: Int, day: Int { @shortfall(part, day) <= (result.get(part) else 0) }
+  claim every part, count in result {
+    any request in @queue { @shortfall(part, request.send_by) >= count }
+  }
 
   schedule = @schedule()
   var needed = Map<Int, Int>(), lacking = Map<Int, Size>()
-  for request in @queue {
+  for at, request in @queue {
+    invariant every part: Int {
+      (needed.get(part) else 0) == @queue[..at].sum(each => each.need(part))
+    }
+
+    invariant @is_enough_for(@queue[..at], lacking)
+    invariant @is_no_more_than_short(lacking)
+
     request.add_to(edit needed)
+    spec lacking_before = lacking
+    proof all_ahead_are_due(@queue, at)
     for part, _ in request.needs {
+      invariant @is_no_more_than_short(lacking)
+      invariant every each: Int {
+        (lacking.get(each) else 0) >= (lacking_before.get(each) else 0)
+      }
+
+      invariant every done, _ in request.needs {
+        _rest.has(done)
+          or (lacking.get(done) else 0)
+            >= (needed.get(done) else 0) - @supply(done, request.send_by)
+      }
+
       shortfall = needed[part] - @supply_by(part, request.send_by, schedule)
       if shortfall > (lacking.get(part) else 0) { lacking[part] = shortfall }
     }
+
+    proof is_enough_for_one_more(self, at, needed, lacking_before, lacking)
   }
 
   lacking

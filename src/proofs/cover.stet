@@ -2,7 +2,7 @@
 // offers' positions, while the claims count the copies of each offer.
 part of cover
 
-spec fn times(chosen: [Size], index: Int) -> Int { chosen.count(each => each == index) }
+pub spec fn times(chosen: [Size], index: Int) -> Int { chosen.count(each => each == index) }
 
 spec fn are_in_stock(offers: [Offer], chosen: [Size]) -> Bool {
   every index in chosen { index < offers.size }
@@ -65,15 +65,13 @@ proof fn fewer_give_less(offers: [Offer], copies: [Size], fewer: [Size], index: 
   }
 }
 
-proof fn tallies_agree(short: [Size], offers: [Offer], chosen: [Size], copies: [Size]) {
-  require every index in chosen { index < offers.size }
-  claim if is_tally(chosen, copies) {
-    copies.sum() == chosen.size and every piece in 0..short.size {
-      given(offers, copies, piece) == given_by(offers, chosen, piece)
-    }
+pub proof fn tallies_agree(short: [Size], offers: [Offer], chosen: [Size], copies: [Size]) {
+  require copies.size == offers.size and is_tally(chosen, copies)
+  claim copies.sum() == chosen.size
+  claim every piece in 0..short.size {
+    given(offers, copies, piece) == given_by(offers, chosen, piece)
   }
 
-  if not is_tally(chosen, copies) { return }
   last = chosen.last() else {
     prove every piece in 0..short.size { given(offers, copies, piece) == 0 }
     return
@@ -117,4 +115,81 @@ pub proof fn one_less_is_too_few(short: [Size], offers: [Offer], copies: [Size])
       fewer_give_less(offers, copies, copies.with_item_at(index, copies[index] - 1), index)
     }
   }
+}
+
+// `left` is what the chosen copies leave short.
+spec fn is_left(short: [Size], offers: [Offer], chosen: [Size], left: [Int]) -> Bool {
+  left.size == short.size
+    and every piece, count in short { left[piece] == count - given_by(offers, chosen, piece) }
+}
+
+// `found` has each way that adds a last copy to `start`, of an offer before `end`.
+spec fn is_extended(short: [Size], offers: [Offer], start: [Size], end: Int, found: [Way]) -> Bool {
+  every last: Size {
+    if (start.last() else 0) <= last < end and is_way(short, offers, start + [last]) {
+      any way in found { way == start + [last] }
+    }
+  }
+}
+
+proof fn counts_one_more(chosen: [Size], last: Size) {
+  claim every index: Int {
+    times(chosen + [last], index) == times(chosen, index) + if index == last { 1 } else { 0 }
+  }
+}
+
+proof fn one_more(short: [Size], offers: [Offer], start: [Size], left: [Int], last: Size) {
+  require are_in_stock(offers, start) and is_left(short, offers, start, left) and last < offers.size
+  claim is_way(short, offers, start + [last])
+    == (times(start, last) < offers[last].sealed
+      and every piece, count in left { offers[last].gives_of(piece) >= count })
+
+  counts_one_more(start, last)
+}
+
+spec fn extends_one_of(short: [Size], offers: [Offer], starts: [Way], copies: [Size]) -> Bool {
+  any start in starts {
+    any last: Size {
+      (start.last() else 0) <= last < offers.size
+        and is_way(short, offers, start + [last])
+        and is_tally(start + [last], copies)
+    }
+  }
+}
+
+proof fn each_extends_a_start(short: [Size], offers: [Offer], starts: [Way], size: Int) {
+  require size > 0
+  require every fewer: [Size] {
+    if makes_up([], offers, fewer) and fewer.sum() == size - 1 { is_among(starts, fewer) }
+  }
+
+  claim every copies: [Size] {
+    if makes_up(short, offers, copies) and copies.sum() == size {
+      extends_one_of(short, offers, starts, copies)
+    }
+  } by {
+    extends_a_start(short, offers, starts, copies)
+  }
+}
+
+// Without a copy of their last offer, the copies are one of the starts.
+proof fn extends_a_start(short: [Size], offers: [Offer], starts: [Way], copies: [Size]) {
+  require makes_up(short, offers, copies) and copies.sum() > 0 and copies.size <= 1 << 48
+  require every fewer: [Size] {
+    if makes_up([], offers, fewer) and fewer.sum() == copies.sum() - 1 { is_among(starts, fewer) }
+  }
+
+  claim extends_one_of(short, offers, starts, copies)
+
+  last = copies.find_last_where(count => count > 0) else return
+  fewer = copies.with_item_at(last, copies[last] - 1)
+  prove makes_up([], offers, fewer) and fewer.sum() == copies.sum() - 1
+  prove is_among(starts, fewer)
+  start = starts.first_where(way => is_tally(way, fewer)) else return
+  counts_one_more(start, last)
+  prove is_tally(start + [last], copies)
+  tallies_agree(short, offers, start + [last], copies)
+  prove is_way(short, offers, start + [last])
+  if start.last() is some(before) { prove times(start, before) > 0 }
+  prove (start.last() else 0) <= last
 }

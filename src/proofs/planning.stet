@@ -93,10 +93,10 @@ proof fn one_less_holds_less(shelf: [SealedRun], copies: [Size], index: Int) {
   }
 }
 
-proof fn needed_copies_help(wants: [Want], shelf: [SealedRun], copies: [Size]) {
-  require is_best(wants, shelf, copies)
+proof fn needed_copies_help(wants: [Want], made_up: [Want], shelf: [SealedRun], copies: [Size]) {
+  require is_best(made_up, shelf, copies) and every want in made_up { wants.has(want) }
   claim every at, run in shelf {
-    if copies[at] > 0 { run.helps(wants) }
+    if copies[at] > 0 { run.sealed > 0 and run.helps(wants) }
   } by {
     if copies[at] > 0 { one_less_holds_less(shelf, copies, at) }
   }
@@ -108,4 +108,103 @@ proof fn all_copies_give_most(shelf: [SealedRun], copies: [Size]) {
       in_copies(shelf, copies, piece) <= in_copies(shelf, shelf.map(run => run.sealed), piece)
     }
   }
+}
+
+proof fn only_the_short_matter(wants: [Want], shelf: [SealedRun]) {
+  claim every copies: [Size] {
+    would_fill(short_of(wants), shelf, copies) == would_fill(wants, shelf, copies)
+  } by {
+    prove every piece: Piece { in_copies(shelf, copies, piece) >= 0 }
+  }
+}
+
+proof fn as_few_are_best(wants: [Want], shelf: [SealedRun], enough: [Size], copies: [Size]) {
+  require is_best(wants, shelf, enough) and is_within_limit(shelf, enough)
+  require would_fill(wants, shelf, copies) and copies.sum() == enough.sum()
+  require copies.size <= 1 << 48
+  claim is_best(wants, shelf, copies)
+
+  none_is_needless(wants, shelf, copies)
+}
+
+spec fn is_holding(run: SealedRun, lacking: Totals, holding: Holding) -> Bool {
+  every at, part in lacking.keys() { (holding.get(at) else 0) == run.holds(part) }
+}
+
+spec fn are_holdings(shelf: [SealedRun], lacking: Totals, holdings: [Holding]) -> Bool {
+  holdings.size == shelf.size and every at, run in shelf { is_holding(run, lacking, holdings[at]) }
+}
+
+proof fn least_of_ways(
+  shelf: [SealedRun],
+  lacking: Totals,
+  holdings: [Holding],
+  ways: [cover.Way],
+  best: Size,
+  copies: [Size],
+) {
+  require are_holdings(shelf, lacking, holdings)
+  require best < ways.size and copies.size == shelf.size and cover.is_tally(ways[best], copies)
+  require every way in ways {
+    remainder.left_by(lacking.values(), holdings, ways[best])
+      <= remainder.left_by(lacking.values(), holdings, way)
+  }
+
+  claim every other: [Size] {
+    if other.size == shelf.size and cover.is_among(ways, other) {
+      left_lacking(shelf, lacking, copies) <= left_lacking(shelf, lacking, other)
+    }
+  } by {
+    leaves_the_same(shelf, lacking, holdings, ways[best], copies)
+    if ways.first_where(way => cover.is_tally(way, other)) is some(way) {
+      leaves_the_same(shelf, lacking, holdings, way, other)
+    }
+  }
+}
+
+proof fn leaves_the_same(
+  shelf: [SealedRun],
+  lacking: Totals,
+  holdings: [Holding],
+  way: [Size],
+  copies: [Size],
+) {
+  require are_holdings(shelf, lacking, holdings)
+  require copies.size == shelf.size and cover.is_tally(way, copies)
+  claim remainder.left_by(lacking.values(), holdings, way) == left_lacking(shelf, lacking, copies)
+
+  prove every at, part in lacking.keys() {
+    remainder.left_of(lacking.values(), holdings, way, at)
+      == max((lacking.get(part) else 0) - held_by(shelf, copies, part), 0)
+  } by {
+    holds_the_same(shelf, holdings, way, copies, at, part)
+  }
+}
+
+proof fn holds_the_same(
+  shelf: [SealedRun],
+  holdings: [Holding],
+  way: [Size],
+  copies: [Size],
+  number: Int,
+  part: Part,
+) {
+  require every at, run in shelf { remainder.held(holdings, at, number) == run.holds(part) }
+  require copies.size == shelf.size and cover.is_tally(way, copies)
+  claim way.sum(run => remainder.held(holdings, run, number)) == held_by(shelf, copies, part)
+
+  last = way.last() else return
+  earlier = way[..way.size - 1]
+  prove every index: Int {
+    cover.times(way, index) == cover.times(earlier, index) + if index == last { 1 } else { 0 }
+  }
+
+  fewer = copies.with_item_at(last, copies[last] - 1)
+  holds_the_same(shelf, holdings, earlier, fewer, number, part)
+  sum_differs_at(
+    range_list(0, shelf.size),
+    last,
+    at => (copies.get(at) else 0) * shelf[at].holds(part),
+    at => (fewer.get(at) else 0) * shelf[at].holds(part),
+  )
 }

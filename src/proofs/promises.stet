@@ -81,3 +81,65 @@ proof fn can_pay_what_is_owed(situation: Situation, days: [Int?], part: Int, day
     }
   }
 }
+
+spec fn Situation.is_enough_for(self, head: [Waiting], lacking: Map<Int, Size>) -> Bool {
+  every part: Int, day: Int {
+    needed_by(head, part, day) - @supply(part, day) <= (lacking.get(part) else 0)
+  }
+}
+
+spec fn Situation.is_no_more_than_short(self, lacking: Map<Int, Size>) -> Bool {
+  every part, count in lacking {
+    any request in @queue { @shortfall(part, request.send_by) >= count }
+  }
+}
+
+proof fn all_ahead_are_due(queue: [Waiting], at: Size) {
+  require every later in 1..queue.size { queue[later - 1].send_by <= queue[later].send_by }
+  require at < queue.size
+  claim every part: Int {
+    queue[..at + 1].sum(each => each.need(part)) <= needed_by(queue, part, queue[at].send_by)
+  } by {
+    prove every earlier in 0..=at { queue[earlier].send_by <= queue[at].send_by }
+    prove queue[..at + 1].sum(each => each.need(part))
+      == needed_by(queue[..at + 1], part, queue[at].send_by)
+  }
+}
+
+// Supply never falls, so a request's own last day is the hardest of those that it counts toward.
+proof fn is_enough_for_one_more(
+  situation: Situation,
+  at: Size,
+  needed: Map<Int, Int>,
+  before: Map<Int, Size>,
+  lacking: Map<Int, Size>,
+) {
+  require at < situation.queue.size
+
+  spec head = situation.queue[..at + 1]
+  spec request = situation.queue[at]
+
+  require situation.is_enough_for(situation.queue[..at], before)
+  require every part: Int {
+    (needed.get(part) else 0) == head.sum(each => each.need(part))
+  }
+
+  require every part: Int { (lacking.get(part) else 0) >= (before.get(part) else 0) }
+  require every part, _ in request.needs {
+    (lacking.get(part) else 0)
+      >= (needed.get(part) else 0) - situation.supply(part, request.send_by)
+  }
+
+  claim situation.is_enough_for(head, lacking)
+
+  prove every part: Int, day: Int {
+    needed_by(head, part, day) - situation.supply(part, day) <= (lacking.get(part) else 0)
+  } by {
+    if request.send_by <= day and request.needs.has(part) {
+      prove situation.supply(part, request.send_by) <= situation.supply(part, day)
+      prove needed_by(head, part, day) <= head.sum(each => each.need(part))
+    } else {
+      prove needed_by(head, part, day) == needed_by(situation.queue[..at], part, day)
+    }
+  }
+}
