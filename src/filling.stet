@@ -18,8 +18,13 @@ import ./runs
 import ./stock { PickList, Source }
 
 pub fn add_routes(edit router: http.Router<Text>) {
-  router.query("GET /requests/:id/plan", show_plan)
-  router.change("POST /requests/:id/open", open_copy)
+  // The hardest plans compute for about a second, which is too near the usual limit on a slow or
+  // busy machine (test/hardest_plans.py).
+  router.with(http.Options { cpu: 10s }, group => {
+    group.query("GET /requests/:id/plan", show_plan)
+    group.change("POST /requests/:id/open", open_copy)
+  })
+
   router.change("POST /requests/:id/fill", fill)
 }
 
