@@ -32,7 +32,7 @@ fn wants_of(edit tx: Tx, id: Int) -> List<Want> {
   stock.wants(edit tx, requests.waiting_needs(edit tx, id))
 }
 
-// The runs that have sealed copies, in the order that it's best to open them.
+// The runs that have sealed copies, ranked for a plan.
 fn sealed_runs(edit tx: Tx, wants: [Want], lacking: Totals) -> List<SealedRun> {
   names = wants.map(want => want.need.piece.name) + lacking.map((part, _) => part.name)
   namesakes = runs.contents_named(edit tx, names)

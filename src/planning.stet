@@ -10,7 +10,8 @@ import ./picking { Supply, Want, fitting }
 import ./pieces { Batch, Content, Part, Piece }
 import ./remainder { Holding }
 
-// A run that could be opened. `contents` has at least the pieces that are wanted, by name.
+// A run that could be opened. `contents` has at least the pieces that are wanted or lacking, by
+// name.
 pub data SealedRun { run_id: Int, sealed: Size, contents: Map<Text, Content> }
 
 // What the orders and the rest of the queue mean for one request.
@@ -164,13 +165,13 @@ fn shortage(wants: [Want], shelf: [SealedRun]) -> (List<Size>, List<cover.Offer>
   }
 
   supplies = wants.map(want => picking.supply(want))
-  lacking = scarcest_first(supplies.filter(supply => supply.short > 0), shelf)
-  short = lacking.map(supply => Size(supply.short))
+  shortages = scarcest_first(supplies.filter(supply => supply.short > 0), shelf)
+  short = shortages.map(supply => Size(supply.short))
   offers = shelf.map(run => {
-    cover.Offer { sealed: run.sealed, gives: lacking.map(supply => run.gives(supply.need.piece)) }
+    cover.Offer { sealed: run.sealed, gives: shortages.map(supply => run.gives(supply.need.piece)) }
   })
 
-  proof is_same_problem(wants, shelf, lacking, short, offers)
+  proof is_same_problem(wants, shelf, shortages, short, offers)
   (short, offers)
 }
 
@@ -340,7 +341,7 @@ pub spec fn is_worth_opening(wants: [Want], shelf: [SealedRun], run_id: Int) -> 
 pub type Refusal = not_needed | on_order | short | wrong_run
 
 // Why a copy of this run may not be opened for the wants, or none if it may. The packer may name
-// another run than the plan's, if the plan that prefers it opens no more copies.
+// another run than the plan's, if preferring it makes up the same pieces with no more copies.
 pub fn refusal_to_open(
   wants: [Want],
   shelf: [SealedRun],
@@ -381,13 +382,14 @@ fn has_run(to_open: [Opening], run_id: Int) -> Bool { to_open.any(each => each.r
 fn copies_in(to_open: [Opening]) -> Int { to_open.sum(opening => Int(opening.copies)) }
 
 // With the scarcest piece first, the search rules out most combinations at a glance.
-fn scarcest_first(lacking: [Supply], shelf: [SealedRun]) -> List<Supply> {
-  claim every supply in result { lacking.has(supply) }
-  claim every supply in lacking { result.has(supply) }
+fn scarcest_first(shortages: [Supply], shelf: [SealedRun]) -> List<Supply> {
+  claim every supply in result { shortages.has(supply) }
+  claim every supply in shortages { result.has(supply) }
 
-  sources = lacking.map(supply => shelf.count(run => run.gives(supply.need.piece) >= supply.short))
-  order = List.filled_by(lacking.size, at => at).sorted_by(at => sources[at])
-  order.map(at => lacking[at])
+  sources =
+    shortages.map(supply => shelf.count(run => run.gives(supply.need.piece) >= supply.short))
+  order = List.filled_by(shortages.size, at => at).sorted_by(at => sources[at])
+  order.map(at => shortages[at])
 }
 
 fn openings(shelf: [SealedRun], copies: [Size]) -> List<Opening> {
@@ -413,9 +415,10 @@ fn SealedRun.gives(self, piece: Piece) -> Size {
   if content.piece.replaces(piece) { content.per_copy } else { 0 }
 }
 
-// Puts the runs that have sealed copies in the order that it's best to open them. A copy that
-// covers more of what's lacking saves opening another later, and among equals, the run with the
-// most copies can best spare one.
+// Puts the runs that have sealed copies in the order that a plan lists them, which is also the
+// order that it prefers them in if it has too many ways to try. A copy that covers more of what's
+// lacking saves opening another later, and among equals, the run with the most copies can best
+// spare one.
 pub fn ranked(shelf: [SealedRun], lacking: Totals) -> List<SealedRun> {
   // A run that was left out could make a player wait, or cost more copies.
   claim every run in shelf { run.sealed == 0 or result.has(run) }

@@ -1,14 +1,14 @@
 // Lemmas that carry cover.stet's claims, which are about plain numbers, over to runs and pieces.
 part of planning
 
-// `lacking` has the wants that stock is short of, in any order.
-spec fn are_lacking(wants: [Want], lacking: [Supply]) -> Bool {
-  every supply in lacking {
+// `shortages` has the wants that stock is short of, in any order.
+spec fn are_shortages(wants: [Want], shortages: [Supply]) -> Bool {
+  every supply in shortages {
     supply.short > 0 and any want in wants { is_shortage(want, supply) }
   }
     and every want in wants {
       fitting(want.lots, want.need.piece) >= want.need.count
-        or any supply in lacking { is_shortage(want, supply) }
+        or any supply in shortages { is_shortage(want, supply) }
     }
 }
 
@@ -17,30 +17,30 @@ spec fn is_shortage(want: Want, supply: Supply) -> Bool {
 }
 
 spec fn are_offers(
-  lacking: [Supply],
+  shortages: [Supply],
   shelf: [SealedRun],
   short: [Size],
   offers: [cover.Offer],
 ) -> Bool {
-  short.size == lacking.size
+  short.size == shortages.size
     and offers.size == shelf.size
-    and every piece, supply in lacking { short[piece] == supply.short }
+    and every piece, supply in shortages { short[piece] == supply.short }
     and every at, run in shelf {
-      offers[at].sealed == run.sealed and every piece, supply in lacking {
+      offers[at].sealed == run.sealed and every piece, supply in shortages {
         offers[at].gives_of(piece) == run.fitting(supply.need.piece)
       }
     }
 }
 
 proof fn gives_the_same(
-  lacking: [Supply],
+  shortages: [Supply],
   shelf: [SealedRun],
   short: [Size],
   offers: [cover.Offer],
   copies: [Size],
 ) {
-  require are_offers(lacking, shelf, short, offers)
-  claim every piece, supply in lacking {
+  require are_offers(shortages, shelf, short, offers)
+  claim every piece, supply in shortages {
     cover.given(offers, copies, piece) == in_copies(shelf, copies, supply.need.piece)
   }
 
@@ -50,15 +50,15 @@ proof fn gives_the_same(
 proof fn is_same_problem(
   wants: [Want],
   shelf: [SealedRun],
-  lacking: [Supply],
+  shortages: [Supply],
   short: [Size],
   offers: [cover.Offer],
 ) {
-  require are_lacking(wants, lacking) and are_offers(lacking, shelf, short, offers)
+  require are_shortages(wants, shortages) and are_offers(shortages, shelf, short, offers)
   claim every copies: [Size] {
     cover.makes_up(short, offers, copies) == would_fill(wants, shelf, copies)
   } by {
-    gives_the_same(lacking, shelf, short, offers, copies)
+    gives_the_same(shortages, shelf, short, offers, copies)
   }
 }
 
