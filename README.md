@@ -75,6 +75,20 @@ the kind or number of spaces. The message has both spellings, so copy the right 
 **A misspelling isn't caught:** "bleu" and "blue" are different labels, as are "cafe" and "café", and
 "darkblue" and "dark blue".
 
+## Which copies are opened
+
+A plan lists as few copies as it can. Among equally few, it takes those that together leave the
+fewest pieces lacking for all waiting requests. What orders will supply in time isn't lacking. On a
+tie it takes as many as possible from the run with the most sealed copies, then from the next, with
+the older run first among equals. A packer may open another run, if that takes no more copies.
+
+**This is exact for up to three copies, or a dozen when no more than five runs have sealed copies.**
+A larger plan has no needless copy, but another choice might take fewer, or leave less lacking.
+
+A request may be partly on order. If it takes fewer copies to make up only the short pieces that
+aren't coming in time, the plan lists the copies for only those, and a packer's choice of run goes
+by them too. Its `short` still has them all, so read the plan again once the copies are opened.
+
 ## If a player doesn't know their printing
 
 Leave `run_id` out of the request, or make it null. The player could own any run that has sold
@@ -126,7 +140,8 @@ A refusal is `{"error"}`, usually with a `code`. A write that's repeated with th
 `next`, to pass as `?after=`. There may be 100 runs, each with 1,000 kinds of piece, and 10,000 of
 each in a copy. At all of those limits, with the longest names, one request can take 700 MB and
 several seconds. With 2,000 waiting requests and 100 open orders, a plan or a page of the queue
-takes about 10 ms if each is for one kind of piece, and 1.5 s if each is for 1,000.
+takes about 10 ms if each is for one kind of piece, and a few seconds if each is for 1,000. A plan
+that compares every three copies of 99 runs, for 1,000 kinds of piece, takes about a second.
 
 ## What's proved, and what isn't
 
@@ -137,9 +152,13 @@ decision and replying with it, are only tested.
 Opening copies:
 - A copy is opened for a request only if loose parts and opened copies can't fill it, it isn't on
   order, and sealed copies can make up all that's short. The copy has a piece that's short.
-- The copies that a plan lists are enough, and none is needless. They're the fewest possible if three
-  will do, or a dozen when no more than five runs have sealed copies. That's for the one request:
-  opening few copies for all of the waiting requests together isn't proved.
+- An `open` plan's copies make up every short piece that isn't coming. They're for just those
+  pieces, or for all that are short, and none of them is needless for that.
+- Within the limit of three copies, or a dozen when no more than five runs have sealed copies,
+  they're the fewest possible, and no equally few that would do leave fewer pieces lacking. The
+  pieces that are coming are then left out exactly when some aren't, and that takes fewer copies.
+  That's for the one request: opening few copies for all of the waiting requests together isn't
+  proved.
 - A packer may always open a run that the plan names.
 
 Plans and picks:
@@ -158,6 +177,9 @@ Orders:
   request that's expected by then, and for those that stock can fill now. That's as the queue stands
   at the time. Nothing is reserved, so an expected day can later move or be lost, even if every order
   is on time.
+- A piece is coming exactly when its supply meets its demand by the request's `send_by`. How many
+  are lacking is the largest shortfall on any waiting request's `send_by`. When nothing is on order,
+  that's a plain subtraction, which is only tested.
 
 Players who don't know their printing, going by the sales that have been recorded:
 - The run that's assumed has sold copies, and one copy holds all that's asked for. It's the best
@@ -165,8 +187,8 @@ Players who don't know their printing, going by the sales that have been recorde
 - Support has to ask only if there's no such run, or two of them differ in a piece that's asked for.
 
 Rebuilds and extras:
-- Each run's count of rebuildable games is the most that stock allows, after what waiting players
-  need. Two runs may be counting the same pieces.
+- A printed run's count of rebuildable games is the most that stock allows, after what waiting
+  players need. Two runs may be counting the same pieces.
 - A rebuild takes no more than one game's pieces, and leaves as many of each as waiting players
   need. That the whole game was found, and that its run lists no piece twice, are checked on every
   call.
@@ -194,17 +216,20 @@ Labels:
 - A run's backs and pieces can't be changed, and it gains none once it has copies. A box's origin, a
   rebuilt game's run and what a filled request asked for can't be changed either.
 
-**Only tested.** Which box or run is preferred, which other runs a packer may open, that replies say
+**Only tested.** Which box is preferred, which run is on a tie or past the limit, which other runs a
+packer may open, which runs are listed as rebuildable or refused as not printed, that replies say
 what was saved, the amounts to order, what's outstanding or overdue, that ordered pieces aren't
 counted as stock, and who may call what. All but the last are compared with a plain model that knows
 what's in each box (src/model.tests). Its histories of orders end by delivering them when due, and
 filling each request on its expected day. Which orders are late, the default `send_by`, that a
 request is saved under the run that was named or chosen, and that a refused one saves nothing, have
 tests of their own. The server is also tested with packers acting at once, crashes, lost replies,
-the largest game and a queue of 2,000. The database doesn't check whether a request is on order, so
-another program could open a copy for one. Nor does it check which run was assumed.
+the largest game, the hardest plans and a queue of 2,000. The database doesn't check whether a
+request is on order, so another program could open a copy for one. Nor does it check which run was
+assumed.
 
-That any shortage of one kind of piece takes the fewest copies is tested on generated ones. Which
-runs are refused as lookalikes is compared with a model that knows what each label was meant to be
+That any shortage of one kind of piece takes the fewest copies is tested on generated ones, and
+plans for generated runs are compared with every choice of their copies. Which runs are refused as
+lookalikes is compared with a model that knows what each label was meant to be
 (src/spelling_model.tests), and is tested with managers acting at once. The database doesn't check
 for lookalikes, so another program could add one.
