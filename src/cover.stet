@@ -105,7 +105,6 @@ pub fn ways(short: [Size], offers: [Offer], size: Size, stops_early: Bool = fals
 
   var found = List<Way>()
   for done, start in starts {
-    invariant every way in found { way.size == size and is_way(short, offers, way) }
     invariant every each in starts[..done] { is_extended(short, offers, each, offers.size, found) }
 
     left = List.filled_by(short.size, at => short[at] - start.sum(each => offers[each].gives[at]))

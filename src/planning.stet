@@ -184,7 +184,6 @@ fn fewest(wants: [Want], shelf: [SealedRun]) -> List<Size>? {
 
   (short, offers) = shortage(wants, shelf)
   copies = try cover.choose(short, offers)
-  proof cover.one_less_is_too_few(short, offers, copies)
   proof none_is_needless(wants, shelf, copies)
   copies
 }

@@ -169,13 +169,11 @@ pub fn Situation.lacking(self) -> Map<Int, Size> {
     }
 
     invariant @is_enough_for(@queue[..at], lacking)
-    invariant @is_no_more_than_short(lacking)
 
     request.add_to(edit needed)
     spec lacking_before = lacking
     proof all_ahead_are_due(@queue, at)
     for part, _ in request.needs {
-      invariant @is_no_more_than_short(lacking)
       invariant every each: Int {
         (lacking.get(each) else 0) >= (lacking_before.get(each) else 0)
       }

@@ -28,7 +28,6 @@ pub fn totals(lacking: [Size], holdings: [Holding], ways: [Way]) -> List<Int> {
   var opened = Way(), left = copy whole, found = List<Int>()
   for done, way in ways {
     invariant found.size == done
-    invariant every at in 0..done { found[at] == left_by(lacking, holdings, ways[at]) }
     invariant left.is_after(lacking, holdings, opened)
 
     (start, last) = (way[..way.size - 1], way[way.size - 1])
@@ -88,7 +87,6 @@ fn Remainder.open(edit self, holding: Holding) {
 
   @total = @total_after(holding)
   for part, count in holding {
-    invariant @counts.size == (old @counts).size
     invariant every at, left in @counts {
       left == if _rest.has(at) { (old @counts)[at] } else { (old self).count_after(holding, at) }
     }

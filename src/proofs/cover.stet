@@ -104,19 +104,6 @@ proof fn fewest_are_needed(short: [Size], offers: [Offer], copies: [Size]) {
   }
 }
 
-pub proof fn one_less_is_too_few(short: [Size], offers: [Offer], copies: [Size]) {
-  require copies.size == offers.size
-  claim every index, offer in offers {
-    if copies[index] > 0 and is_needed(short, offers, copies, offer) {
-      not makes_up(short, offers, copies.with_item_at(index, copies[index] - 1))
-    }
-  } by {
-    if copies[index] > 0 {
-      fewer_give_less(offers, copies, copies.with_item_at(index, copies[index] - 1), index)
-    }
-  }
-}
-
 // `left` is what the chosen copies leave short.
 spec fn is_left(short: [Size], offers: [Offer], chosen: [Size], left: [Int]) -> Bool {
   left.size == short.size
@@ -132,19 +119,11 @@ spec fn is_extended(short: [Size], offers: [Offer], start: [Size], end: Int, fou
   }
 }
 
-proof fn counts_one_more(chosen: [Size], last: Size) {
-  claim every index: Int {
-    times(chosen + [last], index) == times(chosen, index) + if index == last { 1 } else { 0 }
-  }
-}
-
 proof fn one_more(short: [Size], offers: [Offer], start: [Size], left: [Int], last: Size) {
   require are_in_stock(offers, start) and is_left(short, offers, start, left) and last < offers.size
   claim is_way(short, offers, start + [last])
     == (times(start, last) < offers[last].sealed
       and every piece, count in left { offers[last].gives_of(piece) >= count })
-
-  counts_one_more(start, last)
 }
 
 spec fn extends_one_of(short: [Size], offers: [Offer], starts: [Way], copies: [Size]) -> Bool {
@@ -183,13 +162,8 @@ proof fn extends_a_start(short: [Size], offers: [Offer], starts: [Way], copies: 
 
   last = copies.find_last_where(count => count > 0) else return
   fewer = copies.with_item_at(last, copies[last] - 1)
-  prove makes_up([], offers, fewer) and fewer.sum() == copies.sum() - 1
-  prove is_among(starts, fewer)
   start = starts.first_where(way => is_tally(way, fewer)) else return
-  counts_one_more(start, last)
-  prove is_tally(start + [last], copies)
   tallies_agree(short, offers, start + [last], copies)
   prove is_way(short, offers, start + [last])
   if start.last() is some(before) { prove times(start, before) > 0 }
-  prove (start.last() else 0) <= last
 }

@@ -1,4 +1,5 @@
-// Lemmas that carry cover.stet's claims, which are about plain numbers, over to runs and pieces.
+// Lemmas that carry the claims of cover.stet and remainder.stet, which are about plain numbers,
+// over to runs and pieces.
 part of planning
 
 // `shortages` has the wants that stock is short of, in any order.
@@ -97,8 +98,6 @@ proof fn needed_copies_help(wants: [Want], made_up: [Want], shelf: [SealedRun], 
   require is_best(made_up, shelf, copies) and every want in made_up { wants.has(want) }
   claim every at, run in shelf {
     if copies[at] > 0 { run.sealed > 0 and run.helps(wants) }
-  } by {
-    if copies[at] > 0 { one_less_holds_less(shelf, copies, at) }
   }
 }
 
@@ -155,6 +154,7 @@ proof fn least_of_ways(
       left_lacking(shelf, lacking, copies) <= left_lacking(shelf, lacking, other)
     }
   } by {
+    // Both choices are among the ways, and each leaves as much as its way does.
     leaves_the_same(shelf, lacking, holdings, ways[best], copies)
     if ways.first_where(way => cover.is_tally(way, other)) is some(way) {
       leaves_the_same(shelf, lacking, holdings, way, other)
@@ -195,10 +195,6 @@ proof fn holds_the_same(
 
   last = way.last() else return
   earlier = way[..way.size - 1]
-  prove every index: Int {
-    cover.times(way, index) == cover.times(earlier, index) + if index == last { 1 } else { 0 }
-  }
-
   fewer = copies.with_item_at(last, copies[last] - 1)
   holds_the_same(shelf, holdings, earlier, fewer, number, part)
   sum_differs_at(

@@ -88,12 +88,6 @@ spec fn Situation.is_enough_for(self, head: [Waiting], lacking: Map<Int, Size>) 
   }
 }
 
-spec fn Situation.is_no_more_than_short(self, lacking: Map<Int, Size>) -> Bool {
-  every part, count in lacking {
-    any request in @queue { @shortfall(part, request.send_by) >= count }
-  }
-}
-
 proof fn all_ahead_are_due(queue: [Waiting], at: Size) {
   require every later in 1..queue.size { queue[later - 1].send_by <= queue[later].send_by }
   require at < queue.size
@@ -101,8 +95,6 @@ proof fn all_ahead_are_due(queue: [Waiting], at: Size) {
     queue[..at + 1].sum(each => each.need(part)) <= needed_by(queue, part, queue[at].send_by)
   } by {
     prove every earlier in 0..=at { queue[earlier].send_by <= queue[at].send_by }
-    prove queue[..at + 1].sum(each => each.need(part))
-      == needed_by(queue[..at + 1], part, queue[at].send_by)
   }
 }
 
@@ -134,12 +126,5 @@ proof fn is_enough_for_one_more(
 
   prove every part: Int, day: Int {
     needed_by(head, part, day) - situation.supply(part, day) <= (lacking.get(part) else 0)
-  } by {
-    if request.send_by <= day and request.needs.has(part) {
-      prove situation.supply(part, request.send_by) <= situation.supply(part, day)
-      prove needed_by(head, part, day) <= head.sum(each => each.need(part))
-    } else {
-      prove needed_by(head, part, day) == needed_by(situation.queue[..at], part, day)
-    }
   }
 }
