@@ -216,17 +216,17 @@ Labels:
 - A run's backs and pieces can't be changed, and it gains none once it has copies. A box's origin, a
   rebuilt game's run and what a filled request asked for can't be changed either.
 
-**Only tested.** Which box is preferred, which run is on a tie or past the limit, which other runs a
-packer may open, which runs are listed as rebuildable or refused as not printed, that replies say
-what was saved, the amounts to order, what's outstanding or overdue, that ordered pieces aren't
-counted as stock, and who may call what. All but the last are compared with a plain model that knows
-what's in each box (src/model.tests). Its histories of orders end by delivering them when due, and
-filling each request on its expected day. Which orders are late, the default `send_by`, that a
-request is saved under the run that was named or chosen, and that a refused one saves nothing, have
-tests of their own. The server is also tested with packers acting at once, crashes, lost replies,
-the largest game, the hardest plans and a queue of 2,000. The database doesn't check whether a
-request is on order, so another program could open a copy for one. Nor does it check which run was
-assumed.
+**Only tested.** Which box is preferred, which runs are chosen on a tie or past the limit, which
+other runs a packer may open, which runs are listed as rebuildable or refused as not printed, that
+replies say what was saved, the amounts to order, what's outstanding or overdue, that ordered pieces
+aren't counted as stock, and who may call what. All but the last are compared with a plain model
+that knows what's in each box (src/model.tests). Its histories of orders end by delivering them when
+due, and filling each request on its expected day. Which orders are late, the default `send_by`,
+that a request is saved under the run that was named or chosen, and that a refused one saves
+nothing, have tests of their own. The server is also tested with packers acting at once, crashes,
+lost replies, the largest game, the hardest plans and a queue of 2,000. The database doesn't check
+whether a request is on order, so another program could open a copy for one. Nor does it check which
+run was assumed.
 
 That any shortage of one kind of piece takes the fewest copies is tested on generated ones, and
 plans for generated runs are compared with every choice of their copies. Which runs are refused as
