@@ -2,8 +2,8 @@ import keys
 import tasks
 import server/scenarios { kill, start }
 import ./studio {
-  ask, deliver, held_in, hire, manager, picks_in, plan_for, print_run, run_of, send_out, take_back,
-  sealed_copies, test_keys, to_open, unseal, with_server,
+  ask, deliver, held_in, hire, manager, move_copies, picks_in, plan_for, print_run, run_of,
+  send_out, take_back, sealed_copies, test_keys, to_open, unseal, with_server,
 }
 
 with scenarios, Keys, keys.KeyChecks = test_keys()
@@ -198,6 +198,49 @@ test "a run's last copies are opened only if that leaves fewer pieces lacking" {
 
     _ = ask(theirs, [("coin", 10)])
     expect to_open(request) == ["2 of run 2"]
+  })
+}
+
+test "past the limit runs are preferred one at a time, and within it copies are judged together" {
+  with_server(() => {
+    theirs = run_of([("coin", 4)], "sold out")
+    _ = run_of([("coin", 1)], "plenty", sealed: 100)
+    with_die = run_of([("coin", 1), ("die", 1)], "with a die", sealed: 3)
+    for id in 4..=7 { _ = run_of([("coin", 1)], "run {id}", sealed: 10) }
+    (request, _) = (ask(theirs, [("coin", 4)]), ask(with_die, [("die", 1)]))
+    expect to_open(request) == ["3 of run 3", "1 of run 2"]
+
+    // That leaves five runs with sealed copies.
+    expect move_copies(7, "lost", 10).status() == 200
+    expect to_open(request) == ["1 of run 3", "3 of run 2"]
+  })
+}
+
+test "a tie goes to the run with most copies and then the older, but a packer may open another" {
+  with_server(() => {
+    theirs = run_of([("coin", 5)], "sold out")
+    for at, sealed in [2, 3, 3] { _ = run_of([("coin", 1)], "run {at + 2}", sealed) }
+    request = ask(theirs, [("coin", 5)])
+    expect to_open(request) == ["3 of run 3", "2 of run 4"]
+
+    expect unseal(request, 2).status() == 201
+    expect to_open(request) == ["3 of run 3", "1 of run 4"]
+  })
+}
+
+test "a closed request is refused before an unknown run, and that before a needless copy" {
+  with_server(() => {
+    run = run_of([("coin", 1)], "first", sealed: 10)
+    _ = deliver(run, [("coin", 1)])
+    request = ask(run, [("coin", 1)])
+    needless = unseal(request, run)
+    expect needless.status() == 409 and needless.text_at("code") == "not_needed"
+    expect unseal(request, 99).status() == 404
+
+    _ = manager().post("/requests/{request}/cancel", "")
+    for reply in [unseal(request, 99), plan_for(request)] {
+      expect reply.status() == 409 and reply.text_at("code") == "not_waiting"
+    }
   })
 }
 

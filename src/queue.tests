@@ -150,6 +150,22 @@ test "pieces that orders will bring in time don't sway which run is opened" {
   })
 }
 
+test "pieces that orders won't bring in time still sway which run is opened" {
+  with_server(() => {
+    first = run_of([("dragon", 1), ("coin", 3)], "first", sealed: 10)
+    second = run_of([("dragon", 1), ("die", 1)], "second", sealed: 10)
+    (a, b) = (ask(first, [("dragon", 1)]), ask(first, [("coin", 3)]))
+    _ = ask(second, [("die", 1)])
+    expect to_open(a) == ["1 of run 1"]
+
+    id = order(first, day(-1), [("coin", 3)])
+    expect to_open(a) == ["1 of run 1"]
+    expect move_order(id, day(22)).status() == 204 and to_open(a) == ["1 of run 1"]
+    expect move_order(id, day(0)).status() == 204 and to_open(a) == ["1 of run 2"]
+    expect set_deadline(b, day(-1)).status() == 204 and to_open(a) == ["1 of run 1"]
+  })
+}
+
 // Run 1 is sold out, run 2 has only its elf, and run 3 only its coin. Order 1 is for elves. Returns
 // a request for both pieces.
 fn ask_for_elf_and_coin(sealed_elves: Int, due: Int) -> Int {

@@ -146,3 +146,16 @@ test "a returned copy shows that its run is printed, but spares don't" {
     expect spotted() == `[{"run_id":2,"games":1}]` and reassemble(next).status() == 201
   })
 }
+
+test "a run whose copies were all lost is printed, and can still be deleted" {
+  with_server(() => {
+    for name in ["first", "second"] {
+      expect move_copies(run_of([("coin", 1)], name, sealed: 5), "lost", 5).status() == 200
+    }
+
+    _ = deliver(1, [("coin", 1)])
+    expect spotted() == `[{"run_id":1,"games":1},{"run_id":2,"games":1}]`
+    expect manager().delete("/runs/2").status() == 204
+    expect spotted() == `[{"run_id":1,"games":1}]`
+  })
+}

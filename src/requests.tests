@@ -240,6 +240,27 @@ test "every 400 comes before run_needed" {
   })
 }
 
+test "a NUL is refused after a named run's pieces are checked, and before a run is assumed" {
+  with_server(() => {
+    run = run_of([("coin", 20)], "first", sealed: 1)
+    sell(run, 1)
+    (named, nul) = (`"run_id":1,`, `"note":"a\u0000b",`)
+    expect is_refused(ask_for_coins(21, "{named}{nul}"), 400, "more_than_a_copy")
+    for reply in [ask_for_coins(1, "{named}{nul}"), ask_for_coins(1, nul), ask_for_coins(21, nul)] {
+      expect reply.status() == 400 and reply.body == `{"error":"a value is invalid"}`
+    }
+
+    expect request_count() == 0
+    expect deadline_of(ask_for_coins(1, `"run_id":1,"send_by":null,`).int_at("id")) == day(21)
+  })
+}
+
+// `fields` is JSON, with a comma after each.
+fn ask_for_coins(count: Int, fields: Str) -> Reply {
+  usual = `"player":"Robin","address":"1 Elm Row"`
+  manager().post("/requests", "\{{fields}{usual},\"pieces\":{pieces_json([("coin", count)])}}")
+}
+
 test "support has to ask if the player's card could have other backs, or their piece another design" {
   with_three_runs(() => {
     (teal, metal) = (print_run("teal", 1, backs: "teal"), print_run("metal", 1, coins: "metal"))

@@ -130,6 +130,17 @@ test "a control character or a blank Braille cell doesn't hide a lookalike" {
   })
 }
 
+test "a blank Braille cell may end a label, and case follows the rules for all languages" {
+  with_server(() => {
+    dragon = [piece_json("dragon")]
+    for backs in ["teal\u{2800}", "fire", "ışık", "IŞIK"] {
+      expect enter("with {backs}", backs, dragon).status() == 201
+    }
+
+    for backs in ["teal", "\u{fb01}re"] { expect is_lookalike(enter("other", backs, dragon)) }
+  })
+}
+
 test "backs that lack a space are other backs" {
   with_first_run(() => {
     other = enter("other", "darkblue", first_pieces()).int_at("id")
