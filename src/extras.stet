@@ -6,7 +6,7 @@ import server/http
 import server/verbs { Verbs }
 import ./access { Colleague }
 import ./forecast { History, Outlook }
-import ./leftovers { count_of }
+import ./pieces { count_of }
 import ./runs
 import ./shelf { Copies }
 import ./totals

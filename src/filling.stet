@@ -9,8 +9,8 @@ import server/verbs { Verbs }
 import ./access { Colleague, Packer }
 import ./boxes
 import ./items { Item }
-import ./leftovers { Totals }
 import ./picking { Want }
+import ./pieces { Totals }
 import ./planning { Action, Opening, Outlook, SealedRun }
 import ./queue
 import ./requests

@@ -1,11 +1,6 @@
 // How many complete games the leftovers can make, and which pieces go into one.
 import ./picking { Supply, Want }
-import ./pieces { Content, Part }
-
-// Counts of parts. One that isn't listed counts as 0.
-pub type Totals = Map<Part, Size>
-
-pub fn count_of(totals: Totals, part: Part) -> Size { totals.get(part) else 0 }
+import ./pieces { Content, Part, Totals, count_of, in_copy }
 
 // What waiting players need is set aside first, or a rebuilt game would be opened again for them.
 pub fn complete_games(contents: [Content], stock: Totals, waiting: Totals) -> Int {
@@ -67,10 +62,6 @@ pub spec fn taken(supplies: [Supply], part: Part) -> Int {
   supplies.sum(supply => {
     supply.picks.sum(pick => if pick.lot.piece.part() == part { pick.count } else { 0 })
   })
-}
-
-pub spec fn in_copy(contents: [Content], part: Part) -> Int {
-  contents.sum(content => if content.piece.part() == part { content.per_copy } else { 0 })
 }
 
 // The picks are all that a copy holds, and nothing else.

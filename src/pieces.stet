@@ -1,4 +1,4 @@
-// What a piece is, and when one can stand in for another.
+// What a piece is, when one can stand in for another, and how those that can are counted together.
 import json { Json }
 import sql { Row }
 import unicode
@@ -47,6 +47,16 @@ pub fn Piece.part(self) -> Part {
 
 pub proof fn a_part_is_what_replaces(a: Piece, b: Piece) {
   claim (a.part() == b.part()) == a.replaces(b)
+}
+
+// Counts of parts. One that isn't listed counts as 0.
+pub type Totals = Map<Part, Size>
+
+pub fn count_of(totals: Totals, part: Part) -> Size { totals.get(part) else 0 }
+
+// How many of a part are in one copy.
+pub spec fn in_copy(contents: [Content], part: Part) -> Int {
+  contents.sum(content => if content.piece.part() == part { content.per_copy } else { 0 })
 }
 
 test "backs keep cards apart, but not other pieces" {

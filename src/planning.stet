@@ -5,9 +5,8 @@ part proofs/planning
 import json { Json }
 import time { Date }
 import ./cover
-import ./leftovers { Totals, count_of }
 import ./picking { Supply, Want, fitting }
-import ./pieces { Batch, Content, Part, Piece }
+import ./pieces { Batch, Content, Part, Piece, Totals, count_of, in_copy }
 import ./remainder { Holding }
 
 // A run that could be opened. `contents` has at least the pieces that are wanted or lacking, by
@@ -303,7 +302,7 @@ pub spec fn is_right_to_make_up(
 }
 
 // How many of a part are in one of the run's copies.
-pub spec fn SealedRun.holds(self, part: Part) -> Int { leftovers.in_copy(@contents.values(), part) }
+pub spec fn SealedRun.holds(self, part: Part) -> Int { in_copy(@contents.values(), part) }
 
 // How many pieces are still lacking with so many copies of each run opened.
 pub spec fn left_lacking(shelf: [SealedRun], lacking: Totals, copies: [Size]) -> Int {
@@ -432,7 +431,7 @@ fn SealedRun.holding(self, lacking: Totals) -> Holding {
   var held = Holding()
   for line in 0..@contents.size {
     invariant every number, part in lacking.keys() {
-      (held.get(number) else 0) == leftovers.in_copy(@contents.values()[..line], part)
+      (held.get(number) else 0) == in_copy(@contents.values()[..line], part)
     }
 
     content = @contents.value_at(line)

@@ -9,9 +9,8 @@ import server/verbs { Verbs }
 import ./access { Colleague }
 import ./dates
 import ./items { Item }
-import ./leftovers { Totals }
 import ./orders
-import ./pieces { Batch, Part, Piece }
+import ./pieces { Batch, Part, Piece, Totals }
 import ./planning { Action, Outlook }
 import ./promises { Arrival, Situation, Waiting }
 import ./requests { Request }

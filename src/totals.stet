@@ -2,9 +2,8 @@
 import sql { Row }
 import server/db { Tx }
 import ./access
-import ./leftovers { Totals, count_of }
 import ./orders
-import ./pieces { Piece }
+import ./pieces { Piece, Totals, count_of }
 import ./runs
 
 data Subtotal is Row { run_id: Int, name: Text, count: Int }
