@@ -52,12 +52,12 @@ fn list_boxes(_: Colleague, paging: owned.Wanted<100>) -> Page<Summary> {
   db.page<Summary>(summaries().where("pieces_left > 0"), "id", paging.page())
 }
 
-data Remainder is Json, Row { piece: Text, count: Int, missing: Int }
-data BoxView is Json { box: Summary, contents: List<Remainder> }
+data PieceInBox is Json, Row { piece: Text, count: Int, missing: Int }
+data BoxView is Json { box: Summary, contents: List<PieceInBox> }
 
 fn show_box(_: Colleague, edit tx: Tx, id: Int) -> BoxView {
   box = error.found(tx.find<Summary>(summaries(), id))
-  contents = tx.all<Remainder>("""
+  contents = tx.all<PieceInBox>("""
     select c.name as piece, coalesce(l.count, 0) as count,
       c.per_copy - coalesce(l.count, 0) as missing
     from {access.contents()} c left join {access.lots()} l on l.box_id = {id} and l.name = c.name
@@ -102,10 +102,10 @@ pub fn open_sealed(packer: Packer, edit tx: Tx, run_id: Int, request_id: Int) ->
 data NewLot is Row { box_id: Int, run_id: Int, name: Text, count: Int }
 
 fn add_lots(packer: Packer, edit tx: Tx, box: Added, contents: [Content], less: [Batch]) {
-  lacking = Map.of(less, batch => (batch.piece.name, batch.count))
+  missing = Map.of(less, batch => (batch.piece.name, batch.count))
   lots = contents.map(content => {
     piece = content.piece
-    count = content.per_copy - (lacking.get(piece.name) else 0)
+    count = content.per_copy - (missing.get(piece.name) else 0)
     NewLot { box_id: box.id, run_id: piece.run_id, name: piece.name, count }
   })
 

@@ -132,7 +132,7 @@ test "the database refuses to open a copy if all the stock that fits is enough" 
   })
 }
 
-test "the database refuses to open a copy that has nothing that the player lacks" {
+test "the database refuses to open a copy that has nothing that stock is short of" {
   with_server(() => {
     _ = print_run("teal backs, metal coins", sealed: 1, backs: "teal", coins: "metal")
     theirs = print_run("theirs")

@@ -5,7 +5,7 @@ import server/db { Tx }
 import server/http
 import server/verbs { Verbs }
 import ./access { Colleague }
-import ./forecast { History, Outlook }
+import ./forecast { History, Reasons }
 import ./pieces { count_of }
 import ./runs
 import ./shelf { Copies }
@@ -13,30 +13,30 @@ import ./totals
 
 pub fn add_routes(edit router: http.Router<Text>) { router.query("GET /runs/:id/extras", suggest) }
 
-data Printing is http.Query { copies: Copies }
-data Extra { piece: Text, order: Int, because: Outlook }
+data PrintSize is http.Query { copies: Copies }
+data Extra { piece: Text, order: Int, because: Reasons }
 data Extras is Json { items: List<Extra> }
 
 // The run is the one to be printed, since its backs and designs decide whom its extras can serve.
-fn suggest(_: Colleague, edit tx: Tx, id: Int, printing: Printing) -> Extras {
+fn suggest(_: Colleague, edit tx: Tx, id: Int, size: PrintSize) -> Extras {
   contents = runs.contents_of(edit tx, id)
   histories = histories_for(edit tx, id)
   waiting = totals.waiting(edit tx)
-  gaps = totals.lacking_in_nearly_whole_boxes(edit tx)
+  missing = totals.missing_from_nearly_whole_boxes(edit tx)
   on_hand = totals.outside_nearly_whole_boxes(edit tx)
   on_order = totals.on_order(edit tx)
 
   extras = contents.map(content => {
     (name, part) = (content.piece.name, content.piece.part())
-    outlook = Outlook {
-      expected: forecast.expected_requests(histories[name], printing.copies, content.per_copy),
+    because = Reasons {
+      expected: forecast.expected_requests(histories[name], size.copies, content.per_copy),
       waiting: count_of(waiting, part),
-      to_complete_boxes: count_of(gaps, part),
+      to_complete_boxes: count_of(missing, part),
       on_hand: count_of(on_hand, part),
       on_order: count_of(on_order, part),
     }
 
-    Extra { piece: name, order: outlook.to_order(), because: outlook }
+    Extra { piece: name, order: because.to_order(), because }
   })
 
   Extras { items: extras.filter(extra => extra.order > 0).sorted_by(extra => -extra.order) }

@@ -21,16 +21,17 @@ pub fn expected_requests(history: History, copies: Size, per_copy: PerCopy) -> S
   min((history.requested * copies).ceil_div(history.sold), copies * per_copy)
 }
 
-pub data Outlook {
+// What the number to order is worked out from.
+pub data Reasons {
   expected: Size,
   waiting: Size,
-  // What nearly whole boxes lack, since each of those is a game to win back.
+  // What's missing from nearly whole boxes, since each of those is a game to win back.
   to_complete_boxes: Size,
   on_hand: Size,  // What's loose, or in boxes that aren't nearly whole.
   on_order: Size,
 }
 
-pub fn Outlook.to_order(self) -> Int {
+pub fn Reasons.to_order(self) -> Int {
   max(@expected + @waiting + @to_complete_boxes - @on_hand - @on_order, 0)
 }
 
@@ -38,11 +39,11 @@ expect expected_requests(History { requested: 3, sold: 2_000 }, 3_000, 1) == 5
 expect expected_requests(History { requested: 3, sold: 0 }, 3_000, 1) == 0
 expect expected_requests(History { requested: 90, sold: 1 }, 10, 2) == 20
 
-expect Outlook { expected: 5, waiting: 2, to_complete_boxes: 1, on_hand: 3, on_order: 0 }.to_order()
+expect Reasons { expected: 5, waiting: 2, to_complete_boxes: 1, on_hand: 3, on_order: 0 }.to_order()
   == 5
 
-expect Outlook { expected: 5, waiting: 2, to_complete_boxes: 1, on_hand: 3, on_order: 4 }.to_order()
+expect Reasons { expected: 5, waiting: 2, to_complete_boxes: 1, on_hand: 3, on_order: 4 }.to_order()
   == 1
 
-expect Outlook { expected: 5, waiting: 0, to_complete_boxes: 0, on_hand: 9, on_order: 0 }.to_order()
+expect Reasons { expected: 5, waiting: 0, to_complete_boxes: 0, on_hand: 9, on_order: 0 }.to_order()
   == 0

@@ -27,7 +27,7 @@ import ./stock
 
 // A sealed copy is never opened if loose parts or opened copies can fill the request. That's judged
 // by this request's needs and every lot that was loaded for them, in the same transaction. The copy
-// has a piece that the player lacks, and the sealed copies have all of them.
+// has a piece that stock is short of, and the sealed copies have all of those.
 claim before boxes.open_sealed(_, _, run_id, request_id) inside db.change {
   last requests.waiting_needs(_, id) returned needs
     and id == request_id

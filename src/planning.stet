@@ -227,7 +227,7 @@ pub fn action_for(needs: [Batch], stock: Totals, sealed: Totals, is_on_order: Bo
 }
 
 // The queue shows the action that the plan does, if the totals are of the same stock and shelf. A
-// want may lack lots once it has enough.
+// want may leave out further lots once it has enough.
 pub proof fn is_the_plans_action(
   wants: [Want],
   shelf: [SealedRun],

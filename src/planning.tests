@@ -21,7 +21,7 @@ fn one_sealed(piece: Piece) -> SealedRun {
   SealedRun { run_id: piece.run_id, sealed: 1, contents }
 }
 
-test "a copy is opened for what stock lacks, if its backs match and it's enough" {
+test "a copy is opened for what stock is short of, if its backs match and it's enough" {
   (teal, blue) = (dragon(2, "teal"), dragon(3, "blue"))
   shelf = [one_sealed(teal), one_sealed(blue)]
   expect plan(two_blue_dragons([blue, blue]), shelf, Outlook {}).action == :fill

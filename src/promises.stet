@@ -272,9 +272,9 @@ fn Situation.day_for(
       }
     }
 
-    lacking = count + (taken.get(part) else 0) - (@stock.get(part) else 0)
-    if lacking > 0 {
-      day = first_day_with(lacking, schedule.get(part) else []) else return none
+    from_orders = count + (taken.get(part) else 0) - (@stock.get(part) else 0)
+    if from_orders > 0 {
+      day = first_day_with(from_orders, schedule.get(part) else []) else return none
       latest = max(latest, day)
     }
   }

@@ -63,7 +63,7 @@ fn list_queue(_: Colleague, edit tx: Tx, paging: owned.Wanted<100>) -> Page<Entr
   Page { items: entries, next: page.next }
 }
 
-data Deadline is Row { id: Int, send_by: Date }
+data WaitingRow is Row { id: Int, send_by: Date }
 
 // These have a row for each piece of a run, so that its labels are loaded just once.
 data Asked is Row { piece: Piece, request_ids: List<Int>, counts: List<Size> }
@@ -148,11 +148,11 @@ fn arrivals_of(edit tx: Tx, edit numbers: Map<Part, Int>) -> List<Arrival> {
 
 // The queue, by id and in its order.
 fn waiting(edit tx: Tx, edit numbers: Map<Part, Int>) -> Map<Int, Waiting> {
-  deadlines = tx.all<Deadline>(
+  in_order = tx.all<WaitingRow>(
     "select id, send_by from {access.requests()} where status = 'waiting' order by send_by, id"
   )
 
-  var queue = Map.of(deadlines, request => {
+  var queue = Map.of(in_order, request => {
     (request.id, Waiting { send_by: request.send_by.day_number(), needs: Map() })
   })
 

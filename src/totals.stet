@@ -67,7 +67,7 @@ fn nearly_whole_boxes() -> sql.Rows<BoxOfRun> {
     """
 }
 
-pub fn lacking_in_nearly_whole_boxes(edit tx: Tx) -> Totals {
+pub fn missing_from_nearly_whole_boxes(edit tx: Tx) -> Totals {
   by_part(edit tx, """
     select c.run_id, c.name, sum(c.per_copy - coalesce(l.count, 0))::bigint as count
     from {nearly_whole_boxes()} b
