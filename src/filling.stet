@@ -8,10 +8,12 @@ import server/http { Created }
 import server/verbs { Verbs }
 import ./access { Colleague, Packer }
 import ./boxes
+import ./choosing { SealedRun }
 import ./items { Item }
+import ./opening
 import ./picking { Want }
 import ./pieces { Totals }
-import ./planning { Action, Opening, Outlook, SealedRun }
+import ./planning { Action, Opening, Outlook }
 import ./queue
 import ./requests
 import ./runs
@@ -44,7 +46,7 @@ fn sealed_runs(edit tx: Tx, wants: [Want], lacking: Totals) -> List<SealedRun> {
     for content in contents { shelf[content.piece.run_id].contents[name] = content }
   }
 
-  planning.ranked(shelf.values(), lacking)
+  choosing.ranked(shelf.values(), lacking)
 }
 
 // `short` is what loose parts and opened copies can't supply.
@@ -82,7 +84,7 @@ fn open_copy(packer: Packer, edit tx: Tx, id: Int, chosen: CopyToOpen) -> Create
   run = runs.find(edit tx, chosen.run_id)
   outlook = queue.outlook_for(edit tx, id)
   shelf = sealed_runs(edit tx, wants, outlook.lacking)
-  match planning.refusal_to_open(wants, shelf, outlook, run.id) {
+  match opening.refusal_to_open(wants, shelf, outlook, run.id) {
     none => Created(boxes.open_sealed(packer, edit tx, run.id, id))
     some(:not_needed) =>
       fail error.conflict("loose parts and opened copies can fill that request", code: "not_needed")

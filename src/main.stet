@@ -15,8 +15,8 @@ import ./boxes
 import ./database
 import ./extras
 import ./filling
+import ./opening
 import ./orders
-import ./planning
 import ./queue
 import ./rebuilds
 import ./refusals
@@ -34,7 +34,7 @@ claim before boxes.open_sealed(_, _, run_id, request_id) inside db.change {
     and last stock.wants(_, asked, _) returned wants
     and asked == needs
     and last filling.sealed_runs returned sealed
-    and planning.is_worth_opening(wants, sealed, run_id)
+    and opening.is_worth_opening(wants, sealed, run_id)
 }
 
 // Nor is one opened for a request that's on order, as the queue stands in the same transaction.

@@ -1,5 +1,6 @@
 import random
-import ./pieces { Batch }
+import ./opening { refusal_to_open }
+import ./pieces { Batch, Content }
 
 fn dragon(run_id: Int, card_backs: Str) -> Piece {
   Piece { run_id, name: "dragon", kind: :card, design: "original", card_backs }
@@ -85,7 +86,7 @@ fn Drawn.shelf(self) -> List<SealedRun> {
     shelf.push(SealedRun { run_id, sealed: run.sealed, contents })
   }
 
-  ranked(shelf, @outlook().lacking)
+  choosing.ranked(shelf, @outlook().lacking)
 }
 
 // Each has how many copies it takes of every run.
@@ -118,9 +119,7 @@ fn Drawn.fewest_for(self, short: [Size]) -> List<List<Int>> {
 fn Drawn.compare(self) {
   (wants, shelf) = (@wants(), @shelf())
   var planned = List.filled(@runs.size, 0)
-  for opening in plan(wants, shelf, @outlook()).to_open {
-    planned[opening.run_id] += opening.copies
-  }
+  for listed in plan(wants, shelf, @outlook()).to_open { planned[listed.run_id] += listed.copies }
 
   var not_coming = copy @short
   for kind in @coming { not_coming[kind] = 0 }

@@ -13,6 +13,7 @@ import ./orders
 import ./pieces { Batch, Part, Piece, Totals }
 import ./planning { Action, Outlook }
 import ./promises { Arrival, Situation, Waiting }
+import ./queue_actions
 import ./requests { Request }
 import ./runs
 import ./totals
@@ -55,7 +56,7 @@ fn list_queue(_: Colleague, edit tx: Tx, paging: owned.Wanted<100>) -> Page<Entr
       pieces: batches.map(batch => Item { piece: batch.piece.name, count: batch.count }),
       send_by: request.send_by,
       overdue: request.send_by < today,
-      action: planning.action_for(batches, stock, sealed, is_on_order: expected is not none),
+      action: queue_actions.action_for(batches, stock, sealed, is_on_order: expected is not none),
       expected,
     }
   })

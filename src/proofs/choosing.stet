@@ -1,6 +1,6 @@
 // Lemmas that carry the claims of cover.stet and remainder.stet, which are about plain numbers,
 // over to runs and pieces.
-part of planning
+part of choosing
 
 // `shortages` has the wants that stock is short of, in any order.
 spec fn are_shortages(wants: [Want], shortages: [Supply]) -> Bool {
@@ -94,26 +94,15 @@ proof fn one_less_holds_less(shelf: [SealedRun], copies: [Size], index: Int) {
   }
 }
 
-proof fn needed_copies_help(wants: [Want], made_up: [Want], shelf: [SealedRun], copies: [Size]) {
+pub proof fn needed_copies_help(
+  wants: [Want],
+  made_up: [Want],
+  shelf: [SealedRun],
+  copies: [Size],
+) {
   require is_best(made_up, shelf, copies) and every want in made_up { wants.has(want) }
   claim every at, run in shelf {
     if copies[at] > 0 { run.sealed > 0 and run.helps(wants) }
-  }
-}
-
-proof fn all_copies_give_most(shelf: [SealedRun], copies: [Size]) {
-  claim if copies.size == shelf.size and every at, run in shelf { copies[at] <= run.sealed } {
-    every piece: Piece {
-      in_copies(shelf, copies, piece) <= in_copies(shelf, shelf.map(run => run.sealed), piece)
-    }
-  }
-}
-
-proof fn only_the_short_matter(wants: [Want], shelf: [SealedRun]) {
-  claim every copies: [Size] {
-    would_fill(short_of(wants), shelf, copies) == would_fill(wants, shelf, copies)
-  } by {
-    prove every piece: Piece { in_copies(shelf, copies, piece) >= 0 }
   }
 }
 
