@@ -1,4 +1,12 @@
-// Chooses the sealed copies to open for some wants. The shelf is the runs that have such copies.
+// Chooses the sealed copies to open for some wants. A plan does that in three steps:
+// 1. `ranked` puts the shelf, which is the runs that have sealed copies, in order. It judges each
+//    run by one copy alone.
+// 2. `fewest` finds how few copies will do, and takes them from the front of the shelf.
+// 3. `leaving_least` compares all choices of that many copies, judging each choice as a whole.
+//
+// So within the limit of `cover.most_searched`, step 3 decides which runs are opened, and the
+// ranking only sets the order that they're listed in. Past the limit there are too many choices to
+// compare, so step 3 changes nothing and the ranking decides.
 part choosing_terms, proofs/choosing
 
 import ./cover
@@ -62,21 +70,21 @@ fn SealedRun.gives(self, piece: Piece) -> Size {
 
 // ## Which runs are preferred
 
-// Puts the runs that have sealed copies in the order that a plan lists them, which is also the
-// order that it prefers them in if it has too many ways to try. A copy that covers more of what's
-// lacking saves opening another later, and among equals, the run with the most copies can best
-// spare one.
+// The runs that have sealed copies, best first. A copy that covers more of what's lacking saves
+// opening another later, and among equals, the run with the most copies can best spare one.
 pub fn ranked(shelf: [SealedRun], lacking: Totals) -> List<SealedRun> {
   // A run that was left out could make a player wait, or cost more copies.
   claim every run in shelf { run.sealed == 0 or result.has(run) }
   claim every run in result { run.sealed > 0 and shelf.has(run) }
 
-  shelf.filter(run => run.sealed > 0).sorted_by(run => (-run.covers(lacking), -run.sealed))
+  covered = shelf.map(run => if run.sealed > 0 { run.covers(lacking) } else { 0 })
+  order = List.filled_by(shelf.size, at => at).sorted_by(at => (-covered[at], -shelf[at].sealed))
+  order.filter(at => shelf[at].sealed > 0).map(at => shelf[at])
 }
 
 // Of the ways to fill the wants with as few copies as `enough`, the one that leaves the fewest
 // pieces lacking. On a tie, the runs with the most sealed copies can best spare them, and then the
-// older ones. If there are too many ways to try, it's `enough` itself.
+// older ones. Past the limit, it's `enough` itself.
 pub fn leaving_least(
   wants: [Want],
   shelf: [SealedRun],
@@ -106,6 +114,12 @@ pub fn leaving_least(
   copies
 }
 
+// How many of the lacking pieces one copy would supply.
+fn SealedRun.covers(self, lacking: Totals) -> Int {
+  @holding(lacking).map((at, count) => min(count, lacking.value_at(at))).sum()
+}
+
+// How many of each lacking part are in one copy, by the part's position in `lacking`.
 fn SealedRun.holding(self, lacking: Totals) -> Holding {
   claim is_holding(self, lacking, result)
 
@@ -122,13 +136,4 @@ fn SealedRun.holding(self, lacking: Totals) -> Holding {
   }
 
   held
-}
-
-fn SealedRun.covers(self, lacking: Totals) -> Int {
-  var covered = 0
-  for _, content in @contents {
-    if lacking.get(content.piece.part()) is some(count) { covered += min(count, content.per_copy) }
-  }
-
-  covered
 }

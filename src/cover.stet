@@ -100,6 +100,8 @@ pub fn ways(short: [Size], offers: [Offer], size: Size, stops_early: Bool = fals
     return if short.all(count => count == 0) { [[]] } else { [] }
   }
 
+  // A start is all of a way but its last copy, so it needn't be enough by itself. With nothing
+  // short, every choice of copies that are in stock is a way.
   starts = ways([], offers, size - 1)
   proof each_extends_a_start(short, offers, starts, size)
 

@@ -99,6 +99,8 @@ data SentRow is Row { request_id: Int, name: Text, box_id: Int?, run_id: Int, co
 
 // Stock may have changed since the plan was shown, so it's this reply that a packer goes by.
 fn fill(packer: Packer, edit tx: Tx, id: Int) -> PickList {
+  // Whether a plan is `fill`, and what it picks, depend on stock alone. So the sealed runs and the
+  // queue, which are slow to load, are left out.
   plan = planning.plan(wants_of(edit tx, id), [], Outlook {})
   if plan.action != :fill {
     fail error.conflict("loose parts and opened copies can't fill that request", code: "short")

@@ -1,21 +1,21 @@
-// The terms and lemmas for cover.stet's proofs. The search holds its copies as `chosen`, a list of
+// The terms and lemmas for cover.stet's proofs. The search holds its copies as a `Way`, a list of
 // offers' positions, while the claims count the copies of each offer.
 part of cover
 
-pub spec fn times(chosen: [Size], index: Int) -> Int { chosen.count(each => each == index) }
+pub spec fn times(way: [Size], index: Int) -> Int { way.count(each => each == index) }
 
-spec fn are_in_stock(offers: [Offer], chosen: [Size]) -> Bool {
-  every index in chosen { index < offers.size }
-    and every index, offer in offers { times(chosen, index) <= offer.sealed }
+spec fn are_in_stock(offers: [Offer], way: [Size]) -> Bool {
+  every index in way { index < offers.size }
+    and every index, offer in offers { times(way, index) <= offer.sealed }
 }
 
-spec fn given_by(offers: [Offer], chosen: [Size], piece: Int) -> Int {
-  chosen.sum(index => if index < offers.size { offers[index].gives_of(piece) } else { 0 })
+spec fn given_by(offers: [Offer], way: [Size], piece: Int) -> Int {
+  way.sum(index => if index < offers.size { offers[index].gives_of(piece) } else { 0 })
 }
 
-pub spec fn is_tally(chosen: [Size], copies: [Size]) -> Bool {
-  every index in chosen { index < copies.size }
-    and every index, count in copies { count == times(chosen, index) }
+pub spec fn is_tally(way: [Size], copies: [Size]) -> Bool {
+  every index in way { index < copies.size }
+    and every index, count in copies { count == times(way, index) }
 }
 
 spec fn is_surplus(short: [Size], offers: [Offer], copies: [Size], surplus: [Int]) -> Bool {
@@ -29,9 +29,9 @@ spec fn takes_at_least(short: [Size], offers: [Offer], size: Int) -> Bool {
   }
 }
 
-pub spec fn is_way(short: [Size], offers: [Offer], chosen: [Size]) -> Bool {
-  are_in_stock(offers, chosen)
-    and every piece, count in short { given_by(offers, chosen, piece) >= count }
+pub spec fn is_way(short: [Size], offers: [Offer], way: [Size]) -> Bool {
+  are_in_stock(offers, way)
+    and every piece, count in short { given_by(offers, way, piece) >= count }
 }
 
 pub spec fn is_among(found: [Way], copies: [Size]) -> Bool {
@@ -65,21 +65,21 @@ proof fn fewer_give_less(offers: [Offer], copies: [Size], fewer: [Size], index: 
   }
 }
 
-pub proof fn tallies_agree(short: [Size], offers: [Offer], chosen: [Size], copies: [Size]) {
-  require copies.size == offers.size and is_tally(chosen, copies)
-  claim copies.sum() == chosen.size
+pub proof fn tallies_agree(short: [Size], offers: [Offer], way: [Size], copies: [Size]) {
+  require copies.size == offers.size and is_tally(way, copies)
+  claim copies.sum() == way.size
   claim every piece in 0..short.size {
-    given(offers, copies, piece) == given_by(offers, chosen, piece)
+    given(offers, copies, piece) == given_by(offers, way, piece)
   }
 
-  last = chosen.last() else {
+  last = way.last() else {
     prove every piece in 0..short.size { given(offers, copies, piece) == 0 }
     return
   }
 
-  earlier = chosen[..chosen.size - 1]
+  earlier = way[..way.size - 1]
   prove every index: Int {
-    times(chosen, index) == times(earlier, index) + if index == last { 1 } else { 0 }
+    times(way, index) == times(earlier, index) + if index == last { 1 } else { 0 }
   }
 
   fewer = copies.with_item_at(last, copies[last] - 1)
@@ -104,10 +104,10 @@ proof fn fewest_are_needed(short: [Size], offers: [Offer], copies: [Size]) {
   }
 }
 
-// `left` is what the chosen copies leave short.
-spec fn is_left(short: [Size], offers: [Offer], chosen: [Size], left: [Int]) -> Bool {
+// `left` is what the way's copies leave short.
+spec fn is_left(short: [Size], offers: [Offer], way: [Size], left: [Int]) -> Bool {
   left.size == short.size
-    and every piece, count in short { left[piece] == count - given_by(offers, chosen, piece) }
+    and every piece, count in short { left[piece] == count - given_by(offers, way, piece) }
 }
 
 // `found` has each way that adds a last copy to `start`, of an offer before `end`.
