@@ -10,11 +10,11 @@ import ./access { Colleague }
 import ./dates
 import ./items { Item }
 import ./orders
-import ./pieces { Batch, Part, Piece, Totals }
+import ./pieces { Part, Piece, Totals }
 import ./planning { Action, Outlook }
 import ./promises { Arrival, Situation, Waiting }
 import ./queue_actions
-import ./requests { Request }
+import ./requests { Need, Request }
 import ./runs
 import ./totals
 
@@ -31,16 +31,12 @@ data Entry is Json {
   expected: Date?,
 }
 
-data Need is Row { request_id: Int, batch: Batch }
-
 fn list_queue(_: Colleague, edit tx: Tx, paging: owned.Wanted<100>) -> Page<Entry> {
   page =
     tx.page<Request>(access.requests().where("status = 'waiting'"), "send_by, id", paging.page())
   ids = page.items.map(request => request.id)
   needs = tx.all<Need>("""
-    select n.request_id, n.count, c.run_id, c.name, c.kind, c.design, c.card_backs
-    from {access.needs()} n join {runs.contents()} c on c.run_id = n.run_id and c.name = n.name
-    where n.request_id = any({ids}) order by n.name
+    select * from {requests.all_needs()} n where n.request_id = any({ids}) order by n.name
     """)
     .group_by(need => need.request_id)
 
@@ -63,12 +59,6 @@ fn list_queue(_: Colleague, edit tx: Tx, paging: owned.Wanted<100>) -> Page<Entr
 
   Page { items: entries, next: page.next }
 }
-
-data WaitingRow is Row { id: Int, send_by: Date }
-
-// These have a row for each piece of a run, so that its labels are loaded just once.
-data Asked is Row { piece: Piece, request_ids: List<Int>, counts: List<Size> }
-data Ordered is Row { piece: Piece, dues: List<Date>, counts: List<Size> }
 
 // The request has to be waiting.
 pub fn outlook_for(edit tx: Tx, id: Int) -> Outlook {
@@ -128,16 +118,21 @@ fn number_of(piece: Piece, edit numbers: Map<Part, Int>) -> Int {
   numbers.get_or_insert(piece.part(), numbers.size)
 }
 
-fn arrivals_of(edit tx: Tx, edit numbers: Map<Part, Int>) -> List<Arrival> {
-  rows = tx.all<Ordered>("""
-    select o.dues, o.counts, c.run_id, c.name, c.kind, c.design, c.card_backs
-    from (select run_id, name, array_agg(due) as dues, array_agg(count) as counts
-      from {orders.outstanding()} o group by run_id, name) o
-    join {runs.contents()} c on c.run_id = o.run_id and c.name = o.name
-    """)
+// These have a row for each piece of a run, so that its labels are loaded just once.
+data OrderedByName is Row { run_id: Int, name: Text, dues: List<Date>, counts: List<Size> }
+data Ordered is Row { piece: Piece, dues: List<Date>, counts: List<Size> }
 
+fn ordered_pieces() -> sql.Rows<Ordered> {
+  by_name: sql.Rows<OrderedByName> = """
+    select run_id, name, array_agg(due) as dues, array_agg(count) as counts
+    from {orders.outstanding()} o group by run_id, name
+    """
+  runs.with_labels(by_name)
+}
+
+fn arrivals_of(edit tx: Tx, edit numbers: Map<Part, Int>) -> List<Arrival> {
   var arrivals = List<Arrival>()
-  for row in rows {
+  for row in tx.all<Ordered>("select * from {ordered_pieces()} o") {
     part = number_of(row.piece, edit numbers)
     for at, due in row.dues {
       arrivals.push(Arrival { part, day: due.day_number(), count: row.counts[at] })
@@ -146,6 +141,21 @@ fn arrivals_of(edit tx: Tx, edit numbers: Map<Part, Int>) -> List<Arrival> {
 
   arrivals
 }
+
+// These too have a row for each piece of a run.
+data AskedByName is Row { run_id: Int, name: Text, request_ids: List<Int>, counts: List<Size> }
+data Asked is Row { piece: Piece, request_ids: List<Int>, counts: List<Size> }
+
+fn asked_pieces() -> sql.Rows<Asked> {
+  by_name: sql.Rows<AskedByName> = """
+    select n.run_id, n.name, array_agg(r.id) as request_ids, array_agg(n.count) as counts
+    from {access.needs()} n join {access.requests()} r on r.id = n.request_id
+    where r.status = 'waiting' group by n.run_id, n.name
+    """
+  runs.with_labels(by_name)
+}
+
+data WaitingRow is Row { id: Int, send_by: Date }
 
 // The queue, by id and in its order.
 fn waiting(edit tx: Tx, edit numbers: Map<Part, Int>) -> Map<Int, Waiting> {
@@ -157,15 +167,7 @@ fn waiting(edit tx: Tx, edit numbers: Map<Part, Int>) -> Map<Int, Waiting> {
     (request.id, Waiting { send_by: request.send_by.day_number(), needs: Map() })
   })
 
-  rows = tx.all<Asked>("""
-    select n.request_ids, n.counts, c.run_id, c.name, c.kind, c.design, c.card_backs
-    from (select n.run_id, n.name, array_agg(r.id) as request_ids, array_agg(n.count) as counts
-      from {access.needs()} n join {access.requests()} r on r.id = n.request_id
-      where r.status = 'waiting' group by n.run_id, n.name) n
-    join {runs.contents()} c on c.run_id = n.run_id and c.name = n.name
-    """)
-
-  for row in rows {
+  for row in tx.all<Asked>("select * from {asked_pieces()} n") {
     part = number_of(row.piece, edit numbers)
     for at, id in row.request_ids { queue[id].needs[part] = row.counts[at] }
   }

@@ -41,14 +41,15 @@ pub data Request is Json, Row {
   closed_at: Moment?,
 }
 
+pub data Need is Row { request_id: Int, batch: Batch }
+
+// Each piece that any request asks for.
+pub fn all_needs() -> sql.Rows<Need> { runs.with_labels(access.needs()) }
+
 // What a request asks for. Fails with 409 if it has been filled or canceled.
 pub fn waiting_needs(edit tx: Tx, id: Int) -> List<Batch> {
   _ = find_waiting(edit tx, id)
-  tx.all<Batch>("""
-    select n.count, c.run_id, c.name, c.kind, c.design, c.card_backs
-    from {access.needs()} n join {runs.contents()} c on c.run_id = n.run_id and c.name = n.name
-    where n.request_id = {id} order by n.name
-    """)
+  tx.all<Batch>("select * from {all_needs()} n where n.request_id = {id} order by n.name")
 }
 
 fn find_waiting(edit tx: Tx, id: Int) -> Request {

@@ -46,6 +46,14 @@ pub fn contents() -> sql.Rows<Content> {
     """
 }
 
+// Adds the rest of a `Piece` to rows that have its `run_id` and `name`.
+pub fn with_labels<T: sql.Named, R: Row + record of Row>(rows: sql.Rows<T>) -> sql.Rows<R> {
+  """
+    select r.*, c.kind, c.design, c.card_backs
+    from {rows} r join {contents()} c on c.run_id = r.run_id and c.name = r.name
+    """
+}
+
 // Fails with 404 if there's no such run.
 pub fn contents_of(edit tx: Tx, run_id: Int) -> List<Content> {
   _ = find(edit tx, run_id)

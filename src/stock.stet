@@ -20,12 +20,7 @@ pub fn add_routes(edit router: http.Router<Text>) {
   router.change("POST /write-offs", write_off)
 }
 
-fn lots_with_pieces() -> sql.Rows<Lot> {
-  """
-    select l.id, l.box_id, l.count, c.run_id, c.name, c.kind, c.design, c.card_backs
-    from {access.lots()} l join {runs.contents()} c on c.run_id = l.run_id and c.name = l.name
-    """
-}
+fn lots_with_pieces() -> sql.Rows<Lot> { runs.with_labels(access.lots()) }
 
 // Finds the lots for each need. After `first_box` come the loose spares, and then the emptiest
 // box, so that the boxes which are nearest to a whole game stay that way.

@@ -10,11 +10,8 @@ data Subtotal is Row { run_id: Int, name: Text, count: Int }
 data PieceTotal is Row { piece: Piece, count: Size }
 
 fn by_part(edit tx: Tx, subtotals: sql.Rows<Subtotal>) -> Totals {
-  rows = tx.all<PieceTotal>("""
-    select s.count, c.run_id, c.name, c.kind, c.design, c.card_backs
-    from {subtotals} s join {runs.contents()} c on c.run_id = s.run_id and c.name = s.name
-    """)
-
+  labeled: sql.Rows<PieceTotal> = runs.with_labels(subtotals)
+  rows = tx.all<PieceTotal>("select * from {labeled} s")
   var totals = Totals()
   for row in rows { totals.get_or_insert(row.piece.part(), 0) += row.count }
   totals
