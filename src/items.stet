@@ -9,29 +9,26 @@ pub data Item is Json, Row { piece: Text, count: Count }
 
 pub type Items = List<Item> where 1 <= it.size <= max_pieces_per_run, "must list 1 to 1000 pieces"
 
-// Finds each item in a run's contents. Fails with 400 if one isn't there, or is listed twice.
-// `run` is what the refusal calls it.
-pub fn of_run(items: [Item], contents: [Content], run: Literal = "that print run") -> List<Batch> {
-  var unlisted = Map.of(contents, content => (content.piece.name, content.piece))
-  var batches = List<Batch>()
+// Fails with 400 at the first item that's listed twice, or that isn't a piece of `source`.
+pub fn check_names(items: [Item], source: Literal, is_piece: fn(Str) -> Bool) {
+  var listed = Set<Text>()
   for at, item in items {
-    piece = unlisted.swap_remove(item.piece) else {
-      if items[..at].any(earlier => earlier.piece == item.piece) {
-        fail error.bad_request("item {at} is listed twice", code: "listed_twice")
-      }
-
-      fail error.bad_request("item {at} isn't a piece of {run}", code: "unknown_piece")
+    if not listed.add(item.piece) {
+      fail error.bad_request("item {at} is listed twice", code: "listed_twice")
     }
 
-    batches.push(Batch { piece, count: item.count })
+    if not is_piece(item.piece) {
+      fail error.bad_request("item {at} isn't a piece of {source}", code: "unknown_piece")
+    }
   }
-
-  batches
 }
 
-// Refuses what `of_run` would for a run that had every piece in `namesakes`.
-pub fn check_in_any_run(items: [Item], namesakes: Map<Text, List<Content>>) {
-  _ = of_run(items, namesakes.map((_, contents) => contents[0]), "any print run")
+// Finds each item in a run's contents. Fails as `check_names` does.
+pub fn of_run(items: [Item], contents: [Content]) -> List<Batch> {
+  var positions = Map<Text, Int>()
+  for at, content in contents { positions[content.piece.name] = at }
+  check_names(items, "that print run", name => positions.has(name))
+  items.map(item => Batch { piece: contents[positions[item.piece]].piece, count: item.count })
 }
 
 // Like `of_run`, for pieces of one copy, so it also refuses more of a piece than a copy holds.

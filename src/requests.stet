@@ -108,9 +108,11 @@ data Added is Json, Row { id: Int, run_id: Int }
 fn add_request(support: Support, edit tx: Tx, new: NewRequest) -> Created<Added> {
   run_id = new.run_id else assume_run(edit tx, new)
   needs = items.of_one_copy(new.pieces, runs.contents_of(edit tx, run_id))
+  send_by: sql.Fragment<Day> = if new.send_by is some(day) { "{day}" } else { "default" }
   added = row.required(tx.execute_one<Added>("""
-    insert into {access.requests_to_enter(support)} (run_id, run_assumed, player, address, note)
-    values ({run_id}, {new.run_id is none}, {new.player}, {new.address}, {new.note})
+    insert into {access.requests_to_enter(support)}
+      (run_id, run_assumed, player, address, note, send_by)
+    values ({run_id}, {new.run_id is none}, {new.player}, {new.address}, {new.note}, {send_by})
     returning id, run_id
     """))
 
@@ -119,10 +121,6 @@ fn add_request(support: Support, edit tx: Tx, new: NewRequest) -> Created<Added>
   })
 
   _ = tx.insert_all(access.needs_to_enter(support), rows)
-  if new.send_by is some(send_by) {
-    change_deadline(support, edit tx, added.id, Deadline { send_by })
-  }
-
   Created(added)
 }
 
@@ -138,7 +136,7 @@ fn assume_run(edit tx: Tx, new: NewRequest) -> Int {
   // other fields for one, but every 400 has to come before `run_needed`.
   names = new.pieces.map(item => item.piece).filter(name => not name.has('\0'))
   namesakes = runs.contents_named(edit tx, names)
-  items.check_in_any_run(new.pieces, namesakes)
+  items.check_names(new.pieces, "any print run", name => namesakes.has(name))
   error.check(not "{new.player}{new.address}{new.note}".has('\0'), "a value is invalid")
 
   match assuming.choose(new.pieces, printings(runs.all(edit tx), namesakes)) {
