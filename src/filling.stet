@@ -37,16 +37,11 @@ fn wants_of(edit tx: Tx, id: Int) -> List<Want> {
 // The runs that have sealed copies, ranked for a plan.
 fn sealed_runs(edit tx: Tx, wants: [Want], lacking: Totals) -> List<SealedRun> {
   names = wants.map(want => want.need.piece.name) + lacking.map((part, _) => part.name)
-  namesakes = runs.contents_named(edit tx, names)
-  var shelf = Map.of(runs.all(edit tx), run => {
-    (run.id, SealedRun { run_id: run.id, sealed: run.sealed, contents: Map() })
+  shelf = runs.all_with_pieces(edit tx, names).map(each => {
+    SealedRun { run_id: each.run.id, sealed: each.run.sealed, contents: each.contents }
   })
 
-  for name, contents in namesakes {
-    for content in contents { shelf[content.piece.run_id].contents[name] = content }
-  }
-
-  choosing.ranked(shelf.values(), lacking)
+  choosing.ranked(shelf, lacking)
 }
 
 // `short` is what loose parts and opened copies can't supply.

@@ -12,7 +12,7 @@ import ./access { Colleague, Support }
 import ./assuming { Printing }
 import ./dates { Day }
 import ./items { Item, Items }
-import ./pieces { Batch, Content, Label, Piece }
+import ./pieces { Batch, Label, Piece }
 import ./refusals
 import ./runs
 import ./stock { Source }
@@ -106,7 +106,12 @@ data NeedRow is Row { request_id: Int, run_id: Int, name: Text, count: Int }
 data Added is Json, Row { id: Int, run_id: Int }
 
 fn add_request(support: Support, edit tx: Tx, new: NewRequest) -> Created<Added> {
-  run_id = new.run_id else assume_run(edit tx, new)
+  run_id = new.run_id else {
+    printings = printings_for(edit tx, new.pieces)
+    check_without_run(new, printings)
+    assume_run(new, printings)
+  }
+
   needs = items.of_one_copy(new.pieces, runs.contents_of(edit tx, run_id))
   send_by: sql.Fragment<Day> = if new.send_by is some(day) { "{day}" } else { "default" }
   added = row.required(tx.execute_one<Added>("""
@@ -124,36 +129,40 @@ fn add_request(support: Support, edit tx: Tx, new: NewRequest) -> Created<Added>
   Created(added)
 }
 
+// Every run, with the pieces that it has of those asked for.
+fn printings_for(edit tx: Tx, asked: [Item]) -> List<Printing> {
+  names = asked.map(item => item.piece).filter(name => can_be_stored(name))
+  runs.all_with_pieces(edit tx, names).map(each => {
+    Printing { run_id: each.run.id, sold: each.run.sold, contents: each.contents }
+  })
+}
+
+// Postgres refuses a statement that's given a text with a NUL.
+fn can_be_stored(text: Str) -> Bool { not text.has('\0') }
+
+// Every 400 has to come before `run_needed`, so this fails now where saving the request would.
+fn check_without_run(new: NewRequest, printings: [Printing]) {
+  items.check_names(new.pieces, "any print run", name => {
+    printings.any(run => run.contents.has(name))
+  })
+
+  texts = [new.player, new.address, new.note]
+  error.check(texts.all(text => can_be_stored(text)), "a value is invalid")
+}
+
 // The run for a request that names none. Fails with 409 if support has to ask the player.
-fn assume_run(edit tx: Tx, new: NewRequest) -> Int {
+fn assume_run(new: NewRequest, printings: [Printing]) -> Int {
   claim if succeeds {
     last assuming.choose(asked, _) returned :assume(run_id)
       and asked == new.pieces
       and result == run_id
   }
 
-  // Postgres refuses a text with a NUL, so no run has such a piece. The insert would refuse the
-  // other fields for one, but every 400 has to come before `run_needed`.
-  names = new.pieces.map(item => item.piece).filter(name => not name.has('\0'))
-  namesakes = runs.contents_named(edit tx, names)
-  items.check_names(new.pieces, "any print run", name => namesakes.has(name))
-  error.check(not "{new.player}{new.address}{new.note}".has('\0'), "a value is invalid")
-
-  match assuming.choose(new.pieces, printings(runs.all(edit tx), namesakes)) {
+  match assuming.choose(new.pieces, printings) {
     :assume(run_id) => run_id
     :no_run => fail run_needed("no run that has sold copies holds all of that in one copy")
     :ambiguous(one, other) => fail run_needed(difference(one, other))
   }
-}
-
-fn printings(all: [runs.Run], namesakes: Map<Text, List<Content>>) -> List<Printing> {
-  var by_id =
-    Map.of(all, run => (run.id, Printing { run_id: run.id, sold: run.sold, contents: Map() }))
-  for name, contents in namesakes {
-    for content in contents { by_id[content.piece.run_id].contents[name] = content }
-  }
-
-  by_id.values()
 }
 
 fn run_needed(why: Str) -> error.Error {

@@ -61,9 +61,24 @@ pub fn contents_of(edit tx: Tx, run_id: Int) -> List<Content> {
 }
 
 // The pieces that have these names, in every run, by name.
-pub fn contents_named(edit tx: Tx, names: [Text]) -> Map<Text, List<Content>> {
+fn contents_named(edit tx: Tx, names: [Text]) -> Map<Text, List<Content>> {
   tx.all<Content>("select * from {contents()} c where c.name = any({names}) order by c.run_id")
     .group_by(content => content.piece.name)
+}
+
+// A run and some of its pieces, by name.
+pub data RunPieces { run: Run, contents: Map<Text, Content> }
+
+// Every run, with those of its pieces that have these names.
+pub fn all_with_pieces(edit tx: Tx, names: [Text]) -> List<RunPieces> {
+  var by_run = Map<Int, Map<Text, Content>>()
+  for name, namesakes in contents_named(edit tx, names) {
+    for content in namesakes {
+      by_run.get_or_insert(content.piece.run_id, Map())[name] = content
+    }
+  }
+
+  all(edit tx).map(run => RunPieces { run, contents: by_run.swap_remove(run.id) else Map() })
 }
 
 data RunList is Json { items: List<Run> }
