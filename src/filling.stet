@@ -12,7 +12,7 @@ import ./choosing { SealedRun }
 import ./items { Item }
 import ./opening
 import ./picking { Want }
-import ./pieces { Totals }
+import ./pieces { Batch, Totals }
 import ./planning { Action, Opening, Outlook }
 import ./queue
 import ./requests
@@ -30,8 +30,15 @@ pub fn add_routes(edit router: http.Router<Text>) {
   router.change("POST /requests/:id/fill", fill)
 }
 
-fn wants_of(edit tx: Tx, id: Int) -> List<Want> {
-  stock.wants(edit tx, requests.waiting_needs(edit tx, id))
+// What a plan goes by.
+data Facts { wants: List<Want>, shelf: List<SealedRun>, outlook: Outlook }
+
+// `needs` is what the waiting request `id` asks for.
+fn facts_for(edit tx: Tx, id: Int, needs: [Batch]) -> Facts {
+  wants = stock.wants(edit tx, needs)
+  outlook = queue.outlook_for(edit tx, id)
+  shelf = sealed_runs(edit tx, wants, outlook.lacking)
+  Facts { wants, shelf, outlook }
 }
 
 // The runs that have sealed copies, ranked for a plan.
@@ -54,9 +61,7 @@ data PlanView is Json {
 }
 
 fn show_plan(_: Colleague, edit tx: Tx, id: Int) -> PlanView {
-  wants = wants_of(edit tx, id)
-  outlook = queue.outlook_for(edit tx, id)
-  shelf = sealed_runs(edit tx, wants, outlook.lacking)
+  Facts { wants, shelf, outlook } = facts_for(edit tx, id, requests.waiting_needs(edit tx, id))
   plan = planning.plan(wants, shelf, outlook)
   PlanView {
     action: plan.action,
@@ -75,10 +80,9 @@ fn open_copy(packer: Packer, edit tx: Tx, id: Int, chosen: CopyToOpen) -> Create
   // The lots that main.stet's claim goes by aren't stale, so one plan can't open two copies.
   claim before boxes.open_sealed(_, _, _, _) { not access.lots_to_change called }
 
-  wants = wants_of(edit tx, id)
+  needs = requests.waiting_needs(edit tx, id)
   run = runs.find(edit tx, chosen.run_id)
-  outlook = queue.outlook_for(edit tx, id)
-  shelf = sealed_runs(edit tx, wants, outlook.lacking)
+  Facts { wants, shelf, outlook } = facts_for(edit tx, id, needs)
   match opening.refusal_to_open(wants, shelf, outlook, run.id) {
     none => Created(boxes.open_sealed(packer, edit tx, run.id, id))
     some(:not_needed) =>
@@ -94,9 +98,11 @@ data SentRow is Row { request_id: Int, name: Text, box_id: Int?, run_id: Int, co
 
 // Stock may have changed since the plan was shown, so it's this reply that a packer goes by.
 fn fill(packer: Packer, edit tx: Tx, id: Int) -> PickList {
+  wants = stock.wants(edit tx, requests.waiting_needs(edit tx, id))
+
   // Whether a plan is `fill`, and what it picks, depend on stock alone. So the sealed runs and the
   // queue, which are slow to load, are left out.
-  plan = planning.plan(wants_of(edit tx, id), [], Outlook {})
+  plan = planning.plan(wants, [], Outlook {})
   if plan.action != :fill {
     fail error.conflict("loose parts and opened copies can't fill that request", code: "short")
   }
