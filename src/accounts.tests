@@ -1,6 +1,6 @@
 import keys
 import server/scenarios { TestClient, anonymous }
-import ./studio { hire, manager, test_keys, with_server, with_token }
+import ./studio { hire, is_refused, manager, test_keys, with_server, with_token }
 
 with scenarios, Keys, keys.KeyChecks = test_keys()
 
@@ -29,7 +29,7 @@ test "nobody is told that the admin's token was replaced or revoked, since it's 
   with_server(() => {
     ann = hire("ann", "manager")
     for reply in [ann.delete("/accounts/1/token"), ann.post("/accounts/1/token", "")] {
-      expect reply.status() == 409 and reply.text_at("code") == "token_is_a_setting"
+      expect is_refused(reply, 409, "token_is_a_setting")
     }
   })
 }

@@ -1,6 +1,8 @@
 import keys
 import server/scenarios
-import ./studio { held_in, manager, print_run, sealed_copies, take_back, test_keys, with_server }
+import ./studio {
+  held_in, is_refused, manager, print_run, sealed_copies, take_back, test_keys, with_server,
+}
 
 with scenarios, Keys, keys.KeyChecks = test_keys()
 
@@ -18,7 +20,7 @@ test "a returned copy holds its run's contents, less what's unusable" {
 test "a return can't lack more than a copy holds, and an empty one isn't listed" {
   with_server(() => {
     run = print_run("first")
-    expect take_back(run, [("die", 2)]).text_at("code") == "more_than_a_copy"
+    expect is_refused(take_back(run, [("die", 2)]), 400, "more_than_a_copy")
     box = take_back(run, [("coin", 5), ("die", 1), ("dragon", 2)]).int_at("id")
     expect held_in(box) == [0, 0, 0]
     expect manager().get("/boxes").int_at("items.size") == 0

@@ -7,9 +7,9 @@ import server/scenarios
 import server/test_db
 import ./main
 import ./studio {
-  ask, call_off, day, deadline_of, deliver, held_in, manager, move_copies, order, pieces_json,
-  plan_for, print_run, reassemble, sealed_copies, send_out, sold_out_run, take_back, test_keys,
-  try_to_ask, unseal, with_server,
+  ask, call_off, day, deadline_of, deliver, held_in, is_refused, manager, move_copies, order,
+  pieces_json, plan_for, print_run, reassemble, sealed_copies, send_out, sold_out_run, take_back,
+  test_keys, try_to_ask, unseal, with_server,
 }
 
 with scenarios, Keys, keys.KeyChecks = test_keys()
@@ -501,6 +501,6 @@ test "a game that an older build rebuilt for an unprinted run stays, and doesn't
     expect manager().get("/rebuilds/1").status() == 200 and sealed_copies(1) == 1
     expect unseal(ask(1, [("die", 1)]), 1).status() == 201
     _ = deliver(1, [("die", 1)])
-    expect reassemble(1).text_at("code") == "not_printed"
+    expect is_refused(reassemble(1), 409, "not_printed")
   })
 }

@@ -1,8 +1,8 @@
 import keys
 import server/scenarios
 import ./studio {
-  ask, day, deliver, manager, move_copies, move_order, order, print_run, reassemble, run_of,
-  send_out, take_back, test_keys, with_server,
+  ask, day, deliver, is_refused, manager, move_copies, move_order, order, print_run, reassemble,
+  run_of, send_out, take_back, test_keys, with_server,
 }
 
 with scenarios, Keys, keys.KeyChecks = test_keys()
@@ -67,6 +67,6 @@ test "case 8: what's on order is taken off the extras, late or not, and makes no
     expect move_order(id, day(10)).status() == 204
       and take_back(run, [("dragon", 2)]).status() == 201
     expect manager().get("/rebuildable").json_at("items") == "[]"
-    expect reassemble(run).text_at("code") == "short"
+    expect is_refused(reassemble(run), 409, "short")
   })
 }

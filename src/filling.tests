@@ -2,8 +2,8 @@ import keys
 import tasks
 import server/scenarios { kill, start }
 import ./studio {
-  ask, deliver, held_in, hire, manager, move_copies, picks_in, plan_for, print_run, run_of,
-  send_out, take_back, sealed_copies, test_keys, to_open, unseal, with_server,
+  ask, deliver, held_in, hire, is_refused, manager, move_copies, picks_in, plan_for, print_run,
+  run_of, sealed_copies, send_out, take_back, test_keys, to_open, unseal, with_server,
 }
 
 with scenarios, Keys, keys.KeyChecks = test_keys()
@@ -37,7 +37,7 @@ test "a card comes only from a run whose backs match, and a coin from one with i
     request = ask(theirs, [("dragon", 1), ("coin", 1)])
     expect plan_for(request).text_at("action") == "wait"
     expect plan_for(request).json_at("short") == `[{"piece":"dragon","count":1}]`
-    expect send_out(request).text_at("code") == "short"
+    expect is_refused(send_out(request), 409, "short")
     expect held_in(1) == [5, 1, 2]
 
     _ = deliver(print_run("metal coins", coins: "metal"), [("dragon", 9), ("coin", 9)])
@@ -75,16 +75,16 @@ test "opening a copy adds its contents, costs one sellable game, and serves the 
     request = ask(run, [("dragon", 1)])
     expect plan_for(request).text_at("action") == "open"
     expect plan_for(request).json_at("open") == `[{"run_id":1,"copies":1}]`
-    expect send_out(request).text_at("code") == "short"
+    expect is_refused(send_out(request), 409, "short")
     expect unseal(request, run, by: hire("sam", "support")).status() == 403
 
     box = unseal(request, run).int_at("id")
     expect held_in(box) == [5, 1, 2] and sealed_copies(run) == 2
     expect picks_in(send_out(request)) == ["1 dragon of run 1, box 1"]
-    expect unseal(request, run).text_at("code") == "not_waiting"
+    expect is_refused(unseal(request, run), 409, "not_waiting")
 
     next = ask(run, [("dragon", 1), ("die", 1)])
-    expect unseal(next, run).text_at("code") == "not_needed"
+    expect is_refused(unseal(next, run), 409, "not_needed")
     expect send_out(next).status() == 200
     expect held_in(box) == [5, 0, 0] and sealed_copies(run) == 2
   })
@@ -95,7 +95,7 @@ test "nothing is opened if spares and boxes of several runs add up to enough" {
     (first, second) = (print_run("first", sealed: 3), print_run("second"))
     _ = deliver(second, [("dragon", 1)])
     _ = take_back(first, [("dragon", 1)])
-    expect unseal(ask(first, [("dragon", 2)]), first).text_at("code") == "not_needed"
+    expect is_refused(unseal(ask(first, [("dragon", 2)]), first), 409, "not_needed")
     expect sealed_copies(first) == 3
   })
 }
@@ -105,14 +105,14 @@ test "a sold-out run is served by as few other copies as will do" {
     theirs = print_run("first")
     teal = print_run("teal backs", sealed: 9, backs: "teal")
     request = ask(theirs, [("dragon", 1), ("coin", 1)])
-    expect unseal(request, teal).text_at("code") == "short"
+    expect is_refused(unseal(request, teal), 409, "short")
 
     metal = print_run("metal coins", sealed: 5, coins: "metal")
     expect plan_for(request).json_at("open") == `[{"run_id":2,"copies":1},{"run_id":3,"copies":1}]`
 
     reprint = print_run("reprint", sealed: 1)
     expect plan_for(request).json_at("open") == `[{"run_id":4,"copies":1}]`
-    for run in [theirs, teal, metal] { expect unseal(request, run).text_at("code") == "wrong_run" }
+    for run in [theirs, teal, metal] { expect is_refused(unseal(request, run), 409, "wrong_run") }
     expect unseal(request, reprint).status() == 201
   })
 }
@@ -139,7 +139,7 @@ test "a packer may not open a run that takes more copies than the plan, however 
     request = ask(theirs, [("coin", coins)])
     expect plan_for(request).int_at("open.0.run_id") == pairs
     expect plan_for(request).int_at("open.0.copies") == coins / 2
-    expect unseal(request, singles).text_at("code") == "wrong_run"
+    expect is_refused(unseal(request, singles), 409, "wrong_run")
     expect unseal(request, other_pairs).status() == 201
   })
 }
@@ -154,7 +154,7 @@ test "a run that's preferred isn't opened if another takes fewer copies, however
 
     request = ask(theirs, [("coin", coins)])
     expect plan_for(request).json_at("open") == "[\{\"run_id\":{triples},\"copies\":{coins / 3}}]"
-    expect unseal(request, singles).text_at("code") == "wrong_run"
+    expect is_refused(unseal(request, singles), 409, "wrong_run")
   })
 }
 
@@ -233,13 +233,12 @@ test "a closed request is refused before an unknown run, and that before a needl
     run = run_of([("coin", 1)], "first", sealed: 10)
     _ = deliver(run, [("coin", 1)])
     request = ask(run, [("coin", 1)])
-    needless = unseal(request, run)
-    expect needless.status() == 409 and needless.text_at("code") == "not_needed"
+    expect is_refused(unseal(request, run), 409, "not_needed")
     expect unseal(request, 99).status() == 404
 
     _ = manager().post("/requests/{request}/cancel", "")
     for reply in [unseal(request, 99), plan_for(request)] {
-      expect reply.status() == 409 and reply.text_at("code") == "not_waiting"
+      expect is_refused(reply, 409, "not_waiting")
     }
   })
 }

@@ -6,9 +6,9 @@ import server/scenarios { Reply, kill, move_clock, start }
 import server/test_db
 import ./model { Copies, Counts, Edition, Model, Order, Pick, Piece, Place, Request }
 import ./studio {
-  ask, ask_without_run, call_off, day, deliver, deliver_to, discard, manager, move_copies,
-  move_order, order, picks_in, pieces_json, plan_for, reassemble, run_of, sealed_copies, send_out,
-  set_deadline, take_back, unseal,
+  ask, ask_without_run, call_off, day, deliver, deliver_to, discard, is_refused, manager,
+  move_copies, move_order, order, picks_in, pieces_json, plan_for, reassemble, run_of,
+  sealed_copies, send_out, set_deadline, take_back, unseal,
 }
 
 pub type Few = Int where 0 <= it <= 5
@@ -162,7 +162,7 @@ fn Model.enter_without_run(edit self, counts: Counts) {
   if counts.sum() == 0 { return }
   reply = ask_without_run(listed(counts))
   edition = @assumed(counts) else {
-    expect reply.status() == 409 and reply.text_at("code") == "run_needed"
+    expect is_refused(reply, 409, "run_needed")
     return
   }
 
@@ -179,7 +179,7 @@ fn Order.accepts(self, reply: Reply) -> Bool {
   if @status == :open {
     expect reply.status() == 204
   } else {
-    expect reply.status() == 409 and reply.text_at("code") == "not_open"
+    expect is_refused(reply, 409, "not_open")
   }
 
   @status == :open
@@ -207,9 +207,9 @@ fn Model.write_off(edit self, at: Size, piece: Piece, count: Int) {
   edit place = @places[at]
   reply = discard(place.edition.id, place.box_id, [(piece.name, count)])
   if place.edition.holds[Int(piece)] == 0 {
-    expect reply.status() == 400 and reply.text_at("code") == "unknown_piece"
+    expect is_refused(reply, 400, "unknown_piece")
   } else if place.counts[Int(piece)] < count {
-    expect reply.status() == 409 and reply.text_at("code") == "not_enough"
+    expect is_refused(reply, 409, "not_enough")
   } else {
     expect reply.status() == 204
     place.counts[Int(piece)] -= count
@@ -227,7 +227,7 @@ fn Model.move(edit self, edition: Edition, event: Event, count: Int) {
   (sealed, sold) = (@sealed[Int(edition)] + to_sealed, @sold[Int(edition)] + to_sold)
   reply = move_copies(edition.id, event.name, count)
   if sealed < 0 or sold < 0 {
-    expect reply.status() == 409 and reply.text_at("code") == "not_enough"
+    expect is_refused(reply, 409, "not_enough")
     return
   }
 
@@ -293,14 +293,14 @@ fn Model.open(edit self, request: Request, edition: Edition, planned: Copies) {
       "wrong_run"
     }
 
-    expect reply.status() == 409 and reply.text_at("code") == why
+    expect is_refused(reply, 409, why)
   }
 }
 
 fn Model.fill(edit self, request: Request) {
   reply = send_out(request.id)
   if @short(request).sum() > 0 {
-    expect reply.status() == 409 and reply.text_at("code") == "short"
+    expect is_refused(reply, 409, "short")
     return
   }
 
@@ -321,7 +321,7 @@ fn Model.rebuild(edit self, edition: Edition) {
   reply = reassemble(edition.id)
   if @games(edition) == 0 {
     why = if @printed.has(edition) { "short" } else { "not_printed" }
-    expect reply.status() == 409 and reply.text_at("code") == why
+    expect is_refused(reply, 409, why)
     return
   }
 

@@ -2,8 +2,8 @@ import keys
 import tasks
 import server/scenarios { Reply, move_clock }
 import ./studio {
-  call_off, day, deliver, deliver_to, hire, manager, move_order, not_dates, order, print_run,
-  test_keys, try_to_order, with_server,
+  call_off, day, deliver, deliver_to, hire, is_refused, manager, move_order, not_dates, order,
+  print_run, test_keys, try_to_order, with_server,
 }
 
 with scenarios, Keys, keys.KeyChecks = test_keys()
@@ -37,7 +37,7 @@ test "managers enter, reschedule and cancel orders, and the others read them" {
     expect listed("") == [id, kept] and listed("?status=received").is_empty()
 
     for reply in [move_order(id, day(6)), call_off(id)] {
-      expect reply.status() == 409 and reply.text_at("code") == "not_open"
+      expect is_refused(reply, 409, "not_open")
     }
 
     expect shown(id).text_at("order.due") == day(5) and shown(kept).text_at("order.due") == day(10)
@@ -60,8 +60,8 @@ test "an order is late from the day after it's due, while it's open" {
 test "an order with a mistake isn't entered" {
   with_server(() => {
     run = print_run("first")
-    expect try_to_order(run, day(1), [("die", 1), ("pawn", 1)]).text_at("code") == "unknown_piece"
-    expect try_to_order(run, day(1), [("die", 1), ("die", 1)]).text_at("code") == "listed_twice"
+    expect is_refused(try_to_order(run, day(1), [("die", 1), ("pawn", 1)]), 400, "unknown_piece")
+    expect is_refused(try_to_order(run, day(1), [("die", 1), ("die", 1)]), 400, "listed_twice")
     expect try_to_order(run, day(1), [("die", each(0, 1_000_001))]).status() == 400
     expect try_to_order(run, day(1), []).status() == 400
     expect try_to_order(run + 1, day(1), [("die", 1)]).status() == 404
@@ -82,8 +82,7 @@ test "a run with an order can't be deleted, even once that's canceled" {
     (run, unused) = (print_run("first"), print_run("second"))
     id = order(run, day(10), [("die", 1)])
     if each(true, false) { _ = call_off(id) }
-    reply = manager().delete("/runs/{run}")
-    expect reply.status() == 409 and reply.text_at("code") == "in_use"
+    expect is_refused(manager().delete("/runs/{run}"), 409, "in_use")
     expect manager().delete("/runs/{unused}").status() == 204
   })
 }
@@ -114,7 +113,7 @@ test "case 7: all of a delivery goes into stock, and it counts toward the order 
     expect loose() == spares
 
     for reply in [deliver_to(id, run, [("dragon", 1)]), move_order(id, day(1)), call_off(id)] {
-      expect reply.status() == 409 and reply.text_at("code") == "not_open"
+      expect is_refused(reply, 409, "not_open")
     }
 
     expect loose() == spares
@@ -137,12 +136,11 @@ test "a delivery to the wrong order adds nothing" {
   with_server(() => {
     (run, twin) = (print_run("first"), print_run("second"))
     id = order(run, day(1), [("die", 1)])
-    reply = deliver_to(id, twin, [("die", 1)])
-    expect reply.status() == 409 and reply.text_at("code") == "wrong_run"
+    expect is_refused(deliver_to(id, twin, [("die", 1)]), 409, "wrong_run")
     expect deliver_to(id + 1, run, [("die", 1)]).status() == 404
     _ = call_off(id)
-    expect deliver_to(id, run, [("die", 1)]).text_at("code") == "not_open"
-    expect deliver_to(id, twin, [("die", 1)]).text_at("code") == "wrong_run"
+    expect is_refused(deliver_to(id, run, [("die", 1)]), 409, "not_open")
+    expect is_refused(deliver_to(id, twin, [("die", 1)]), 409, "wrong_run")
     expect loose() == "[]"
   })
 }

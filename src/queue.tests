@@ -2,9 +2,9 @@ import keys
 import tasks
 import server/scenarios { Reply, move_clock }
 import ./studio {
-  ask, call_off, day, deadline_of, deliver, deliver_to, hire, manager, move_copies, move_order,
-  order, picks_in, plan_for, run_of, sealed_copies, send_out, set_deadline, test_keys, to_open,
-  try_to_order, unseal, with_server,
+  ask, call_off, day, deadline_of, deliver, deliver_to, hire, is_refused, manager, move_copies,
+  move_order, order, picks_in, plan_for, run_of, sealed_copies, send_out, set_deadline, test_keys,
+  to_open, try_to_order, unseal, with_server,
 }
 
 with scenarios, Keys, keys.KeyChecks = test_keys()
@@ -42,9 +42,8 @@ test "case 1: a request waits for an order, and no copy is opened" {
     expect plan.json_at("short") == `[{"piece":"dragon","count":1}]`
     expect plan.json_at("open") == "[]" and plan.json_at("picks") == "[]"
 
-    (opened, filled) = (unseal(request, run), send_out(request))
-    expect opened.status() == 409 and opened.text_at("code") == "on_order"
-    expect filled.status() == 409 and filled.text_at("code") == "short"
+    expect is_refused(unseal(request, run), 409, "on_order")
+    expect is_refused(send_out(request), 409, "short")
 
     expect deliver_to(id, run, [("dragon", 50)]).status() == 204
     expect manager().get("/orders/{id}").text_at("order.status") == "received"
@@ -123,13 +122,12 @@ test "case 6: ordered pieces fit as their run's spares would" {
     run = first_run()
     teal = run_of([("dragon", 2), ("coin", 20)], "second", backs: "teal")
     id = order(teal, day(10), [("dragon", 5), ("coin", 5)])
-    refused = manager().delete("/runs/{teal}")
-    expect refused.status() == 409 and refused.text_at("code") == "in_use"
+    expect is_refused(manager().delete("/runs/{teal}"), 409, "in_use")
 
     expect outlook(ask(run, [("dragon", 1)])) == "open"
     (coin, teal_dragon) = (ask(run, [("coin", 1)]), ask(teal, [("dragon", 1)]))
     expect outlook(coin) == on_order(10) and outlook(teal_dragon) == on_order(10)
-    expect unseal(teal_dragon, run).text_at("code") == "on_order"
+    expect is_refused(unseal(teal_dragon, run), 409, "on_order")
 
     expect call_off(id).status() == 204
     expect outlook(coin) == "open" and outlook(teal_dragon) == "wait"
@@ -185,8 +183,7 @@ test "no copy is opened just for a piece that's coming in time" {
     expect plan_for(request).json_at("short")
       == `[{"piece":"coin","count":1},{"piece":"elf","count":1}]`
 
-    refused = unseal(request, 2)
-    expect refused.status() == 409 and refused.text_at("code") == "wrong_run"
+    expect is_refused(unseal(request, 2), 409, "wrong_run")
     expect unseal(request, 3).status() == 201 and outlook(request) == on_order(3)
   })
 }
@@ -194,10 +191,10 @@ test "no copy is opened just for a piece that's coming in time" {
 test "a piece that's coming changes no action, and is made up too if that takes no more copies" {
   with_server(() => {
     request = ask_for_elf_and_coin(sealed_elves: 0, due: 3)
-    expect outlook(request) == "wait" and unseal(request, 3).text_at("code") == "short"
+    expect outlook(request) == "wait" and is_refused(unseal(request, 3), 409, "short")
 
     _ = move_copies(1, "received", 1)
-    expect to_open(request) == ["1 of run 1"] and unseal(request, 3).text_at("code") == "wrong_run"
+    expect to_open(request) == ["1 of run 1"] and is_refused(unseal(request, 3), 409, "wrong_run")
   })
 }
 

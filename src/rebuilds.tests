@@ -2,8 +2,9 @@ import keys
 import tasks
 import server/scenarios
 import ./studio {
-  ask, deliver, discard, held_in, hire, manager, move_copies, picks_in, print_run, reassemble,
-  run_of, sealed_copies, send_out, sold_out_run, take_back, test_keys, unseal, with_server,
+  ask, deliver, discard, held_in, hire, is_refused, manager, move_copies, picks_in, print_run,
+  reassemble, run_of, sealed_copies, send_out, sold_out_run, take_back, test_keys, unseal,
+  with_server,
 }
 
 with scenarios, Keys, keys.KeyChecks = test_keys()
@@ -14,7 +15,7 @@ test "two damaged copies make one game, in the fuller box" {
   with_server(() => {
     run = print_run("first")
     emptier = take_back(run, [("dragon", 2)]).int_at("id")
-    expect spotted() == "[]" and reassemble(run).text_at("code") == "short"
+    expect spotted() == "[]" and is_refused(reassemble(run), 409, "short")
 
     fuller = take_back(run, [("die", 1)]).int_at("id")
     _ = deliver(run, [("coin", 3)])
@@ -50,7 +51,7 @@ test "a box that was opened for a player is rebuilt only once their piece is mad
     run = print_run("first", sealed: 1)
     request = ask(run, [("die", 1)])
     _ = unseal(request, run)
-    expect spotted() == "[]" and reassemble(run).text_at("code") == "short"
+    expect spotted() == "[]" and is_refused(reassemble(run), 409, "short")
 
     _ = send_out(request)
     _ = deliver(run, [("die", 1)])
@@ -117,16 +118,11 @@ fn current_and_next_run() -> (Int, Int) {
   (current, run_of([("carton", 1), ("coin", 20)], "next"))
 }
 
-fn is_refused_as_unprinted(run: Int) -> Bool {
-  reply = reassemble(run)
-  reply.status() == 409 and reply.text_at("code") == "not_printed"
-}
-
 test "an incomplete copy isn't rebuilt as the next run until that's printed" {
   with_server(() => {
     (current, next) = current_and_next_run()
     box = take_back(current, [("meeple", 1)]).int_at("id")
-    expect spotted() == "[]" and is_refused_as_unprinted(next)
+    expect spotted() == "[]" and is_refused(reassemble(next), 409, "not_printed")
     expect held_in(box) == [1, 20, 0]
 
     for event in ["received", "sold"] { expect move_copies(next, event, 1).status() == 200 }
@@ -138,9 +134,9 @@ test "an incomplete copy isn't rebuilt as the next run until that's printed" {
 test "a returned copy shows that its run is printed, but spares don't" {
   with_server(() => {
     (_, next) = current_and_next_run()
-    expect is_refused_as_unprinted(next) and reassemble(next + 1).status() == 404
+    expect is_refused(reassemble(next), 409, "not_printed") and reassemble(next + 1).status() == 404
     _ = deliver(next, [("carton", 1), ("coin", 20)])
-    expect spotted() == "[]" and is_refused_as_unprinted(next)
+    expect spotted() == "[]" and is_refused(reassemble(next), 409, "not_printed")
 
     _ = take_back(next, [("carton", 1)])
     expect spotted() == `[{"run_id":2,"games":1}]` and reassemble(next).status() == 201

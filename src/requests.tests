@@ -3,9 +3,9 @@ import keys
 import tasks
 import server/scenarios { Reply, TestClient, checkpoint, move_clock }
 import ./studio {
-  ask, ask_without_run, day, deadline_of, deliver, hire, manager, move_copies, not_dates, order,
-  picks_in, pieces_json, plan_for, print_run, run_of, send_out, set_deadline, test_keys, try_to_ask,
-  with_server,
+  ask, ask_without_run, day, deadline_of, deliver, hire, is_refused, manager, move_copies,
+  not_dates, order, picks_in, pieces_json, plan_for, print_run, run_of, send_out, set_deadline,
+  test_keys, try_to_ask, with_server,
 }
 
 with scenarios, Keys, keys.KeyChecks = test_keys()
@@ -23,7 +23,7 @@ test "support staff enter and cancel requests, and packers read them" {
 
     expect pat.post("/requests/{id}/cancel", "").status() == 403
     expect sam.post("/requests/{id}/cancel", "").status() == 204
-    expect sam.post("/requests/{id}/cancel", "").text_at("code") == "not_waiting"
+    expect is_refused(sam.post("/requests/{id}/cancel", ""), 409, "not_waiting")
 
     waiting = pat.get("/requests?status=waiting")
     expect waiting.int_at("items.size") == 1 and waiting.int_at("items.0.id") == other
@@ -34,9 +34,9 @@ test "support staff enter and cancel requests, and packers read them" {
 test "a request is for pieces that the player's copy should have had" {
   with_server(() => {
     run = print_run("first")
-    expect try_to_ask(run, [("pawn", 1)]).text_at("code") == "unknown_piece"
-    expect try_to_ask(run, [("dragon", 3)]).text_at("code") == "more_than_a_copy"
-    expect try_to_ask(run, [("dragon", 2), ("dragon", 2)]).text_at("code") == "listed_twice"
+    expect is_refused(try_to_ask(run, [("pawn", 1)]), 400, "unknown_piece")
+    expect is_refused(try_to_ask(run, [("dragon", 3)]), 400, "more_than_a_copy")
+    expect is_refused(try_to_ask(run, [("dragon", 2), ("dragon", 2)]), 400, "listed_twice")
     expect try_to_ask(run, []).status() == 400
     expect try_to_ask(run + 1, [("die", 1)]).status() == 404
     expect manager().get("/requests").int_at("items.size") == 0
@@ -95,7 +95,7 @@ test "support staff change a deadline while the request waits" {
     expect set_deadline(request + 1, day(7)).status() == 404
 
     _ = sam.post("/requests/{request}/cancel", "")
-    expect set_deadline(request, day(7)).text_at("code") == "not_waiting"
+    expect is_refused(set_deadline(request, day(7)), 409, "not_waiting")
     expect deadline_of(request) == day(-1)
   })
 }
@@ -146,10 +146,6 @@ fn is_assumed(request: Int, run: Int) -> Bool {
 
 fn is_entered_for(reply: Reply, run: Int) -> Bool {
   reply.status() == 201 and reply.int_at("run_id") == run and is_assumed(reply.int_at("id"), run)
-}
-
-fn is_refused(reply: Reply, status: Int, code: Str) -> Bool {
-  reply.status() == status and reply.text_at("code") == code
 }
 
 fn request_count() -> Int { manager().get("/requests").int_at("items.size") }

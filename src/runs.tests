@@ -6,7 +6,9 @@ import server/test_db
 import ./database { Migrations }
 import ./main
 import ./spelling_model { Meant, Slip, Typed, TypedCard, TypedRun }
-import ./studio { ask, deliver, print_run, hire, manager, plan_for, test_keys, with_server }
+import ./studio {
+  ask, deliver, hire, is_refused, manager, plan_for, print_run, test_keys, with_server,
+}
 
 with scenarios, Keys, keys.KeyChecks = test_keys()
 
@@ -43,9 +45,9 @@ test "a run that makes no sense is refused" {
     }
 
     card_as_component = run_with(`{"piece":"dragon","kind":"component","count":2}`)
-    expect manager().post("/runs", card_as_component).text_at("code") == "kind_differs"
+    expect is_refused(manager().post("/runs", card_as_component), 409, "kind_differs")
     expect manager().post("/runs", run_with(one_die)).status() == 201
-    expect manager().post("/runs", run_with(one_die)).text_at("code") == "name_taken"
+    expect is_refused(manager().post("/runs", run_with(one_die)), 409, "name_taken")
   })
 }
 
@@ -83,10 +85,6 @@ fn enter(name: Str, backs: Str, listed: [Text]) -> Reply {
   manager().post("/runs", body)
 }
 
-fn is_lookalike(reply: Reply) -> Bool {
-  reply.status() == 409 and reply.text_at("code") == "looks_alike"
-}
-
 fn first_pieces() -> List<Text> {
   [piece_json("dragon"), piece_json("caf\u{e9}", :component, "Wood")]
 }
@@ -102,7 +100,7 @@ test "backs that look like an earlier run's are refused, and nothing is saved" {
   with_first_run(() => {
     for backs in ["Dark Blue", "dark  blue", "dark\u{a0}blue", "dark blue \u{200b}"] {
       reply = enter("reprint", backs, first_pieces())
-      expect is_lookalike(reply)
+      expect is_refused(reply, 409, "looks_alike")
       expect reply.text_at("error")
         == "the backs \"{backs}\" look like \"dark blue\" in an earlier run"
     }
@@ -122,10 +120,11 @@ test "a control character or a blank Braille cell doesn't hide a lookalike" {
       "dark\u{2800}blue",
       "dark\tblue",
     ] {
-      expect is_lookalike(enter("reprint", backs, first_pieces()))
+      expect is_refused(enter("reprint", backs, first_pieces()), 409, "looks_alike")
     }
 
-    expect is_lookalike(enter("reprint", "dark blue", [piece_json("dragon\u{9f}")]))
+    dragon = piece_json("dragon\u{9f}")
+    expect is_refused(enter("reprint", "dark blue", [dragon]), 409, "looks_alike")
     expect enter("other", "dark\u{7f}blue", first_pieces()).status() == 201
   })
 }
@@ -137,7 +136,9 @@ test "a blank Braille cell may end a label, and case follows the rules for all l
       expect enter("with {backs}", backs, dragon).status() == 201
     }
 
-    for backs in ["teal", "\u{fb01}re"] { expect is_lookalike(enter("other", backs, dragon)) }
+    for backs in ["teal", "\u{fb01}re"] {
+      expect is_refused(enter("other", backs, dragon), 409, "looks_alike")
+    }
   })
 }
 
@@ -153,7 +154,7 @@ test "a piece whose name looks like an earlier one's is refused, whatever its ki
     for (typed, earlier) in [("Dragon", "dragon"), ("cafe\u{301}", "caf\u{e9}")] {
       for kind in Kind.all {
         reply = enter("reprint", "dark blue", [piece_json(typed, kind)])
-        expect is_lookalike(reply)
+        expect is_refused(reply, 409, "looks_alike")
         expect reply.text_at("error")
           == "the piece \"{typed}\" looks like \"{earlier}\" in an earlier run"
       }
@@ -166,25 +167,25 @@ test "a piece whose name looks like an earlier one's is refused, whatever its ki
 test "a design is refused if it looks like one of the same piece, even the default" {
   with_first_run(() => {
     reply = enter("reprint", "dark blue", [piece_json("dragon", design: "Original")])
-    expect is_lookalike(reply)
+    expect is_refused(reply, 409, "looks_alike")
     expect reply.text_at("error")
       == `the design "Original" of "dragon" looks like "original" in an earlier run`
 
     wooden_cafe = piece_json("caf\u{e9}", :component, "wood")
-    expect is_lookalike(enter("reprint", "dark blue", [wooden_cafe]))
+    expect is_refused(enter("reprint", "dark blue", [wooden_cafe]), 409, "looks_alike")
     expect enter("deluxe", "dark blue", [piece_json("dragon", design: "wood")]).status() == 201
-    expect is_lookalike(enter("reprint", "dark blue", [wooden_cafe]))
+    expect is_refused(enter("reprint", "dark blue", [wooden_cafe]), 409, "looks_alike")
   })
 }
 
 test "two new pieces of one run can't look alike" {
   with_first_run(() => {
     reply = enter("elves", "dark blue", [piece_json("elf"), piece_json("Elf")])
-    expect is_lookalike(reply)
+    expect is_refused(reply, 409, "looks_alike")
     expect reply.text_at("error") == `the piece "Elf" looks like "elf" in this run`
 
     twice = enter("elves", "dark blue", [piece_json("elf"), piece_json("elf")])
-    expect twice.status() == 400 and twice.text_at("code") == "listed_twice"
+    expect is_refused(twice, 400, "listed_twice")
   })
 }
 
@@ -203,11 +204,10 @@ test "a refusal has both spellings whole and unescaped, and neither is logged" {
 
 test "any other refusal comes before a lookalike's" {
   with_first_run(() => {
-    elf = piece_json("elf")
-    expect enter("first", "Dark Blue", [elf]).text_at("code") == "name_taken"
-    expect enter("other", "Dark Blue", [elf, elf]).text_at("code") == "listed_twice"
-    expect enter("other", "Dark Blue", [piece_json("dragon", :component)]).text_at("code")
-      == "kind_differs"
+    (elf, dragon) = (piece_json("elf"), piece_json("dragon", :component))
+    expect is_refused(enter("first", "Dark Blue", [elf]), 409, "name_taken")
+    expect is_refused(enter("other", "Dark Blue", [elf, elf]), 400, "listed_twice")
+    expect is_refused(enter("other", "Dark Blue", [dragon]), 409, "kind_differs")
     expect enter("other", "dark blue ", [elf]).status() == 400
     expect enter("other", "Dark Blue", [piece_json("elf\u{0}")]).status() == 400
   })
@@ -216,7 +216,7 @@ test "any other refusal comes before a lookalike's" {
 test "a deleted run's labels no longer count" {
   with_first_run(() => {
     mistyped = enter("mistyped", "Teal", [piece_json("Elf")]).int_at("id")
-    expect is_lookalike(enter("retyped", "teal", first_pieces()))
+    expect is_refused(enter("retyped", "teal", first_pieces()), 409, "looks_alike")
     expect manager().delete("/runs/{mistyped}").status() == 204
     expect enter("retyped", "teal", [piece_json("elf")]).status() == 201
   })
@@ -234,7 +234,7 @@ test "lookalikes that are already stored stay apart, and each can still be enter
 
     elves = [piece_json("elf"), piece_json("Elf")]
     for backs in ["blue", "Blue"] { expect enter("more {backs}", backs, elves).status() == 201 }
-    expect is_lookalike(enter("more", "BLUE", elves))
+    expect is_refused(enter("more", "BLUE", elves), 409, "looks_alike")
   })
 }
 
@@ -277,7 +277,8 @@ test "of two runs that look alike and are entered at once, one is saved" {
       }
     })
 
-    expect replies.count(reply => reply.status() == 201) == 1 and replies.any(is_lookalike)
+    expect replies.count(reply => reply.status() == 201) == 1
+    expect replies.any(reply => is_refused(reply, 409, "looks_alike"))
     expect manager().get("/runs").int_at("items.size") == 1
   })
 }
@@ -320,12 +321,12 @@ fn enter_typed(name: Str, run: TypedRun, stored: [TypedRun]) -> Int? {
   reply = enter(name, run.backs.text(), cards)
   clashes = run.clashes(stored)
   if run.lists_a_card_twice() {
-    expect reply.status() == 400 and reply.text_at("code") == "listed_twice"
+    expect is_refused(reply, 400, "listed_twice")
   } else if clashes.is_empty() {
     expect reply.status() == 201
     return reply.int_at("id")
   } else {
-    expect is_lookalike(reply)
+    expect is_refused(reply, 409, "looks_alike")
     message = reply.text_at("error")
     expect clashes.any(clash => {
       message.starts_with("the {clash.what} \"{clash.typed}\"")

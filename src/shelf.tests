@@ -1,7 +1,9 @@
 import keys
 import tasks
 import server/scenarios
-import ./studio { hire, manager, move_copies, print_run, sealed_copies, test_keys, with_server }
+import ./studio {
+  hire, is_refused, manager, move_copies, print_run, sealed_copies, test_keys, with_server,
+}
 
 with scenarios, Keys, keys.KeyChecks = test_keys()
 
@@ -12,12 +14,12 @@ test "sealed copies come and go, but never below zero" {
     expect move_copies(run, "unsold", 1).body == `{"sealed":5,"sold":5}`
     expect move_copies(run, "lost", 2).body == `{"sealed":3,"sold":5}`
     for (event, count) in [("sold", 4), ("lost", 4), ("unsold", 6)] {
-      expect move_copies(run, event, count).text_at("code") == "not_enough"
+      expect is_refused(move_copies(run, event, count), 409, "not_enough")
     }
 
     expect move_copies(run, "sold", -1).status() == 400
     expect move_copies(run + 1, "received", 1).status() == 404
-    expect manager().delete("/runs/{run}").text_at("code") == "in_use"
+    expect is_refused(manager().delete("/runs/{run}"), 409, "in_use")
     expect sealed_copies(run) == 3
   })
 }

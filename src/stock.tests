@@ -1,7 +1,8 @@
 import keys
 import server/scenarios
 import ./studio {
-  deliver, discard, held_in, hire, manager, print_run, take_back, test_keys, with_server,
+  deliver, discard, held_in, hire, is_refused, manager, print_run, take_back, test_keys,
+  with_server,
 }
 
 with scenarios, Keys, keys.KeyChecks = test_keys()
@@ -24,8 +25,8 @@ test "deliveries of spares add up" {
 test "a delivery with a mistake adds nothing" {
   with_server(() => {
     run = print_run("first")
-    expect deliver(run, [("die", 1), ("pawn", 1)]).text_at("code") == "unknown_piece"
-    expect deliver(run, [("die", 1), ("die", 1)]).text_at("code") == "listed_twice"
+    expect is_refused(deliver(run, [("die", 1), ("pawn", 1)]), 400, "unknown_piece")
+    expect is_refused(deliver(run, [("die", 1), ("die", 1)]), 400, "listed_twice")
     expect deliver(run, [("die", 0)]).status() == 400
     expect deliver(run + 1, [("die", 1)]).status() == 404
     expect deliver(run, [("die", 1)], by: hire("sam", "support")).status() == 403
@@ -39,10 +40,10 @@ test "a write-off takes pieces from just the place that it names" {
     box = take_back(run, []).int_at("id")
     _ = deliver(run, [("coin", 2)])
 
-    expect discard(run, box, [("coin", 1), ("die", 2)]).text_at("code") == "not_enough"
-    expect discard(run, none, [("coin", 3)]).text_at("code") == "not_enough"
-    expect discard(twin, none, [("coin", 1)]).text_at("code") == "not_enough"
-    expect discard(twin, box, [("coin", 1)]).text_at("code") == "not_enough"
+    expect is_refused(discard(run, box, [("coin", 1), ("die", 2)]), 409, "not_enough")
+    expect is_refused(discard(run, none, [("coin", 3)]), 409, "not_enough")
+    expect is_refused(discard(twin, none, [("coin", 1)]), 409, "not_enough")
+    expect is_refused(discard(twin, box, [("coin", 1)]), 409, "not_enough")
 
     expect discard(run, box, [("coin", 1), ("die", 1)]).status() == 204
     expect discard(run, none, [("coin", 1)]).status() == 204

@@ -23,6 +23,10 @@ pub fn with_token(name: Str, token: Str) -> TestClient {
 
 pub fn manager() -> TestClient { with_token("admin", admin_token) }
 
+pub fn is_refused(reply: Reply, status: Int, code: Str) -> Bool {
+  reply.status() == status and reply.text_at("code") == code
+}
+
 pub fn hire(name: Str, role: Str) -> TestClient {
   body = json.object().text("name", name).text("role", role).finish()
   id = manager().post("/accounts", body).int_at("id")
