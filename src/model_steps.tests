@@ -6,9 +6,9 @@ import server/scenarios { Reply, kill, move_clock, start }
 import server/test_db
 import ./model { Copies, Counts, Edition, Model, Order, Pick, Piece, Place, Request }
 import ./studio {
-  ask, ask_without_run, call_off, day, deliver, deliver_to, discard, is_refused, manager,
-  move_copies, move_order, order, picks_in, pieces_json, plan_for, reassemble, run_of,
-  sealed_copies, send_out, set_deadline, take_back, unseal,
+  ask, call_off, day, deliver, deliver_to, discard, is_refused, manager, move_copies, move_order,
+  order, picks_in, pieces_json, plan_for, reassemble, run_of, sealed_copies, send_out, set_deadline,
+  take_back, try_to_ask, unseal,
 }
 
 pub type Few = Int where 0 <= it <= 5
@@ -160,7 +160,7 @@ pub fn take_step(edit model: Model, step: Step) {
 
 fn Model.enter_without_run(edit self, counts: Counts) {
   if counts.sum() == 0 { return }
-  reply = ask_without_run(listed(counts))
+  reply = try_to_ask(none, listed(counts))
   edition = @assumed(counts) else {
     expect is_refused(reply, 409, "run_needed")
     return

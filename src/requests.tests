@@ -1,11 +1,10 @@
 import json
 import keys
 import tasks
-import server/scenarios { Reply, TestClient, checkpoint, move_clock }
+import server/scenarios { Reply, checkpoint, move_clock }
 import ./studio {
-  ask, ask_without_run, day, deadline_of, deliver, hire, is_refused, manager, move_copies,
-  not_dates, order, picks_in, pieces_json, plan_for, print_run, run_of, send_out, set_deadline,
-  test_keys, try_to_ask, with_server,
+  ask, day, deadline_of, deliver, hire, is_refused, manager, move_copies, not_dates, order,
+  picks_in, plan_for, print_run, run_of, send_out, set_deadline, test_keys, try_to_ask, with_server,
 }
 
 with scenarios, Keys, keys.KeyChecks = test_keys()
@@ -61,17 +60,6 @@ test "a retry enters one request, even if a reply is lost" {
   })
 }
 
-// `send_by` is JSON.
-fn ask_by(send_by: Str) -> Reply {
-  manager().post(
-    "/requests",
-    """
-      \{"run_id": 1, "player": "Robin", "address": "1 Elm Row", "send_by": {send_by},
-        "pieces": [\{"piece": "die", "count": 1}]}
-      """,
-  )
-}
-
 test "a request is to be sent 21 days after the day it was entered, unless it's given a day" {
   with_server(() => {
     run = print_run("first")
@@ -82,7 +70,8 @@ test "a request is to be sent 21 days after the day it was entered, unless it's 
     expect manager().get("/requests").text_at("items.0.send_by") == day(21)
 
     for given in [day(3), day(-1), "0001-01-01", "9999-12-31"] {
-      expect deadline_of(ask_by("\"{given}\"").int_at("id")) == given
+      reply = try_to_ask(run, [("die", 1)], [("send_by", json.quote(given))])
+      expect deadline_of(reply.int_at("id")) == given
     }
   })
 }
@@ -104,7 +93,7 @@ test "a deadline has to be a date" {
   with_server(() => {
     request = ask(print_run("first"), [("die", 1)])
     for value in not_dates {
-      expect ask_by(value).status() == 400
+      expect try_to_ask(1, [("die", 1)], [("send_by", value)]).status() == 400
       expect manager().post("/requests/{request}/send-by", "\{\"send_by\": {value}}").status()
         == 400
     }
@@ -129,16 +118,6 @@ fn with_three_runs(scene: fn()) {
 
 fn sell(run: Int, copies: Int) { expect move_copies(run, "sold", copies).status() == 200 }
 
-// Asks for one piece and names no run. `field` is set to `value`, which is JSON.
-fn ask_with(piece: Str, field: Str, value: Str, by: TestClient = manager()) -> Reply {
-  var body = json.object().raw("pieces", pieces_json([(piece, 1)])).raw(field, value)
-  for (name, usual) in [("player", "Robin"), ("address", "1 Elm Row")] {
-    if name != field { body = body.text(name, usual) }
-  }
-
-  by.post("/requests", body.finish())
-}
-
 fn is_assumed(request: Int, run: Int) -> Bool {
   shown = manager().get("/requests/{request}")
   shown.int_at("request.run_id") == run and shown.json_at("request.run_assumed") == "true"
@@ -152,14 +131,14 @@ fn request_count() -> Int { manager().get("/requests").int_at("items.size") }
 
 test "a request that names no run is for the best seller, and is filled like any other" {
   with_three_runs(() => {
-    expect is_entered_for(ask_without_run([("dragon", 1)], by: hire("sam", "support")), 1)
+    expect is_entered_for(try_to_ask(none, [("dragon", 1)], by: hire("sam", "support")), 1)
     expect manager().get("/requests").json_at("items.0.run_assumed") == "true"
     expect plan_for(1).text_at("action") == "open"
 
     _ = deliver(2, [("dragon", 1)])
     expect plan_for(1).text_at("action") == "fill"
     expect picks_in(send_out(1)) == ["1 dragon of run 2, loose"] and is_assumed(1, run: 1)
-    expect is_entered_for(ask_with("dragon", "run_id", "null"), 1)
+    expect is_entered_for(try_to_ask(none, [("dragon", 1)], [("run_id", "null")]), 1)
   })
 }
 
@@ -175,33 +154,33 @@ test "no other run is assumed in place of the one that's named" {
 
 test "one copy of the run that's assumed holds all that's asked for" {
   with_three_runs(() => {
-    expect is_entered_for(ask_without_run([("coin", 20)]), 1)
-    expect is_entered_for(ask_without_run([("coin", 21)]), 2)
-    expect is_entered_for(ask_without_run([("dragon", 1), ("die", 1)]), 2)
+    expect is_entered_for(try_to_ask(none, [("coin", 20)]), 1)
+    expect is_entered_for(try_to_ask(none, [("coin", 21)]), 2)
+    expect is_entered_for(try_to_ask(none, [("dragon", 1), ("die", 1)]), 2)
   })
 }
 
 test "a tie goes to the newer run, and later sales move no request" {
   with_three_runs(() => {
-    expect is_entered_for(ask_without_run([("coin", 1)]), 1)
+    expect is_entered_for(try_to_ask(none, [("coin", 1)]), 1)
     sell(2, 30)
-    expect is_entered_for(ask_without_run([("coin", 1)]), 2) and is_assumed(1, run: 1)
+    expect is_entered_for(try_to_ask(none, [("coin", 1)]), 2) and is_assumed(1, run: 1)
     _ = move_copies(2, "unsold", 1)
-    expect is_entered_for(ask_without_run([("coin", 1)]), 1) and is_assumed(2, run: 2)
+    expect is_entered_for(try_to_ask(none, [("coin", 1)]), 1) and is_assumed(2, run: 2)
   })
 }
 
 test "support has to ask if no run that has sold holds it all" {
   with_three_runs(() => {
-    expect is_refused(ask_without_run([("crown", 1)]), 409, "run_needed")
-    expect is_refused(ask_without_run([("coin", 25)]), 409, "run_needed")
-    expect ask_without_run([("coin", 25)]).text_at("error").contains("no run that has sold copies")
-    expect is_refused(ask_without_run([("crown", 1), ("wizard", 1)]), 400, "unknown_piece")
-    expect is_refused(ask_without_run([("crown", 1), ("crown", 1)]), 400, "listed_twice")
+    expect is_refused(try_to_ask(none, [("crown", 1)]), 409, "run_needed")
+    expect is_refused(try_to_ask(none, [("coin", 25)]), 409, "run_needed")
+    expect try_to_ask(none, [("coin", 25)]).text_at("error").contains("no run that has sold copies")
+    expect is_refused(try_to_ask(none, [("crown", 1), ("wizard", 1)]), 400, "unknown_piece")
+    expect is_refused(try_to_ask(none, [("crown", 1), ("crown", 1)]), 400, "listed_twice")
     expect request_count() == 0
 
     sell(3, 1)
-    expect is_entered_for(ask_without_run([("crown", 1)]), 3)
+    expect is_entered_for(try_to_ask(none, [("crown", 1)]), 3)
   })
 }
 
@@ -209,29 +188,38 @@ test "a request whose run is assumed takes a deadline, and waits for an order" {
   with_three_runs(() => {
     _ = order(2, day(10), [("coin", 5)])
     send_by = json.quote(day(12))
-    expect is_entered_for(ask_with("coin", "send_by", send_by), 1)
+    expect is_entered_for(try_to_ask(none, [("coin", 1)], [("send_by", send_by)]), 1)
 
     queue = manager().get("/queue")
     expect queue.int_at("items.0.run_id") == 1 and queue.text_at("items.0.send_by") == day(12)
     expect queue.text_at("items.0.action") == "on_order"
     expect queue.text_at("items.0.expected") == day(10)
-    expect ask_with("coin", "send_by", send_by, by: hire("pat", "packer")).status() == 403
+
+    pat = hire("pat", "packer")
+    expect try_to_ask(none, [("coin", 1)], [("send_by", send_by)], by: pat).status() == 403
   })
 }
 
+const with_nul: Str = `"a\u0000b"`
+
 test "every 400 comes before run_needed" {
   with_three_runs(() => {
-    nul = json.quote("a\u{0}b")
-    for field in ["player", "address", "note"] {
-      expect ask_with("crown", field, nul).status() == 400
+    mistakes: List<(Str, Str)> = [
+      ("player", with_nul),
+      ("address", with_nul),
+      ("note", with_nul),
+      ("player", `""`),
+      ("send_by", `"today"`),
+      ("run_id", `"1"`),
+    ]
+
+    for mistake in mistakes {
+      expect try_to_ask(none, [("crown", 1)], [mistake]).status() == 400
     }
 
-    expect ask_with("crown", "player", `""`).status() == 400
-    expect ask_with("crown", "send_by", `"today"`).status() == 400
-    expect ask_with("crown", "run_id", `"1"`).status() == 400
-    expect ask_without_run([]).status() == 400 and ask_without_run([("crown", 0)]).status() == 400
-    expect is_refused(ask_without_run([("crown", 1), ("coin\u{0}", 1)]), 400, "unknown_piece")
-    expect is_refused(ask_without_run([("coin", 25), ("coin", 1)]), 400, "listed_twice")
+    expect try_to_ask(none, []).status() == 400 and try_to_ask(none, [("crown", 0)]).status() == 400
+    expect is_refused(try_to_ask(none, [("crown", 1), ("coin\u{0}", 1)]), 400, "unknown_piece")
+    expect is_refused(try_to_ask(none, [("coin", 25), ("coin", 1)]), 400, "listed_twice")
     expect request_count() == 0
   })
 }
@@ -240,44 +228,40 @@ test "a NUL is refused after a named run's pieces are checked, and before a run 
   with_server(() => {
     run = run_of([("coin", 20)], "first", sealed: 1)
     sell(run, 1)
-    (named, nul) = (`"run_id":1,`, `"note":"a\u0000b",`)
-    expect is_refused(ask_for_coins(21, "{named}{nul}"), 400, "more_than_a_copy")
-    for reply in [ask_for_coins(1, "{named}{nul}"), ask_for_coins(1, nul), ask_for_coins(21, nul)] {
+    note = [("note", with_nul)]
+    expect is_refused(try_to_ask(run, [("coin", 21)], note), 400, "more_than_a_copy")
+    for (named, coins) in [(some(run), 1), (none, 1), (none, 21)] {
+      reply = try_to_ask(named, [("coin", coins)], note)
       expect reply.status() == 400 and reply.body == `{"error":"a value is invalid"}`
     }
 
     expect request_count() == 0
-    expect deadline_of(ask_for_coins(1, `"run_id":1,"send_by":null,`).int_at("id")) == day(21)
+    expect deadline_of(try_to_ask(run, [("coin", 1)], [("send_by", "null")]).int_at("id"))
+      == day(21)
   })
-}
-
-// `fields` is JSON, with a comma after each.
-fn ask_for_coins(count: Int, fields: Str) -> Reply {
-  usual = `"player":"Robin","address":"1 Elm Row"`
-  manager().post("/requests", "\{{fields}{usual},\"pieces\":{pieces_json([("coin", count)])}}")
 }
 
 test "support has to ask if the player's card could have other backs, or their piece another design" {
   with_three_runs(() => {
     (teal, metal) = (print_run("teal", 1, backs: "teal"), print_run("metal", 1, coins: "metal"))
-    expect is_entered_for(ask_without_run([("dragon", 1), ("coin", 1)]), 1)
+    expect is_entered_for(try_to_ask(none, [("dragon", 1), ("coin", 1)]), 1)
 
     sell(teal, 1)
     since = checkpoint()
-    card = ask_without_run([("coin", 1), ("dragon", 1)])
+    card = try_to_ask(none, [("coin", 1), ("dragon", 1)])
     expect is_refused(card, 409, "run_needed") and not since.was_logged("teal")
     expect card.text_at("error")
       .ends_with(`"dragon" has the backs "blue" in run 1, but "teal" in run 4`)
-    expect is_entered_for(ask_without_run([("coin", 1)]), 1)
+    expect is_entered_for(try_to_ask(none, [("coin", 1)]), 1)
 
     sell(metal, 1)
-    coin = ask_without_run([("coin", 5)])
+    coin = try_to_ask(none, [("coin", 5)])
     expect is_refused(coin, 409, "run_needed")
     expect coin.text_at("error")
       .ends_with(`"coin" has the design "original" in run 1, but "metal" in run 5`)
 
     // Neither of those runs has six coins.
-    expect is_entered_for(ask_without_run([("dragon", 1), ("coin", 6)]), 1)
+    expect is_entered_for(try_to_ask(none, [("dragon", 1), ("coin", 6)]), 1)
     expect try_to_ask(teal, [("dragon", 1)]).status() == 201 and request_count() == 4
   })
 }
@@ -287,8 +271,8 @@ test "a run is assumed by the sales before or after one that's recorded at the s
     teal = print_run("teal", sealed: 99, backs: "teal")
     replies = tasks.map_index(3, at => match at {
       0 => move_copies(teal, "sold", 99)
-      1 => ask_without_run([("dragon", 1)])
-      else => ask_without_run([("coin", 1)])
+      1 => try_to_ask(none, [("dragon", 1)])
+      else => try_to_ask(none, [("coin", 1)])
     })
 
     expect replies[0].status() == 200
@@ -301,8 +285,8 @@ test "a run is assumed by the sales before or after one that's recorded at the s
 test "a repeat gets the run that was first assumed, whatever has been sold since" {
   with_three_runs(() => {
     sam = manager().with_header("idempotency-key", "k")
-    first = ask_without_run([("coin", 1)], by: sam)
+    first = try_to_ask(none, [("coin", 1)], by: sam)
     sell(2, 70)
-    expect ask_without_run([("coin", 1)], by: sam).body == first.body and request_count() == 1
+    expect try_to_ask(none, [("coin", 1)], by: sam).body == first.body and request_count() == 1
   })
 }

@@ -1,22 +1,19 @@
 import keys
 import random
 import tasks
-import server/scenarios { Reply }
+import server/scenarios
 import server/test_db
 import ./database { Migrations }
 import ./main
 import ./spelling_model { Meant, Slip, Typed, TypedCard, TypedRun }
 import ./studio {
-  ask, deliver, hire, is_refused, manager, plan_for, print_run, test_keys, with_server,
+  ask, content_json, deliver, enter_run, hire, is_refused, manager, plan_for, print_run, test_keys,
+  with_server,
 }
 
 with scenarios, Keys, keys.KeyChecks = test_keys()
 
-fn run_with(contents: Str) -> Text {
-  `{"name":"new","card_backs":"blue","contents":[` + contents + "]}"
-}
-
-const one_die: Str = `{"piece":"die","kind":"component","count":1}`
+fn one_die() -> Text { content_json("die", :component) }
 
 test "a run says which other runs each of its pieces is interchangeable with" {
   with_server(() => {
@@ -34,27 +31,27 @@ test "a run says which other runs each of its pieces is interchangeable with" {
 test "a run that makes no sense is refused" {
   with_server(() => {
     _ = print_run("first")
-    for contents in [
-      "",
-      "{one_die},{one_die}",
-      `{"piece":"die","kind":"component","count":0}`,
-      `{"piece":"die ","kind":"component","count":1}`,
-      `{"piece":"die","count":1}`,
-    ] {
-      expect manager().post("/runs", run_with(contents)).status() == 400
-    }
+    mistakes: List<List<Text>> = [
+      [],
+      [one_die(), one_die()],
+      [content_json("die", :component, count: 0)],
+      [content_json("die ", :component)],
+      [`{"piece":"die","count":1}`],
+    ]
 
-    card_as_component = run_with(`{"piece":"dragon","kind":"component","count":2}`)
-    expect is_refused(manager().post("/runs", card_as_component), 409, "kind_differs")
-    expect manager().post("/runs", run_with(one_die)).status() == 201
-    expect is_refused(manager().post("/runs", run_with(one_die)), 409, "name_taken")
+    for contents in mistakes { expect enter_run("new", "blue", contents).status() == 400 }
+
+    card_as_component = content_json("dragon", :component, count: 2)
+    expect is_refused(enter_run("new", "blue", [card_as_component]), 409, "kind_differs")
+    expect enter_run("new", "blue", [one_die()]).status() == 201
+    expect is_refused(enter_run("new", "blue", [one_die()]), 409, "name_taken")
   })
 }
 
 test "only a manager adds or deletes a run" {
   with_server(() => {
     (run, pat) = (print_run("first"), hire("pat", "packer"))
-    expect pat.post("/runs", run_with(one_die)).status() == 403
+    expect enter_run("new", "blue", [one_die()], by: pat).status() == 403
     expect pat.delete("/runs/{run}").status() == 403
     expect manager().delete("/runs/{run}").status() == 204
     expect manager().get("/runs/{run}").status() == 404
@@ -64,34 +61,23 @@ test "only a manager adds or deletes a run" {
 test "a run's labels have no space of any kind at either end" {
   with_server(() => {
     space = each(" ", "\u{a0}", "\u{2009}", "\u{3000}")
-    word = each("blue", "die", "plain")
-    body = run_with(`{"piece":"die","kind":"component","design":"plain","count":1}`)
-    padded = each("{word}{space}", "{space}{word}")
-    expect manager().post("/runs", body.replace(word, padded)).status() == 400
+    var labels: List<Text> = ["blue", "die", "plain"]
+    at = each(0..3)
+    labels[at] = each("{labels[at]}{space}", "{space}{labels[at]}")
+    expect enter_run("new", labels[0], [content_json(labels[1], :component, labels[2])]).status()
+      == 400
   })
 }
 
 // ## Labels that look alike
 
-fn piece_json(name: Str, kind: Kind = :card, design: Str? = none) -> Text {
-  piece = json.object().text("piece", name).put("kind", kind).int("count", 1)
-  if design is some(given) { piece.text("design", given).finish() } else { piece.finish() }
-}
-
-fn enter(name: Str, backs: Str, listed: [Text]) -> Reply {
-  body = """
-    \{"name": "{name}", "card_backs": {json.quote(backs)}, "contents": [{listed.join(",")}]}
-    """
-  manager().post("/runs", body)
-}
-
 fn first_pieces() -> List<Text> {
-  [piece_json("dragon"), piece_json("caf\u{e9}", :component, "Wood")]
+  [content_json("dragon"), content_json("caf\u{e9}", :component, "Wood")]
 }
 
 fn with_first_run(scene: fn()) {
   with_server(() => {
-    expect enter("first", "dark blue", first_pieces()).status() == 201
+    expect enter_run("first", "dark blue", first_pieces()).status() == 201
     scene()
   })
 }
@@ -99,14 +85,14 @@ fn with_first_run(scene: fn()) {
 test "backs that look like an earlier run's are refused, and nothing is saved" {
   with_first_run(() => {
     for backs in ["Dark Blue", "dark  blue", "dark\u{a0}blue", "dark blue \u{200b}"] {
-      reply = enter("reprint", backs, first_pieces())
+      reply = enter_run("reprint", backs, first_pieces())
       expect is_refused(reply, 409, "looks_alike")
       expect reply.text_at("error")
         == "the backs \"{backs}\" look like \"dark blue\" in an earlier run"
     }
 
     expect manager().get("/runs").int_at("items.size") == 1
-    reprint = enter("reprint", "dark blue", first_pieces()).int_at("id")
+    reprint = enter_run("reprint", "dark blue", first_pieces()).int_at("id")
     expect manager().get("/runs/{reprint}").json_at("contents.1.interchangeable_with") == "[1]"
   })
 }
@@ -120,31 +106,31 @@ test "a control character or a blank Braille cell doesn't hide a lookalike" {
       "dark\u{2800}blue",
       "dark\tblue",
     ] {
-      expect is_refused(enter("reprint", backs, first_pieces()), 409, "looks_alike")
+      expect is_refused(enter_run("reprint", backs, first_pieces()), 409, "looks_alike")
     }
 
-    dragon = piece_json("dragon\u{9f}")
-    expect is_refused(enter("reprint", "dark blue", [dragon]), 409, "looks_alike")
-    expect enter("other", "dark\u{7f}blue", first_pieces()).status() == 201
+    dragon = content_json("dragon\u{9f}")
+    expect is_refused(enter_run("reprint", "dark blue", [dragon]), 409, "looks_alike")
+    expect enter_run("other", "dark\u{7f}blue", first_pieces()).status() == 201
   })
 }
 
 test "a blank Braille cell may end a label, and case follows the rules for all languages" {
   with_server(() => {
-    dragon = [piece_json("dragon")]
+    dragon = [content_json("dragon")]
     for backs in ["teal\u{2800}", "fire", "ışık", "IŞIK"] {
-      expect enter("with {backs}", backs, dragon).status() == 201
+      expect enter_run("with {backs}", backs, dragon).status() == 201
     }
 
     for backs in ["teal", "\u{fb01}re"] {
-      expect is_refused(enter("other", backs, dragon), 409, "looks_alike")
+      expect is_refused(enter_run("other", backs, dragon), 409, "looks_alike")
     }
   })
 }
 
 test "backs that lack a space are other backs" {
   with_first_run(() => {
-    other = enter("other", "darkblue", first_pieces()).int_at("id")
+    other = enter_run("other", "darkblue", first_pieces()).int_at("id")
     expect manager().get("/runs/{other}").json_at("contents.1.interchangeable_with") == "[]"
   })
 }
@@ -153,38 +139,39 @@ test "a piece whose name looks like an earlier one's is refused, whatever its ki
   with_first_run(() => {
     for (typed, earlier) in [("Dragon", "dragon"), ("cafe\u{301}", "caf\u{e9}")] {
       for kind in Kind.all {
-        reply = enter("reprint", "dark blue", [piece_json(typed, kind)])
+        reply = enter_run("reprint", "dark blue", [content_json(typed, kind)])
         expect is_refused(reply, 409, "looks_alike")
         expect reply.text_at("error")
           == "the piece \"{typed}\" looks like \"{earlier}\" in an earlier run"
       }
     }
 
-    expect enter("reprint", "dark blue", [piece_json("cafe")]).status() == 201
+    expect enter_run("reprint", "dark blue", [content_json("cafe")]).status() == 201
   })
 }
 
 test "a design is refused if it looks like one of the same piece, even the default" {
   with_first_run(() => {
-    reply = enter("reprint", "dark blue", [piece_json("dragon", design: "Original")])
+    reply = enter_run("reprint", "dark blue", [content_json("dragon", design: "Original")])
     expect is_refused(reply, 409, "looks_alike")
     expect reply.text_at("error")
       == `the design "Original" of "dragon" looks like "original" in an earlier run`
 
-    wooden_cafe = piece_json("caf\u{e9}", :component, "wood")
-    expect is_refused(enter("reprint", "dark blue", [wooden_cafe]), 409, "looks_alike")
-    expect enter("deluxe", "dark blue", [piece_json("dragon", design: "wood")]).status() == 201
-    expect is_refused(enter("reprint", "dark blue", [wooden_cafe]), 409, "looks_alike")
+    wooden_cafe = content_json("caf\u{e9}", :component, "wood")
+    expect is_refused(enter_run("reprint", "dark blue", [wooden_cafe]), 409, "looks_alike")
+    expect enter_run("deluxe", "dark blue", [content_json("dragon", design: "wood")]).status()
+      == 201
+    expect is_refused(enter_run("reprint", "dark blue", [wooden_cafe]), 409, "looks_alike")
   })
 }
 
 test "two new pieces of one run can't look alike" {
   with_first_run(() => {
-    reply = enter("elves", "dark blue", [piece_json("elf"), piece_json("Elf")])
+    reply = enter_run("elves", "dark blue", [content_json("elf"), content_json("Elf")])
     expect is_refused(reply, 409, "looks_alike")
     expect reply.text_at("error") == `the piece "Elf" looks like "elf" in this run`
 
-    twice = enter("elves", "dark blue", [piece_json("elf"), piece_json("elf")])
+    twice = enter_run("elves", "dark blue", [content_json("elf"), content_json("elf")])
     expect is_refused(twice, 400, "listed_twice")
   })
 }
@@ -193,10 +180,10 @@ test "a refusal has both spellings whole and unescaped, and neither is logged" {
   with_server(() => {
     earlier = `"foil" \ {message} ` + "\u{1f3b2}".repeat(81)
     typed = earlier.replace("m", "M")
-    expect enter("first", earlier, first_pieces()).status() == 201
+    expect enter_run("first", earlier, first_pieces()).status() == 201
 
     since = scenarios.checkpoint()
-    message = enter("reprint", typed, first_pieces()).text_at("error")
+    message = enter_run("reprint", typed, first_pieces()).text_at("error")
     expect message.contains(typed) and message.contains(earlier)
     expect not since.was_logged("foil")
   })
@@ -204,21 +191,21 @@ test "a refusal has both spellings whole and unescaped, and neither is logged" {
 
 test "any other refusal comes before a lookalike's" {
   with_first_run(() => {
-    (elf, dragon) = (piece_json("elf"), piece_json("dragon", :component))
-    expect is_refused(enter("first", "Dark Blue", [elf]), 409, "name_taken")
-    expect is_refused(enter("other", "Dark Blue", [elf, elf]), 400, "listed_twice")
-    expect is_refused(enter("other", "Dark Blue", [dragon]), 409, "kind_differs")
-    expect enter("other", "dark blue ", [elf]).status() == 400
-    expect enter("other", "Dark Blue", [piece_json("elf\u{0}")]).status() == 400
+    (elf, dragon) = (content_json("elf"), content_json("dragon", :component))
+    expect is_refused(enter_run("first", "Dark Blue", [elf]), 409, "name_taken")
+    expect is_refused(enter_run("other", "Dark Blue", [elf, elf]), 400, "listed_twice")
+    expect is_refused(enter_run("other", "Dark Blue", [dragon]), 409, "kind_differs")
+    expect enter_run("other", "dark blue ", [elf]).status() == 400
+    expect enter_run("other", "Dark Blue", [content_json("elf\u{0}")]).status() == 400
   })
 }
 
 test "a deleted run's labels no longer count" {
   with_first_run(() => {
-    mistyped = enter("mistyped", "Teal", [piece_json("Elf")]).int_at("id")
-    expect is_refused(enter("retyped", "teal", first_pieces()), 409, "looks_alike")
+    mistyped = enter_run("mistyped", "Teal", [content_json("Elf")]).int_at("id")
+    expect is_refused(enter_run("retyped", "teal", first_pieces()), 409, "looks_alike")
     expect manager().delete("/runs/{mistyped}").status() == 204
-    expect enter("retyped", "teal", [piece_json("elf")]).status() == 201
+    expect enter_run("retyped", "teal", [content_json("elf")]).status() == 201
   })
 }
 
@@ -232,9 +219,12 @@ test "lookalikes that are already stored stay apart, and each can still be enter
     expect deliver(1, [("dragon", 50)]).status() == 204
     expect plan_for(ask(2, [("dragon", 1)])).text_at("action") == "wait"
 
-    elves = [piece_json("elf"), piece_json("Elf")]
-    for backs in ["blue", "Blue"] { expect enter("more {backs}", backs, elves).status() == 201 }
-    expect is_refused(enter("more", "BLUE", elves), 409, "looks_alike")
+    elves = [content_json("elf"), content_json("Elf")]
+    for backs in ["blue", "Blue"] {
+      expect enter_run("more {backs}", backs, elves).status() == 201
+    }
+
+    expect is_refused(enter_run("more", "BLUE", elves), 409, "looks_alike")
   })
 }
 
@@ -249,7 +239,7 @@ test "stored backs that differ by a control character stay apart, and each can s
     expect plan_for(ask(1, [("dragon", 1)])).text_at("action") == "wait"
     expect plan_for(ask(2, [("dragon", 1)])).text_at("action") == "fill"
     for backs in ["blue", "blue\u{7f}"] {
-      expect enter("more {backs}", backs, [piece_json("dragon")]).status() == 201
+      expect enter_run("more {backs}", backs, [content_json("dragon")]).status() == 201
     }
   })
 }
@@ -261,7 +251,8 @@ test "a stored label with a space at an end blocks nothing" {
       (1, 'dragon', 'card', 'original' || chr(160), 1)
     """
   test_db.run(main.main, Migrations.steps, inserts: [older], () => {
-    expect enter("reprint", "Blue", [piece_json("elf"), piece_json("dragon")]).status() == 201
+    expect enter_run("reprint", "Blue", [content_json("elf"), content_json("dragon")]).status()
+      == 201
   })
 }
 
@@ -271,9 +262,9 @@ test "of two runs that look alike and are entered at once, one is saved" {
       each(("Red", "elf", "foil"), ("red", "Elf", "foil"), ("red", "elf", "Foil"))
     replies = tasks.map_index(2, at => {
       if at == 0 {
-        enter("one", "red", [piece_json("elf", design: "foil")])
+        enter_run("one", "red", [content_json("elf", design: "foil")])
       } else {
-        enter("other", backs, [piece_json(piece, :card, design)])
+        enter_run("other", backs, [content_json(piece, :card, design)])
       }
     })
 
@@ -317,8 +308,8 @@ fn insert_older(id: Int, run: TypedRun) {
 
 // Enters a run, and compares the reply with the model's. Returns its id if it's saved.
 fn enter_typed(name: Str, run: TypedRun, stored: [TypedRun]) -> Int? {
-  cards = run.cards.map(card => piece_json(card.name.text(), design: card.design.text()))
-  reply = enter(name, run.backs.text(), cards)
+  cards = run.cards.map(card => content_json(card.name.text(), design: card.design.text()))
+  reply = enter_run(name, run.backs.text(), cards)
   clashes = run.clashes(stored)
   if run.lists_a_card_twice() {
     expect is_refused(reply, 400, "listed_twice")

@@ -7,6 +7,7 @@ import server/scenarios { Reply, TestClient, as_user }
 import server/test_db
 import ./database
 import ./main
+import ./pieces { Kind }
 
 const admin_token: Str = "the admin's token for tests"
 
@@ -33,6 +34,18 @@ pub fn hire(name: Str, role: Str) -> TestClient {
   with_token(name, manager().post("/accounts/{id}/token", "").text_at("token"))
 }
 
+// A line of a run's contents.
+pub fn content_json(piece: Str, kind: Kind = :card, design: Str? = none, count: Int = 1) -> Text {
+  line = json.object().text("piece", piece).put("kind", kind).int("count", count)
+  if design is some(given) { line.text("design", given).finish() } else { line.finish() }
+}
+
+// Each of `contents` is JSON.
+pub fn enter_run(name: Str, backs: Str, contents: [Text], by: TestClient = manager()) -> Reply {
+  body = json.object().text("name", name).text("card_backs", backs)
+  by.post("/runs", body.raw("contents", "[{contents.join(",")}]").finish())
+}
+
 // Adds a run of the tests' game, which has 2 dragon cards, 1 die and 5 coins. Returns its id.
 pub fn print_run(name: Str, sealed: Int = 0, backs: Str = "blue", coins: Str = "original") -> Int {
   run_of([("dragon", 2), ("die", 1), ("coin", 5)], name, sealed, backs, coins)
@@ -47,18 +60,16 @@ pub fn run_of(
   coins: Str = "original",
 ) -> Int {
   contents = pieces.map(((piece, count)) => {
-    json.object()
-      .text("piece", piece)
-      .text("kind", if piece is "dragon" | "elf" { "card" } else { "component" })
-      .text("design", if piece == "coin" { coins } else { "original" })
-      .int("count", count)
-      .finish()
+    kind: Kind = if piece is "dragon" | "elf" { :card } else { :component }
+    content_json(
+      piece,
+      kind,
+      design: if piece == "coin" { coins } else { "original" },
+      count: count,
+    )
   })
 
-  body = """
-    \{"name": "{name}", "card_backs": "{backs}", "contents": [{contents.join(",")}]}
-    """
-  id = manager().post("/runs", body).int_at("id")
+  id = enter_run(name, backs, contents).int_at("id")
   if sealed > 0 { expect move_copies(id, "received", sealed).status() == 200 }
   id
 }
@@ -99,21 +110,22 @@ pub fn held_in(box: Int) -> List<Int> {
   List.filled_by(3, at => reply.int_at("contents.{at}.count"))
 }
 
-pub fn try_to_ask(run: Int, pieces: Pieces, by: TestClient = manager()) -> Reply {
-  by.post(
-    "/requests",
-    """
-      \{"run_id": {run}, "player": "Robin", "address": "1 Elm Row", "pieces": {pieces_json(pieces)}}
-      """,
-  )
-}
+// With no `run`, the body names none. `fields` are added to it, or take the place of the usual
+// ones, and their values are JSON.
+pub fn try_to_ask(
+  run: Int?,
+  pieces: Pieces,
+  fields: [(Str, Str)] = [],
+  by: TestClient = manager(),
+) -> Reply {
+  var body = json.object().raw("pieces", pieces_json(pieces))
+  if run is some(id) { body = body.int("run_id", id) }
+  for (name, value) in fields { body = body.raw(name, value) }
+  for (name, usual) in [("player", "Robin"), ("address", "1 Elm Row")] {
+    if not fields.any(((given, _)) => given == name) { body = body.text(name, usual) }
+  }
 
-// Like `try_to_ask`, for a player who doesn't know their run.
-pub fn ask_without_run(pieces: Pieces, by: TestClient = manager()) -> Reply {
-  by.post(
-    "/requests",
-    "\{\"player\":\"Robin\",\"address\":\"1 Elm Row\",\"pieces\":{pieces_json(pieces)}}",
-  )
+  by.post("/requests", body.finish())
 }
 
 // Enters a request, and returns its id.

@@ -4,8 +4,8 @@ import os
 from concurrent.futures import ThreadPoolExecutor
 
 from studio import MAX_PER_COPY, MAX_PIECES, MAX_RUNS
-from studio import add_run, ask, ask_without_run, call, day, longest_label, ok, order
-from studio import running_server
+from studio import add_run, ask, call, day, longest_label, ok, order
+from studio import running_server, try_to_ask
 
 RETURNS = int(os.environ.get("RETURNS", 50))
 
@@ -100,9 +100,9 @@ def largest_game():
     # The plain runs tie, and "scarce" holds too few. Once a foil copy is sold, support has to ask.
     for run in range(theirs + 1, scarce + 1):
         ok("POST", f"/runs/{run}/copies", {"event": "sold", "count": 1})
-    assert ask_without_run(whole_game)[1]["run_id"] == scarce - 1
+    assert try_to_ask(whole_game)[1]["run_id"] == scarce - 1
     ok("POST", f"/runs/{theirs}/copies", {"event": "sold", "count": 1})
-    assert ask_without_run(whole_game)[1]["code"] == "run_needed"
+    assert try_to_ask(whole_game)[1]["code"] == "run_needed"
 
 
 def longest_bodies():

@@ -55,13 +55,15 @@ def add_run(name, contents, sealed, backs="blue"):
     return run
 
 
+def try_to_ask(pieces, **more):
+    body = {"player": "Robin", "address": "1 Elm Row", "pieces": pieces, **more}
+    return call("POST", "/requests", body)
+
+
 def ask(run, pieces, **more):
-    body = {"run_id": run, "player": "Robin", "address": "1 Elm Row", "pieces": pieces, **more}
-    return ok("POST", "/requests", body)["id"]
-
-
-def ask_without_run(pieces):
-    return call("POST", "/requests", {"player": "Robin", "address": "1 Elm Row", "pieces": pieces})
+    status, reply = try_to_ask(pieces, run_id=run, **more)
+    assert status == 201, (status, reply)
+    return reply["id"]
 
 
 def day(from_today):
