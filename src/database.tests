@@ -5,11 +5,10 @@ import keys
 import sql
 import server/scenarios
 import server/test_db
-import ./main
 import ./studio {
   ask, call_off, day, deadline_of, deliver, held_in, is_refused, manager, move_copies, order,
-  pieces_json, plan_for, print_run, reassemble, sealed_copies, send_out, sold_out_run, take_back,
-  test_keys, try_to_ask, unseal, with_server,
+  pieces_json, plan_for, print_run, reassemble, sealed_copies, send_out, sold_out_run, stored,
+  take_back, test_keys, try_to_ask, unseal, with_server, with_upgrade_from,
 }
 
 with scenarios, Keys, keys.KeyChecks = test_keys()
@@ -404,35 +403,32 @@ test "every table is either known to be editable, or refuses all updates" {
 
 // What a build that recorded no deliveries or write-offs left. A box came back without its dragons,
 // lost a coin, and gave one each to a player and a rebuilt game. The rest of theirs were spares.
-const older_rows: List<Sql> = [
+const older_rows: Sql = """
+  insert into print_run (name, card_backs) values ('first', 'blue');
+  insert into content values (1, 'coin', 'component', 'original', 5),
+    (1, 'die', 'component', 'original', 1), (1, 'dragon', 'card', 'original', 2);
+  insert into box (run_id, origin) values (1, 'returned');
+  insert into lot (box_id, run_id, name, count) values (1, 1, 'coin', 2), (1, 1, 'die', 1),
+    (null, 1, 'coin', 1);
+  insert into request (run_id, player, address, note) values (1, 'Robin', '1 Elm Row', '');
+  insert into need values (1, 1, 'coin', 2);
+  with closed as (update request set status = 'filled', closed_at = now())
+    insert into sent (request_id, name, run_id, box_id, count)
+    values (1, 'coin', 1, 1, 1), (1, 'coin', 1, null, 1);
+  with tallied as (update print_run set rebuilt = 1),
+    added as (insert into rebuild (run_id) values (1))
+    insert into reused (rebuild_id, name, run_id, box_id, count) values (1, 'coin', 1, 1, 1),
+      (1, 'coin', 1, null, 4), (1, 'die', 1, null, 1), (1, 'dragon', 1, null, 2)
   """
-    insert into print_run (name, card_backs) values ('first', 'blue');
-    insert into content values (1, 'coin', 'component', 'original', 5),
-      (1, 'die', 'component', 'original', 1), (1, 'dragon', 'card', 'original', 2);
-    insert into box (run_id, origin) values (1, 'returned');
-    insert into lot (box_id, run_id, name, count) values (1, 1, 'coin', 2), (1, 1, 'die', 1),
-      (null, 1, 'coin', 1);
-    insert into request (run_id, player, address, note) values (1, 'Robin', '1 Elm Row', '');
-    insert into need values (1, 1, 'coin', 2);
-    with closed as (update request set status = 'filled', closed_at = now())
-      insert into sent (request_id, name, run_id, box_id, count)
-      values (1, 'coin', 1, 1, 1), (1, 'coin', 1, null, 1);
-    with tallied as (update print_run set rebuilt = 1),
-      added as (insert into rebuild (run_id) values (1))
-      insert into reused (rebuild_id, name, run_id, box_id, count) values (1, 'coin', 1, 1, 1),
-        (1, 'coin', 1, null, 4), (1, 'die', 1, null, 1), (1, 'dragon', 1, null, 2)
-    """,
-]
-
-fn stored(query: Sql) -> List<Text> { test_db.rows(query).map(row => row[0] else "null") }
 
 test "stock from before the books were kept is brought into them" {
-  test_db.run(main.main, Migrations.steps[..17], inserts: older_rows, () => {
+  with_upgrade_from(:without_deliveries_or_write_offs, older_rows, () => {
     expect stored("select concat_ws(' ', count, name, box_id) from written_off order by name")
       == ["1 coin 1", "2 dragon 1"]
     expect stored("select concat_ws(' ', count, name) from delivered order by name")
       == ["6 coin", "1 die", "2 dragon"]
-    expect send_out(ask(1, [("coin", 3)])).status() == 200 and held_in(1) == [0, 1, 0]
+    expect send_out(ask(1, [("coin", 3)])).status() == 200
+    expect held_in(1) == "0 coin, 1 die, 0 dragon"
   })
 }
 
@@ -441,7 +437,7 @@ test "a token that an older build issued to the admin is revoked, and no other" 
     update account set token_hash = 'first';
     insert into account (name, role, token_hash) values ('ann', 'packer', 'second')
     """
-  test_db.run(main.main, Migrations.steps[..28], inserts: [issued], () => {
+  with_upgrade_from(:without_check_for_admin_token, issued, () => {
     expect stored("select name from account where token_hash is not null") == ["ann"]
     expect refusal(["update account set token_hash = 'first' where id = 1"])
       == "admin_has_no_stored_token"
@@ -453,7 +449,7 @@ test "a piece that was entered with a no-break space can still be asked for and 
     insert into print_run (name, card_backs) values ('first', 'blue');
     insert into content values (1, 'die' || chr(160), 'component', 'original', 1)
     """
-  test_db.run(main.main, Migrations.steps[..28], inserts: [entered], () => {
+  with_upgrade_from(:without_check_for_no_break_spaces, entered, () => {
     die: List<(Str, Int)> = [("die\u{a0}", 1)]
     request = ask(1, die)
     expect plan_for(request).json_at("short") == pieces_json(die)
@@ -471,7 +467,7 @@ test "a request from before there were deadlines gets one, by its day in UTC" {
       (1, 'Robin', '1 Elm Row', '', '2027-01-31 19:00:00-05', 'canceled', now());
     insert into need values (1, 1, 'die', 1)
     """
-  test_db.run(main.main, Migrations.steps[..39], inserts: [entered], () => {
+  with_upgrade_from(:without_deadlines, entered, () => {
     expect deadline_of(1) == "2027-02-21" and deadline_of(2) == "2027-02-22"
   })
 }
@@ -483,7 +479,7 @@ test "a request from before a run could be assumed shows that its run was named"
     insert into request (run_id, player, address, note) values (1, 'Robin', '1 Elm Row', '');
     insert into need values (1, 1, 'die', 1)
     """
-  test_db.run(main.main, Migrations.steps[..47], inserts: [entered], () => {
+  with_upgrade_from(:without_assumed_runs, entered, () => {
     expect manager().get("/requests/1").json_at("request.run_assumed") == "false"
   })
 }
@@ -497,7 +493,7 @@ test "a game that an older build rebuilt for an unprinted run stays, and doesn't
       added as (insert into rebuild (run_id) values (1))
       insert into reused (rebuild_id, name, run_id, count) values (1, 'die', 1, 1)
     """
-  test_db.run(main.main, Migrations.steps[..48], inserts: [rebuilt], () => {
+  with_upgrade_from(:without_check_for_printed_runs, rebuilt, () => {
     expect manager().get("/rebuilds/1").status() == 200 and sealed_copies(1) == 1
     expect unseal(ask(1, [("die", 1)]), 1).status() == 201
     _ = deliver(1, [("die", 1)])

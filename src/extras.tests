@@ -53,7 +53,7 @@ test "extras complete nearly whole boxes, and emptier ones count as spares" {
   })
 }
 
-test "case 8: what's on order is taken off the extras, late or not, and makes no game" {
+test "what's on order is taken off the extras, late or not, and makes no game" {
   with_server(() => {
     run = run_of([("dragon", 2), ("coin", 20)], "first", sealed: 110)
     _ = move_copies(run, "sold", 100)

@@ -25,7 +25,8 @@ test "spares are used first, and then the emptiest box" {
     expect send_out(request, by: hire("sam", "support")).status() == 403
     expect picks_in(send_out(request, by: hire("pat", "packer"))) == picks
     expect picks_in(manager().get("/requests/{request}"), "sent") == picks
-    expect held_in(fuller) == [4, 1, 2] and held_in(emptier) == [0, 1, 2]
+    expect held_in(fuller) == "4 coin, 1 die, 2 dragon"
+    expect held_in(emptier) == "0 coin, 1 die, 2 dragon"
     expect manager().get("/spares").int_at("items.size") == 0
   })
 }
@@ -38,7 +39,7 @@ test "a card comes only from a run whose backs match, and a coin from one with i
     expect plan_for(request).text_at("action") == "wait"
     expect plan_for(request).json_at("short") == `[{"piece":"dragon","count":1}]`
     expect is_refused(send_out(request), 409, "short")
-    expect held_in(1) == [5, 1, 2]
+    expect held_in(1) == "5 coin, 1 die, 2 dragon"
 
     _ = deliver(print_run("metal coins", coins: "metal"), [("dragon", 9), ("coin", 9)])
     expect picks_in(send_out(request)) == ["1 coin of run 2, box 1", "1 dragon of run 3, loose"]
@@ -79,14 +80,14 @@ test "opening a copy adds its contents, costs one sellable game, and serves the 
     expect unseal(request, run, by: hire("sam", "support")).status() == 403
 
     box = unseal(request, run).int_at("id")
-    expect held_in(box) == [5, 1, 2] and sealed_copies(run) == 2
+    expect held_in(box) == "5 coin, 1 die, 2 dragon" and sealed_copies(run) == 2
     expect picks_in(send_out(request)) == ["1 dragon of run 1, box 1"]
     expect is_refused(unseal(request, run), 409, "not_waiting")
 
     next = ask(run, [("dragon", 1), ("die", 1)])
     expect is_refused(unseal(next, run), 409, "not_needed")
     expect send_out(next).status() == 200
-    expect held_in(box) == [5, 0, 0] and sealed_copies(run) == 2
+    expect held_in(box) == "5 coin, 0 die, 0 dragon" and sealed_copies(run) == 2
   })
 }
 
@@ -268,7 +269,8 @@ test "whatever fails while a copy is opened, a retry leaves just one whole box" 
 
     _ = unseal(request, run)
     boxes = manager().get("/boxes")
-    expect boxes.int_at("items.size") == 1 and held_in(boxes.int_at("items.0.id")) == [5, 1, 2]
+    expect boxes.int_at("items.size") == 1
+    expect held_in(boxes.int_at("items.0.id")) == "5 coin, 1 die, 2 dragon"
     expect sealed_copies(run) == 2
   })
 }

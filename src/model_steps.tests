@@ -1,14 +1,12 @@
 // Takes steps in both the server and the plain model, and compares the two. A new kind of step
 // needs a case of `Step`, an arm in `take_step`, and a draw in model_histories.tests.
 import json
-import sql
 import server/scenarios { Reply, kill, move_clock, start }
-import server/test_db
 import ./model { Copies, Counts, Edition, Model, Order, Pick, Piece, Place, Request }
 import ./studio {
   ask, call_off, day, deliver, deliver_to, discard, is_refused, manager, move_copies, move_order,
   order, picks_in, pieces_json, plan_for, reassemble, run_of, sealed_copies, send_out, set_deadline,
-  take_back, try_to_ask, unseal,
+  stored, take_back, try_to_ask, unseal,
 }
 
 pub type Few = Int where 0 <= it <= 5
@@ -336,8 +334,6 @@ fn Model.rebuild(edit self, edition: Edition) {
 }
 
 // ## Comparing the whole state
-
-fn stored(query: Sql) -> List<Text> { test_db.rows(query).map(row => row[0] else "null") }
 
 fn Model.compare_stock(self) {
   lots = @places.flat_map(place => listed(place.counts)

@@ -99,7 +99,7 @@ fn progress(id: Int) -> List<Text> {
 
 fn loose() -> Text { manager().get("/spares").json_at("items") }
 
-test "case 7: all of a delivery goes into stock, and it counts toward the order that it names" {
+test "all of a delivery goes into stock, and it counts toward the order that it names" {
   with_server(() => {
     run = print_run("first", sealed: 10)
     id = order(run, day(10), [("dragon", 50)])

@@ -31,7 +31,7 @@ fn entries(page: Reply) -> List<Text> {
   })
 }
 
-test "case 1: a request waits for an order, and no copy is opened" {
+test "a request waits for an order, and no copy is opened" {
   with_server(() => {
     run = first_run()
     id = order(run, day(10), [("dragon", 50)])
@@ -51,7 +51,7 @@ test "case 1: a request waits for an order, and no copy is opened" {
   })
 }
 
-test "case 2: a request waits only for an order that's due from today through its deadline" {
+test "a request waits only for an order that's due from today through its deadline" {
   with_server(() => {
     run = first_run()
     id = order(run, day(10), [("dragon", 50)])
@@ -72,7 +72,7 @@ test "case 2: a request waits only for an order that's due from today through it
   })
 }
 
-test "case 3: the earliest deadline gets the earliest order, unless it's past" {
+test "the earliest deadline gets the earliest order, unless it's past" {
   with_server(() => {
     run = first_run()
     for due in [5, 15] { _ = order(run, day(due), [("dragon", 1)]) }
@@ -88,7 +88,7 @@ test "case 3: the earliest deadline gets the earliest order, unless it's past" {
   })
 }
 
-test "case 4: a request that stock can fill takes its pieces from one that would wait" {
+test "a request that stock can fill takes its pieces from one that would wait" {
   with_server(() => {
     run = first_run()
     _ = deliver(run, [("dragon", 1)])
@@ -103,7 +103,7 @@ test "case 4: a request that stock can fill takes its pieces from one that would
   })
 }
 
-test "case 5: a request that an order doesn't wholly cover leaves it to a later one" {
+test "a request that an order doesn't wholly cover leaves it to a later one" {
   with_server(() => {
     run = first_run()
     _ = order(run, day(10), [("dragon", 1)])
@@ -117,7 +117,7 @@ test "case 5: a request that an order doesn't wholly cover leaves it to a later 
   })
 }
 
-test "case 6: ordered pieces fit as their run's spares would" {
+test "ordered pieces fit as their run's spares would" {
   with_server(() => {
     run = first_run()
     teal = run_of([("dragon", 2), ("coin", 20)], "second", backs: "teal")

@@ -25,7 +25,8 @@ test "two damaged copies make one game, in the fuller box" {
     done = reassemble(run)
     expect done.int_at("box_id") == fuller and picks_in(done) == ["1 die of run 1, box 1"]
     expect manager().get("/rebuilds/{done.int_at("id")}").body == done.body
-    expect held_in(fuller) == [0, 0, 0] and held_in(emptier) == [5, 0, 0]
+    expect held_in(fuller) == "0 coin, 0 die, 0 dragon"
+    expect held_in(emptier) == "5 coin, 0 die, 0 dragon"
     expect sealed_copies(run) == 1 and spotted() == "[]"
   })
 }
@@ -123,7 +124,7 @@ test "an incomplete copy isn't rebuilt as the next run until that's printed" {
     (current, next) = current_and_next_run()
     box = take_back(current, [("meeple", 1)]).int_at("id")
     expect spotted() == "[]" and is_refused(reassemble(next), 409, "not_printed")
-    expect held_in(box) == [1, 20, 0]
+    expect held_in(box) == "1 carton, 20 coin, 0 meeple"
 
     for event in ["received", "sold"] { expect move_copies(next, event, 1).status() == 200 }
     expect spotted() == `[{"run_id":2,"games":1}]`

@@ -8,7 +8,7 @@ import ./main
 import ./spelling_model { Meant, Slip, Typed, TypedCard, TypedRun }
 import ./studio {
   ask, content_json, deliver, enter_run, hire, is_refused, manager, plan_for, print_run, test_keys,
-  with_server,
+  with_server, with_upgrade_from,
 }
 
 with scenarios, Keys, keys.KeyChecks = test_keys()
@@ -234,7 +234,7 @@ test "stored backs that differ by a control character stay apart, and each can s
     insert into content values (1, 'dragon', 'card', 'original', 1),
       (2, 'dragon', 'card', 'original', 1)
     """
-  test_db.run(main.main, Migrations.steps[..48], inserts: [older], () => {
+  with_upgrade_from(:without_check_for_control_characters, older, () => {
     expect deliver(2, [("dragon", 50)]).status() == 204
     expect plan_for(ask(1, [("dragon", 1)])).text_at("action") == "wait"
     expect plan_for(ask(2, [("dragon", 1)])).text_at("action") == "fill"

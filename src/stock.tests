@@ -47,6 +47,7 @@ test "a write-off takes pieces from just the place that it names" {
 
     expect discard(run, box, [("coin", 1), ("die", 1)]).status() == 204
     expect discard(run, none, [("coin", 1)]).status() == 204
-    expect held_in(box) == [4, 0, 2] and manager().get("/spares").int_at("items.0.count") == 1
+    expect held_in(box) == "4 coin, 0 die, 2 dragon"
+    expect manager().get("/spares").int_at("items.0.count") == 1
   })
 }

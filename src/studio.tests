@@ -1,6 +1,7 @@
 // Helpers for the tests that run the real server beside an empty database.
 import json
 import keys { FakeKeys }
+import sql
 import time
 import server/db { Schema }
 import server/scenarios { Reply, TestClient, as_user }
@@ -17,6 +18,25 @@ pub fn test_keys() -> FakeKeys {
 }
 
 pub fn with_server(scene: fn()) { test_db.run(main.main, database.Migrations.steps, scene) }
+
+// Builds that a database may be upgraded from, and how many of the migrations each had.
+pub table OlderBuild                   | migrations: Size {
+  without_deliveries_or_write_offs     | 17
+  without_check_for_admin_token        | 28
+  without_check_for_no_break_spaces    | 28
+  without_deadlines                    | 39
+  without_assumed_runs                 | 47
+  without_check_for_printed_runs       | 48
+  without_check_for_control_characters | 48
+}
+
+// Like `with_server`, on a database where that build has saved the rows.
+pub fn with_upgrade_from(build: OlderBuild, rows: Sql, scene: fn()) {
+  test_db.run(main.main, database.Migrations.steps[..build.migrations], inserts: [rows], scene)
+}
+
+// The first column of each row that the query finds.
+pub fn stored(query: Sql) -> List<Text> { test_db.rows(query).map(row => row[0] else "null") }
 
 pub fn with_token(name: Str, token: Str) -> TestClient {
   as_user(name).with_header("authorization", "Bearer {token}")
@@ -104,10 +124,14 @@ pub fn take_back(run: Int, unusable: Pieces, by: TestClient = manager()) -> Repl
   by.post("/returns", "\{\"run_id\":{run},\"unusable\":{pieces_json(unusable)}}")
 }
 
-// How many coins, dice and dragons a box holds.
-pub fn held_in(box: Int) -> List<Int> {
+// What's left in a box of each of its run's pieces, as in "4 coin, 0 die, 2 dragon".
+pub fn held_in(box: Int) -> Text {
   reply = manager().get("/boxes/{box}")
-  List.filled_by(3, at => reply.int_at("contents.{at}.count"))
+  lines = List.filled_by(Size(reply.int_at("contents.size")), at => {
+    "{reply.int_at("contents.{at}.count")} {reply.text_at("contents.{at}.piece")}"
+  })
+
+  lines.join(", ")
 }
 
 // With no `run`, the body names none. `fields` are added to it, or take the place of the usual
