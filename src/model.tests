@@ -1,5 +1,5 @@
-// A plain model of the studio, written from SPEC.md and NOTES.md. It knows what's in every box, and
-// shares no code with the server. model_steps.tests compares the two.
+// A plain model of the studio, written from SPEC.md, README.md and NOTES.md. It knows what's in
+// every box, and shares no code with the server. model_steps.tests compares the two.
 import json { Json }
 
 pub type Piece = coin | die | dragon

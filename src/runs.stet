@@ -46,11 +46,14 @@ pub fn contents() -> sql.Rows<Content> {
     """
 }
 
-// Adds the rest of a `Piece` to rows that have its `run_id` and `name`.
+// Adds the rest of a `Piece` to rows that have its `run_id` and `name`. It joins the tables and not
+// `contents()`, since each layer of subquery adds to the time of a small request.
 pub fn with_labels<T: sql.Named, R: Row + record of Row>(rows: sql.Rows<T>) -> sql.Rows<R> {
   """
-    select r.*, c.kind, c.design, c.card_backs
-    from {rows} r join {contents()} c on c.run_id = r.run_id and c.name = r.name
+    select given.*, c.kind, c.design, r.card_backs
+    from {rows} given
+    join {access.contents()} c on c.run_id = given.run_id and c.name = given.name
+    join {access.runs()} r on r.id = c.run_id
     """
 }
 
