@@ -19,9 +19,9 @@ README.md explains the words that are used here.
    rebuilt game.
 8. No ordered piece is promised twice: if the orders came when due, every `on_order` request could
    be filled by its `expected` day, which is never after its `send_by`.
-9. A run is assumed only for a request that names none, and only if it has sold copies and one copy
-   holds all that's asked for. None is assumed when such runs differ in a piece that's asked for,
-   however few copies one of them has sold.
+9. A request that names its run is entered for that run, or refused. For any other, a run is assumed
+   only if it has sold copies and one copy holds all that's asked for. None is assumed when such
+   runs differ in a piece that's asked for, however few copies one of them has sold.
 10. A request that's refused saves nothing.
 11. Entering a run never brings in a new spelling that looks like one that can already be entered in
     the same role, even when two managers enter runs at once.

@@ -220,9 +220,9 @@ copies of 99 runs, for 1,000 kinds of piece, takes about a second.
 
 ### Proved
 
-The service's decisions are proved, given the facts that it has just read from the database. Reading
-the right facts, adding them up, putting the queue in order, and then saving each decision and
-replying with it, are only tested.
+The following is proved of the service's decisions, given the facts that it has just read from the
+database. Reading the right facts, adding them up, putting the queue in order, and then saving each
+decision and replying with it, are only tested.
 
 Opening copies:
 - A copy is opened for a request only if loose parts and opened copies can't fill it, it isn't on
